@@ -1,0 +1,13 @@
+# Notes
+
+## Open questions
+- **What is "the rest" of the frequencies?** No list of taps can go from passing to quiet at once, so a request also gives a transition width. Everything at least that far from every pass band must be quiet, and nothing is asked of what's nearer.
+- **Should keeping every nth sample be refused when it would alias?** It isn't. The spec gives no such limit, and folding a narrow band down on purpose is a known technique.
+
+## Rules that must always hold
+1. A filter that I'm given meets my request at every checked frequency, with the very taps that it runs.
+2. If my request can't be met, I'm refused, and told by how much it was missed and where.
+3. My integer output is the same however I split the input.
+4. My integer output is what the plain sum of taps times samples gives, rounded once. No input makes it wrap or clip.
+5. Keeping every nth sample gives me exactly samples 0, n, 2n and so on of the full output.
+6. The delay that I'm told is the delay that my signal gets, at every frequency that passes.
