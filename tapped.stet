@@ -2,3 +2,12 @@
 // arrives in pieces of any size.
 
 pub module
+
+import ./request as requests
+
+pub type Request = requests.Request
+pub type Pass = requests.Pass
+pub type Band = requests.Band
+pub type TapLimit = requests.TapLimit
+pub type BadRequest = requests.BadRequest
+pub type Setting = requests.Setting
