@@ -1,0 +1,65 @@
+// Proposes taps by Kaiser's method: the ideal filter, which is endless, is faded out by a window.
+//
+// Everything here is an estimate, and only a measurement says whether a proposal is good enough.
+// Frequencies are in cycles per sample.
+
+import math { pi, tau }
+import ./request { Band }
+import ./taps { FractionBits, Taps }
+
+// Kaiser found that the attenuation is about `base_db + db_per_cycle * transition * (taps - 1)`.
+const base_db = 7.95
+const db_per_cycle = 14.36
+
+// The delay, or half the length, that should give this attenuation. It isn't rounded.
+internal fn delay_for(attenuation_db: F64, transition: F64) -> F64 {
+  (attenuation_db - base_db) / (2.0 * db_per_cycle * transition)
+}
+
+// Proposes `2 * delay + 1` taps that keep the `ideal` bands, whose edges are in the middle of the
+// transitions. A longer list gets a steeper window and finer rounding, so that both errors shrink.
+internal fn propose(ideal: [Band], transition: F64, delay: Size) -> Taps {
+  attenuation_db = base_db + 2.0 * db_per_cycle * transition * F64(delay)
+  shape = window_shape(attenuation_db)
+  window_peak = bessel_i0(shape)
+  bits = fraction_bits_for(attenuation_db, delay)
+  half = List.filled_by(delay + 1, offset => {
+    position = if offset == 0 { 0.0 } else { F64(offset) / F64(delay) }
+    fade = bessel_i0(shape * (1.0 - position * position).sqrt()) / window_peak
+    weight = fade * ideal.sum(band => low_pass(band.high, offset) - low_pass(band.low, offset))
+    i32(weight.ldexp(bits).round().to_int() else panic("a weight is between -1 and 1"))
+  })
+
+  Taps.mirrored(half, bits)
+}
+
+// The weight of an ideal low-pass filter, at an offset from its middle.
+fn low_pass(cutoff: F64, offset: Int) -> F64 {
+  if offset == 0 { 2.0 * cutoff } else { (tau * cutoff * F64(offset)).sin() / (pi * F64(offset)) }
+}
+
+// Kaiser's beta.
+fn window_shape(attenuation_db: F64) -> F64 {
+  if attenuation_db > 50.0 { return 0.1102 * (attenuation_db - 8.7) }
+  if attenuation_db <= 21.0 { return 0.0 }
+  0.5842 * (attenuation_db - 21.0).pow(0.4) + 0.07886 * (attenuation_db - 21.0)
+}
+
+// Rounding n taps moves the gain by up to about sqrt(n) steps, and this keeps that to half of the
+// window's own error. Finer taps are slower to apply, but fewer than 14 bits are no faster.
+fn fraction_bits_for(attenuation_db: F64, delay: Size) -> FractionBits {
+  steps = 2.0 * F64(2 * delay + 1).sqrt() * (10.0).pow(attenuation_db / 20.0)
+  steps.log2().ceil().to_int_clamped(14, 30)
+}
+
+// The modified Bessel function of order 0, by its power series.
+fn bessel_i0(x: F64) -> F64 {
+  var total = 1.0, term = 1.0, k = 1.0
+  while term > total * F64.epsilon() {
+    term *= x * x / (4.0 * k * k)
+    total += term
+    k += 1.0
+  }
+
+  total
+}

@@ -1,0 +1,40 @@
+// A symmetric list of integer taps, and the gain that it has at a frequency.
+
+import math { tau }
+
+// At 30, a weight of 1 still fits in an i32.
+pub type FractionBits = Int where 1 <= it <= 30
+
+// A tap's weight is its value divided by 2 to the power of `fraction_bits`.
+pub type Taps {
+  pub readonly values: List<i32>,
+  pub readonly fraction_bits: FractionBits,
+  pub readonly delay: Size,
+}
+  // Taps that mirror each other around one position delay every frequency by exactly that much.
+  claim @values.size == 2 * @delay + 1
+  claim every offset in 0..=@delay { @values[@delay - offset] == @values[@delay + offset] }
+
+// Makes a whole list from its middle tap and the ones that follow it.
+internal fn Taps.mirrored(half: [i32], fraction_bits: FractionBits) -> Taps {
+  require half.size >= 1
+  claim result.delay == half.size - 1
+
+  delay = half.size - 1
+  values = List.filled_by(2 * delay + 1, i => half[(i - delay).abs()])
+  Taps { values, fraction_bits, delay }
+}
+
+// The taps as plain numbers. The conversion is exact.
+pub fn Taps.weights(self) -> List<F64> { @values.map(value => F64(value).ldexp(-@fraction_bits)) }
+
+// What a wave's size is multiplied by, for a frequency in cycles per sample. It's negative where
+// the wave comes out upside down.
+internal fn Taps.gain(self, frequency: F64) -> F64 {
+  var total = F64(@values[@delay])
+  for offset in 1..=@delay {
+    total += 2.0 * F64(@values[@delay + offset]) * (tau * frequency * F64(offset)).cos()
+  }
+
+  total.ldexp(-@fraction_bits)
+}
