@@ -13,12 +13,19 @@ const db_per_cycle = 14.36
 
 // The delay, or half the length, that should give this attenuation. It isn't rounded.
 internal fn delay_for(attenuation_db: F64, transition: F64) -> F64 {
-  (attenuation_db - base_db) / (2.0 * db_per_cycle * transition)
+  extra_delay_for(attenuation_db - base_db, transition)
+}
+
+// How much more delay should add this much attenuation.
+internal fn extra_delay_for(extra_db: F64, transition: F64) -> F64 {
+  extra_db / (2.0 * db_per_cycle * transition)
 }
 
 // Proposes `2 * delay + 1` taps that keep the `ideal` bands, whose edges are in the middle of the
 // transitions. A longer list gets a steeper window and finer rounding, so that both errors shrink.
 internal fn propose(ideal: [Band], transition: F64, delay: Size) -> Taps {
+  claim result.delay == delay
+
   attenuation_db = base_db + 2.0 * db_per_cycle * transition * F64(delay)
   shape = window_shape(attenuation_db)
   window_peak = bessel_i0(shape)

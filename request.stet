@@ -84,7 +84,8 @@ internal fn Request.zones(self) -> Zones fails BadRequest {
 }
 
 fn check_positive(setting: Setting, value: F64) fails BadRequest {
-  if not (value.is_finite() and value > 0.0) { fail :not_positive(setting) }
+  // A subnormal number counts as 0, since it can't even be halved accurately.
+  if not (value.is_finite() and value >= F64.smallest_normal()) { fail :not_positive(setting) }
 }
 
 fn Pass.listed(self, top: F64) -> List<Band> {

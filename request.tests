@@ -36,7 +36,7 @@ test "a notch of one frequency isn't lost to rounding" {
 }
 
 test "each setting must be finite and above 0" {
-  bad = each(0.0, -1.0, F64.nan(), F64.infinity())
+  bad = each(0.0, 1.5e-323, -1.0, F64.nan(), F64.infinity())
   good = asking(:below(40.0))
   expect Request { ..good, sample_rate: bad }.zones() fails :not_positive(:sample_rate)
   expect Request { ..good, transition: bad }.zones() fails :not_positive(:transition)

@@ -32,6 +32,9 @@ internal fn gains(taps: Taps) -> List<F64> {
 // Transforms `out.size` of the points, evenly spaced from `first`. Both sizes are powers of two,
 // and `turns` holds the first half of the roots of unity for all of the points.
 fn transform(points: [Complex], first: Size, turns: [Complex], edit out: [Complex]) {
+  claim terminates
+  decreases out.size
+
   if out.size <= 1 {
     out[0] = points[first]
     return

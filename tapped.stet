@@ -4,6 +4,9 @@
 pub module
 
 import ./request as requests
+import ./response
+import ./search
+import ./taps as tap_lists
 
 pub type Request = requests.Request
 pub type Pass = requests.Pass
@@ -11,3 +14,31 @@ pub type Band = requests.Band
 pub type TapLimit = requests.TapLimit
 pub type BadRequest = requests.BadRequest
 pub type Setting = requests.Setting
+pub type Shortfall = search.Shortfall
+pub type Response = response.Response
+pub type Taps = tap_lists.Taps
+pub type FractionBits = tap_lists.FractionBits
+
+// A list of taps that was measured, and met its request. Only `design` makes one.
+pub type Filter {
+  pub readonly request: Request,
+  pub readonly taps: Taps,
+  pub readonly measured: Response,
+}
+
+// Designs a filter, or says what's wrong with the request or how far the closest design fell short.
+pub fn design(request: Request) -> Filter fails BadRequest | Shortfall {
+  found = search.find(request)
+  Filter { request, taps: found.taps, measured: found.measured }
+}
+
+// How many input samples late the signal comes out. It's the same at every frequency.
+pub fn Filter.delay(self) -> Size { @taps.delay }
+
+// The delay in seconds, if the sample rate is in hertz.
+pub fn Filter.delay_seconds(self) -> F64 { F64(@delay()) / @request.sample_rate }
+
+// The gain at a frequency, where 0 is unchanged and -60 leaves a thousandth.
+pub fn Filter.gain_db(self, frequency: F64) -> F64 {
+  response.decibels(@taps.gain(frequency / @request.sample_rate))
+}

@@ -1,0 +1,127 @@
+// Lengthens a list of taps until its measured response meets a request.
+
+import ./kaiser
+import ./request { Band, BadRequest, Request, TapLimit, Zones }
+import ./response { Response, measure }
+import ./taps { Taps }
+
+// A list that's long enough for this is limited by the rounding of its taps, which leaves an error
+// of -130 to -160 dB, so a longer one would be no better.
+const precision_limit_db = 200.0
+
+// Kaiser's estimate can be a little long, so the search starts this far short of it.
+const head_start_db = 3.0
+
+// The closest design, and how far it was from the request. A figure that was met is 0.
+pub data Shortfall {
+  missing_attenuation_db: F64,
+  excess_ripple_db: F64,
+  measured: Response,
+  tap_count: Size,
+  max_taps: TapLimit,
+}
+
+Shortfall is Shown {
+  fn text(self) -> Text {
+    var misses = List<Text>()
+    if @missing_attenuation_db > 0.0 {
+      frequency = figure(@measured.loudest_frequency)
+      misses.push("is {figure(@missing_attenuation_db)} dB too loud at {frequency}")
+    }
+
+    if @excess_ripple_db > 0.0 {
+      frequency = figure(@measured.least_flat_frequency)
+      misses.push("has {figure(@excess_ripple_db)} dB too much ripple at {frequency}")
+    }
+
+    count = @tap_count.with_noun("tap", "taps")
+    "the closest design, of {count} (max_taps is {@max_taps}), {misses.join(" and ")}"
+  }
+}
+
+// Rounds to four significant digits, so that a small miss doesn't print as 0.
+fn figure(value: F64) -> F64 {
+  places = (3.0 - value.log10().floor()).to_int_clamped(0, 16)
+  if places <= 15 { value.round_to(places) } else { value }
+}
+
+internal data Attempt { taps: Taps, measured: Response }
+
+// Returns the first list that meets the request.
+internal fn find(request: Request) -> Attempt fails BadRequest | Shortfall {
+  claim if succeeds {
+    identical(result.measured, measure(result.taps, request.zones(), request.sample_rate))
+  }
+
+  claim if succeeds { result.measured.attenuation_db >= request.attenuation_db }
+  claim if succeeds { result.measured.ripple_db <= request.ripple_db }
+  claim if succeeds { result.taps.values.size <= request.max_taps }
+
+  zones = request.zones()
+  ideal = ideal_bands(request, zones)
+  transition = request.transition / request.sample_rate
+  allowed = (request.max_taps - 1) / 2
+  longest = kaiser.delay_for(precision_limit_db, transition).ceil().to_int_clamped(0, allowed)
+
+  // A window leaves the same error in every band, so the stricter demand sets the length.
+  needed_db = max(request.attenuation_db, flatness_db(request.ripple_db))
+  var delay = kaiser.delay_for(needed_db - head_start_db, transition).to_int_clamped(0, longest)
+  var closest: Attempt? = none
+  loop {
+    invariant 0 <= delay <= longest
+    decreases longest - delay
+
+    taps = kaiser.propose(ideal, transition, delay)
+    measured = measure(taps, zones, request.sample_rate)
+    attempt = Attempt { taps, measured }
+    if measured.attenuation_db >= request.attenuation_db
+        and measured.ripple_db <= request.ripple_db {
+      return attempt
+    }
+
+    miss = miss_db(request, measured)
+    best = if closest is some(earlier) and miss_db(request, earlier.measured) <= miss {
+      earlier
+    } else {
+      attempt
+    }
+
+    if delay == longest {
+      fail Shortfall {
+        missing_attenuation_db: max(request.attenuation_db - best.measured.attenuation_db, 0.0),
+        excess_ripple_db: max(best.measured.ripple_db - request.ripple_db, 0.0),
+        measured: best.measured,
+        tap_count: best.taps.values.size,
+        max_taps: request.max_taps,
+      }
+    }
+
+    closest = best
+
+    // Going half of the estimated way seldom overshoots, and the least step keeps the search short.
+    step = max(kaiser.extra_delay_for(miss / 2.0, transition), F64(delay) / 200.0)
+    delay += step.to_int_clamped(1, longest - delay)
+  }
+}
+
+// The pass bands in cycles per sample, widened to the middle of their transitions.
+fn ideal_bands(request: Request, zones: Zones) -> List<Band> {
+  margin = request.transition / 2.0
+  zones.pass.map(band => Band {
+    low: max((band.low - margin) / request.sample_rate, 0.0),
+    high: min((band.high + margin) / request.sample_rate, 0.5),
+  })
+}
+
+// How many decibels smaller the error has to become. It's not above 0 if the request is met.
+fn miss_db(request: Request, measured: Response) -> F64 {
+  max(
+    request.attenuation_db - measured.attenuation_db,
+    flatness_db(request.ripple_db) - flatness_db(measured.ripple_db),
+  )
+}
+
+// How far below the signal an error is, if it lowers the gain by this ripple.
+fn flatness_db(ripple_db: F64) -> F64 {
+  -response.decibels((-ripple_db / 20.0 * (10.0).ln()).expm1())
+}
