@@ -3,10 +3,12 @@
 
 pub module
 
+import ./integer
 import ./request as requests
 import ./response
 import ./search
 import ./taps as tap_lists
+import ./window
 
 pub type Request = requests.Request
 pub type Pass = requests.Pass
@@ -18,6 +20,8 @@ pub type Shortfall = search.Shortfall
 pub type Response = response.Response
 pub type Taps = tap_lists.Taps
 pub type FractionBits = tap_lists.FractionBits
+pub type Stream = integer.Stream
+pub type Count = window.Count
 
 // A list of taps that was measured, and met its request. Only `design` makes one.
 pub type Filter {
@@ -42,3 +46,7 @@ pub fn Filter.delay_seconds(self) -> F64 { F64(@delay()) / @request.sample_rate 
 pub fn Filter.gain_db(self, frequency: F64) -> F64 {
   response.decibels(@taps.gain(frequency / @request.sample_rate))
 }
+
+// Starts a signal of 16-bit samples through the filter, as if only silence had come before. Of the
+// filtered samples, it keeps numbers 0, `keep_every`, `2 * keep_every` and so on.
+pub fn Filter.stream(self, keep_every: Count = 1) -> Stream { Stream.new(@taps, keep_every) }

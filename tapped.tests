@@ -1,5 +1,6 @@
 import math { tau }
 import random
+import ./plain
 
 fn asking(take pass: Pass, attenuation_db: F64 = 60.0, transition: F64 = 40.0) -> Request {
   Request { sample_rate: 1000.0, pass, transition, attenuation_db }
@@ -149,4 +150,62 @@ test "extreme numbers give a filter or a refusal that states a miss" {
 
     return
   }
+}
+
+fn tone(frequency: F64, time: F64) -> F64 {
+  30_000.0 * (tau * frequency * time / 1000.0 + 1.0).sin()
+}
+
+// The outputs for one second of a tone, without the tail.
+fn filtered_tone(take stream: Stream, frequency: F64) -> List<i32> {
+  var out = List<i32>()
+  stream.push(
+    List.filled_by(1000, n => i16(tone(frequency, F64(n)).round().to_int_clamped())),
+    edit out,
+  )
+  out
+}
+
+test "a tone that passes comes out late by exactly the reported delay" {
+  filter = design(Request { ..asking(:between(20.0, 70.0), 80.0, 20.0), ripple_db: 0.001 })
+  frequency = each(20.0, 37.3, 70.0)
+  keep_every = each(1, 2, 5)
+  stream = filter.stream(keep_every)
+  expect stream.delay() == F64(filter.delay()) / F64(keep_every)
+  for n, value in filtered_tone(stream, frequency) {
+    if n * keep_every < filter.taps.values.size { continue }
+
+    // The ripple allows an error of 3.5, and rounding 1.5. One sample's delay would make 3,700.
+    expect F64(value).is_near(tone(frequency, (F64(n) - stream.delay()) * F64(keep_every)), 5.0)
+  }
+}
+
+test "a click comes out centered on the reported delay" {
+  filter = design(asking(each(Pass.below(100.0), :above(100.0), :outside(100.0, 200.0))))
+  var stream = filter.stream(), out = List<i32>()
+  stream.push([32_767], edit out)
+  stream.finish(edit out)
+  expect out.find_max_by(value => value) == filter.delay()
+  expect out == out.reversed() and out.size == 2 * filter.delay() + 1
+}
+
+test "the loudest tone that should be quiet comes out as quiet as was asked" {
+  filter = design(asking(:above(100.0)))
+  out = filtered_tone(filter.stream(), filter.measured.loudest_frequency)
+  expect out[filter.taps.values.size..].all(value => value.abs() <= 31)  // 30, and 1 for rounding.
+}
+
+test "designed filters give the plain output, in any pieces" (seed: u32) {
+  var rng = random.new(seed)
+  edge = F64(rng.between(50, 450))
+  pass = if rng.chance(0.5) { Pass.below(edge) } else { :above(edge) }
+  filter = design(asking(pass, F64(rng.between(20, 140))))
+  keep_every = rng.between(1, 4)
+  signal = plain.noise(edit rng, 600)
+
+  var stream = filter.stream(keep_every), out = List<i32>()
+  for piece in plain.pieces(edit rng, signal) { stream.push(piece, edit out) }
+  stream.finish(edit out)
+  full = plain.convolve(filter.taps.values, filter.taps.fraction_bits, signal)
+  expect out.map(value => Int(value)) == plain.every_nth(full, keep_every)
 }

@@ -1,0 +1,70 @@
+import random
+import ./plain
+
+fn streamed(taps: Taps, keep_every: Count, pieces: [List<i16>]) -> List<Int> {
+  var stream = Stream.new(taps, keep_every), out = List<i32>(), pushed = 0
+  for piece in pieces {
+    stream.push(piece, edit out)
+    pushed += piece.size
+    expect out.size == pushed.ceil_div(keep_every)  // No output is held back.
+  }
+
+  stream.finish(edit out)
+  out.map(value => Int(value))
+}
+
+fn expect_plain_output(taps: Taps, keep_every: Count, pieces: [List<i16>]) {
+  full = plain.convolve(taps.values, taps.fraction_bits, pieces.flatten())
+  expect streamed(taps, keep_every, pieces) == plain.every_nth(full, keep_every)
+}
+
+// Weights from -1 to 1, of mixed sizes.
+fn any_taps(edit rng: random.Rng) -> Taps {
+  bits = rng.between(1, 30)
+  half = List.filled_by(1 + rng.below(2 << rng.below(6)), _ => {
+    i32(rng.between(-(1 << bits), 1 << bits) >> rng.below(8))
+  })
+
+  Taps.mirrored(half, bits)
+}
+
+test "a short signal, worked by hand" {
+  smooth = Taps.mirrored([2, 1], 2)
+  expect streamed(smooth, 1, [[4, 8], [], [-12]]) == [1, 4, 2, -4, -3]
+  expect streamed(smooth, 2, [[4], [8], [-12]]) == [1, 2, -3]
+}
+
+test "halves round up" {
+  expect streamed(Taps.mirrored([1], 1), 1, [[-3, -1, 1, 3]]) == [-1, 0, 1, 2]
+}
+
+test "any taps, pieces and step give the plain output" (seed: u32) {
+  var rng = random.new(seed)
+  taps = any_taps(edit rng)
+  keep_every = 1 + rng.below(1 << rng.below(7))
+  signal = plain.noise(edit rng, rng.below(300 * min(keep_every, 8)))
+  expect_plain_output(taps, keep_every, plain.pieces(edit rng, signal))
+}
+
+test "the loudest possible input neither wraps nor clips" {
+  // The first of these fills one run to its limit, and the second goes just over it.
+  half = each([i32(32_767), -16_384], [32_766, -16_385], [1 << 30, -(1 << 30)], [-32_767, -16_384])
+  taps = Taps.mirrored(half, if half[0] > 32_767 { 30 } else { 1 })
+  loudest = taps.values.map(tap => if tap > 0 { i16(-32_768) } else { 32_767 })
+  signal = loudest.repeat(40) + loudest.map(sample => ~sample).repeat(40)
+  expect_plain_output(taps, 1, [signal])
+  expect_plain_output(taps, 1, signal.map(sample => [sample].list()))
+}
+
+test "a piece of several parts gives the plain output" {
+  var rng = random.new(1)
+  taps = Taps.mirrored([300_000, -70_000, 900], each(19, 20))
+  keep_every = each(1, 2, 3, 50, part_size + 1, 1 << 56)
+  expect_plain_output(taps, keep_every, [plain.noise(edit rng, 2 * part_size + 77)])
+}
+
+test "what's already in the output list stays" {
+  var stream = Stream.new(Taps.mirrored([1], 1), 1), out: List<i32> = [7]
+  stream.push([10], edit out)
+  expect out == [7, 5]
+}

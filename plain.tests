@@ -1,0 +1,42 @@
+// The plain version of filtering, which shares no code with the fast one.
+
+import random
+
+// The whole convolution, including its tail.
+pub fn convolve(taps: [i32], fraction_bits: Int, signal: [i16]) -> List<Int> {
+  one = 1 << fraction_bits
+  List.filled_by(signal.size + taps.size - 1, now => {
+    var total = 0
+    for age in max(0, now - signal.size + 1)..min(taps.size, now + 1) {
+      total += Int(taps[age]) * Int(signal[now - age])
+    }
+
+    (total + one / 2).floor_div(one)
+  })
+}
+
+pub fn every_nth<T: Copy>(items: [T], n: Int) -> List<T> {
+  var kept = List<T>()
+  for i, item in items {
+    if i % n == 0 { kept.push(item) }
+  }
+
+  kept
+}
+
+// Noise over the whole range, with plenty of samples at its two ends.
+pub fn noise(edit rng: random.Rng, size: Size) -> List<i16> {
+  List.filled_by(size, _ => i16(rng.between(-50_000, 50_000).clamp(-32_768, 32_767)))
+}
+
+// Cuts a signal into pieces that are empty, tiny, middling or large.
+pub fn pieces<T: Copy>(edit rng: random.Rng, signal: [T]) -> List<List<T>> {
+  var cut = List<List<T>>(), at = 0
+  while at < signal.size {
+    end = min(at + rng.below(2 << rng.below(12)), signal.size)
+    cut.push(copy signal[at..end])
+    at = end
+  }
+
+  cut
+}
