@@ -1,22 +1,21 @@
 // Filters a stream of 16-bit samples, exactly.
 
+import ./batch { Batch }
 import ./taps { Taps }
 import ./weights { Weights }
 import ./window { Count, Windows }
 
-// A large piece is taken in parts of this size, which stay in the processor's cache.
-const part_size = 8192
+// Laying samples out for a batch only pays if it has this many outputs.
+const smallest_batch = 8
 
 // One signal on its way through a filter.
-pub type Stream { windows: Windows<i16>, weights: Weights, taps_delay: Size }
+pub type Stream { windows: Windows<i16>, weights: Weights, batch: Batch, taps_delay: Size }
 
 internal fn Stream.new(taps: Taps, keep_every: Count) -> Stream {
   weights = Weights.of(taps)
-  Stream {
-    windows: Windows<i16>.new(weights.window_size, keep_every, 0),
-    weights,
-    taps_delay: taps.delay,
-  }
+  windows = Windows<i16>.new(weights.window_size, keep_every, 0)
+  batch = Batch.new(weights.window_size, keep_every, windows.part_size().ceil_div(keep_every))
+  Stream { windows, weights, batch, taps_delay: taps.delay }
 }
 
 // Filters the next piece of the signal, and appends the outputs that it completes to `out`.
@@ -24,14 +23,19 @@ internal fn Stream.new(taps: Taps, keep_every: Count) -> Stream {
 // An output is the exact weighted sum, rounded to the nearest integer, with halves going up. It's
 // an i32 because a filter overshoots at a sharp edge, and so can leave the range of its input.
 pub fn Stream.push(edit self, piece: [i16], edit out: List<i32>) {
-  for part in piece.chunks(part_size) {
+  for part in piece.chunks(@windows.part_size()) {
     @windows.add(part)
     count = @windows.ready()
     if count == 0 { continue }
 
     done = out.size
     out.grow_by(count, 0)
-    one_by_one(@weights, @windows.upcoming(), @windows.step, edit out[done..])
+    if count >= smallest_batch {
+      @batch.filter(@weights, @windows.upcoming(), edit out[done..])
+    } else {
+      one_by_one(@weights, @windows.upcoming(), @windows.step, edit out[done..])
+    }
+
     @windows.advance(count)
   }
 }

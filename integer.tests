@@ -59,12 +59,20 @@ test "the loudest possible input neither wraps nor clips" {
 test "a piece of several parts gives the plain output" {
   var rng = random.new(1)
   taps = Taps.mirrored([300_000, -70_000, 900], each(19, 20))
-  keep_every = each(1, 2, 3, 50, part_size + 1, 1 << 56)
-  expect_plain_output(taps, keep_every, [plain.noise(edit rng, 2 * part_size + 77)])
+  keep_every = each(1, 2, 3, 50, 8193, 1 << 56)
+  expect_plain_output(taps, keep_every, [plain.noise(edit rng, 2 * 8192 + 77)])
 }
 
 test "what's already in the output list stays" {
   var stream = Stream.new(Taps.mirrored([1], 1), 1), out: List<i32> = [7]
   stream.push([10], edit out)
   expect out == [7, 5]
+}
+
+test "every size of batch gives the plain output" {
+  var rng = random.new(2)
+  taps = Taps.mirrored([each(i32(9000), 900_000), -7000, 900], 20)
+  keep_every = each(1, 2, 3, 9)
+  pieces = List.filled_by(140, outputs => plain.noise(edit rng, outputs * keep_every))
+  expect_plain_output(taps, keep_every, pieces)
 }

@@ -35,6 +35,9 @@ internal fn Windows.new(size: Count, step: Count, silence: T) -> Windows<T> {
   }
 }
 
+// How many samples to add at a time, so that they and their outputs stay in the processor's cache.
+internal fn Windows.part_size(self) -> Count { 512 * min(@step, 16) }
+
 internal fn Windows.add(edit self, piece: [T]) {
   claim identical(@stream, old @stream + piece) and @used == old @used
   claim @size == old @size and @step == old @step
