@@ -18,16 +18,6 @@ fn expect_plain_output(taps: Taps, keep_every: Count, pieces: [List<i16>]) {
   expect streamed(taps, keep_every, pieces) == plain.every_nth(full, keep_every)
 }
 
-// Weights from -1 to 1, of mixed sizes.
-fn any_taps(edit rng: random.Rng) -> Taps {
-  bits = rng.between(1, 30)
-  half = List.filled_by(1 + rng.below(2 << rng.below(6)), _ => {
-    i32(rng.between(-(1 << bits), 1 << bits) >> rng.below(8))
-  })
-
-  Taps.mirrored(half, bits)
-}
-
 test "a short signal, worked by hand" {
   smooth = Taps.mirrored([2, 1], 2)
   expect streamed(smooth, 1, [[4, 8], [], [-12]]) == [1, 4, 2, -4, -3]
@@ -40,7 +30,7 @@ test "halves round up" {
 
 test "any taps, pieces and step give the plain output" (seed: u32) {
   var rng = random.new(seed)
-  taps = any_taps(edit rng)
+  taps = plain.any_taps(edit rng)
   keep_every = 1 + rng.below(1 << rng.below(7))
   signal = plain.noise(edit rng, rng.below(300 * min(keep_every, 8)))
   expect_plain_output(taps, keep_every, plain.pieces(edit rng, signal))

@@ -1,6 +1,7 @@
-// The plain version of filtering, which shares no code with the fast one.
+// The plain version of filtering, which shares no code with the fast one, and inputs for it.
 
 import random
+import ./taps { Taps }
 
 // The whole convolution, including its tail.
 pub fn convolve(taps: [i32], fraction_bits: Int, signal: [i16]) -> List<Int> {
@@ -22,6 +23,16 @@ pub fn every_nth<T: Copy>(items: [T], n: Int) -> List<T> {
   }
 
   kept
+}
+
+// Weights from -1 to 1, of mixed sizes.
+pub fn any_taps(edit rng: random.Rng) -> Taps {
+  bits = rng.between(1, 30)
+  half = List.filled_by(1 + rng.below(2 << rng.below(6)), _ => {
+    i32(rng.between(-(1 << bits), 1 << bits) >> rng.below(8))
+  })
+
+  Taps.mirrored(half, bits)
 }
 
 // Noise over the whole range, with plenty of samples at its two ends.

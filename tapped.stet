@@ -3,6 +3,7 @@
 
 pub module
 
+import ./float
 import ./integer
 import ./request as requests
 import ./response
@@ -21,6 +22,7 @@ pub type Response = response.Response
 pub type Taps = tap_lists.Taps
 pub type FractionBits = tap_lists.FractionBits
 pub type Stream = integer.Stream
+pub type FloatStream = float.FloatStream
 pub type Count = window.Count
 
 // A list of taps that was measured, and met its request. Only `design` makes one.
@@ -50,3 +52,8 @@ pub fn Filter.gain_db(self, frequency: F64) -> F64 {
 // Starts a signal of 16-bit samples through the filter, as if only silence had come before. Of the
 // filtered samples, it keeps numbers 0, `keep_every`, `2 * keep_every` and so on.
 pub fn Filter.stream(self, keep_every: Count = 1) -> Stream { Stream.new(@taps, keep_every) }
+
+// Like `stream`, for samples that are floats or have more than 16 bits. It uses the same taps.
+pub fn Filter.float_stream(self, keep_every: Count = 1) -> FloatStream {
+  FloatStream.new(@taps, keep_every)
+}

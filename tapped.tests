@@ -209,3 +209,13 @@ test "designed filters give the plain output, in any pieces" (seed: u32) {
   full = plain.convolve(filter.taps.values, filter.taps.fraction_bits, signal)
   expect out.map(value => Int(value)) == plain.every_nth(full, keep_every)
 }
+
+test "floats are quieted beyond what 16 bits can show, and have the reported delay" {
+  filter = design(Request { ..asking(:below(50.0), 140.0), ripple_db: 1e-6 })
+  var stream = filter.float_stream(4), out = List<F64>()
+  stream.push(List.filled_by(1000, n => tone(31.0, F64(n)) + tone(97.0, F64(n))), edit out)
+  for n in filter.taps.values.size.ceil_div(4)..out.size {
+    // Each tone leaves an error of about a ten-millionth of its 30,000.
+    expect out[n].is_near(tone(31.0, (F64(n) - stream.delay()) * 4.0), 0.0065)
+  }
+}

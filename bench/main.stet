@@ -37,6 +37,11 @@ fn streamed(filter: Filter, case: Case, signal: [i16], edit out: List<i32>) {
   for piece in signal.chunks(case.piece_size) { stream.push(piece, edit out) }
 }
 
+fn float_streamed(filter: Filter, case: Case, signal: [F64], edit out: List<F64>) {
+  var stream = filter.float_stream(case.keep_every)
+  for piece in signal.chunks(case.piece_size) { stream.push(piece, edit out) }
+}
+
 // Millions of input samples a second, in the best of several rounds.
 fn speed(rounds: Count, work: fn()) -> Text {
   var best = F64.infinity()
@@ -54,8 +59,9 @@ fn print_row(cells: [Text]) { Console.print(cells.map(cell => cell.pad_start(9))
 fn main() {
   var rng = random.new(1)
   signal = List.filled_by(signal_size, _ => i16.wrap(rng.next()))
+  float_signal = signal.map(sample => F64(sample))
   Console.print("Speeds are in millions of input samples a second.")
-  print_row(["taps", "dB", "keep", "piece", "plain", "integer"])
+  print_row(["taps", "dB", "keep", "piece", "plain", "integer", "float"])
   for case in cases {
     Case { transition, attenuation_db, keep_every, piece_size } = case
     filter = tapped.design(Request {
@@ -72,7 +78,16 @@ fn main() {
       streamed(filter, case, signal, edit out)
     })
 
-    if out != expected { panic("the stream and the plain loop disagree") }
+    var floats = List<F64>()
+    float_speed = speed(3, () => {
+      floats.clear()
+      float_streamed(filter, case, float_signal, edit floats)
+    })
+
+    if out != expected or floats.map(x => x.round_half_ceiling()) != expected.map(x => F64(x)) {
+      panic("a stream and the plain loop disagree")
+    }
+
     size = filter.taps.values.size
     print_row([
       "{size}",
@@ -81,6 +96,7 @@ fn main() {
       "{piece_size}",
       plain_speed,
       integer_speed,
+      float_speed,
     ])
   }
 }
