@@ -59,13 +59,13 @@ fn fraction_bits_for(attenuation_db: F64, delay: Size) -> FractionBits {
   steps.log2().ceil().to_int_clamped(14, 30)
 }
 
-// The modified Bessel function of order 0, by its power series.
+// The modified Bessel function of order 0, by its power series. This many terms give full precision
+// up to 30, which is the shape for 280 dB.
 fn bessel_i0(x: F64) -> F64 {
-  var total = 1.0, term = 1.0, k = 1.0
-  while term > total * F64.epsilon() {
-    term *= x * x / (4.0 * k * k)
+  var total = 1.0, term = 1.0
+  for k in 1..=50 {
+    term *= x * x / F64(4 * k * k)
     total += term
-    k += 1.0
   }
 
   total

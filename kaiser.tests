@@ -3,6 +3,7 @@ test "the Bessel function agrees with the published tables" {
   expect bessel_i0(1.0).is_near(1.266065877752, 1e-11)
   expect bessel_i0(5.0).is_near(27.239871823604, 1e-10)
   expect bessel_i0(10.0).is_near(2815.716628466, 1e-7)
+  expect bessel_i0(30.0).is_near(7.81672297823977e11, 0.1)
 }
 
 // This is the low-pass example in Oppenheim and Schafer's Discrete-Time Signal Processing.
