@@ -31,15 +31,30 @@ pub type Filter {
   pub readonly taps: Taps,
   pub readonly measured: Response,
 }
+  claim @measured.attenuation_db >= @request.attenuation_db
+  claim @measured.ripple_db <= @request.ripple_db
+  claim @taps.values.size <= @request.max_taps
 
 // Designs a filter, or says what's wrong with the request or how far the closest design fell short.
 pub fn design(request: Request) -> Filter fails BadRequest | Shortfall {
+  claim if succeeds { identical(result.request, request) }
+  claim if succeeds {
+    identical(result.measured, response.measure(result.taps, request.zones(), request.sample_rate))
+  }
+
   found = search.find(request)
   Filter { request, taps: found.taps, measured: found.measured }
 }
 
 // How many input samples late the signal comes out. It's the same at every frequency.
-pub fn Filter.delay(self) -> Size { @taps.delay }
+pub fn Filter.delay(self) -> Size {
+  claim @taps.values.size == 2 * result + 1
+  claim every offset in 0..=result {
+    @taps.values[result - offset] == @taps.values[result + offset]
+  }
+
+  @taps.delay
+}
 
 // The delay in seconds, if the sample rate is in hertz.
 pub fn Filter.delay_seconds(self) -> F64 { F64(@delay()) / @request.sample_rate }
