@@ -119,7 +119,13 @@ test "a bad request is refused as one" {
 }
 
 test "any numbers give a filter or a refusal that states a miss" (wild: Request, limit: u8) {
-  request = Request { ..wild, max_taps: 1 + Int(limit) }
+  // Wild frequencies are nearly always refused at once, so half of the runs get sound ones.
+  tame = Request {
+    ..asking(:above(100.0), wild.attenuation_db.abs()),
+    ripple_db: wild.ripple_db.abs(),
+  }
+
+  request = Request { ..each(wild, tame), max_taps: 1 + Int(limit) }
   filter = design(request) catch e {
     if e is Shortfall(miss) {
       expect miss.missing_attenuation_db > 0.0 or miss.excess_ripple_db > 0.0
