@@ -1,0 +1,50 @@
+// Designs a filter near the default limit of 65,535 taps, and runs long signals through it.
+
+import random
+import tapped { Count, Filter, Request }
+
+fn plain_output(filter: Filter, signal: [i16], now: Int) -> Int {
+  var total = 1 << (filter.taps.fraction_bits - 1)
+  for age, tap in filter.taps.values {
+    if age <= now { total += Int(tap) * Int(signal[now - age]) }
+  }
+
+  total >> filter.taps.fraction_bits
+}
+
+fn check_stream(filter: Filter, keep_every: Count, signal: [i16]) {
+  var whole = List<i32>(), split = List<i32>(), rng = random.new(keep_every), at = 0
+  var first = filter.stream(keep_every), second = filter.stream(keep_every)
+  first.push(signal, edit whole)
+  while at < signal.size {
+    end = min(at + rng.below(2 << rng.below(16)), signal.size)
+    second.push(signal[at..end], edit split)
+    at = end
+  }
+
+  if whole.size != signal.size.ceil_div(keep_every) { panic("the number of outputs is wrong") }
+  if split != whole { panic("splitting the input changed the output") }
+  for _ in 0..100 {
+    n = rng.below(whole.size)
+    if whole[n] != plain_output(filter, signal, n * keep_every) { panic("an output is wrong") }
+  }
+}
+
+fn main() {
+  filter = tapped.design(Request {
+    sample_rate: 1000.0,
+    pass: :below(1.0),
+    transition: 0.08,
+    attenuation_db: 80.0,
+  })
+
+  if filter.taps.values.size < 60_000 {
+    panic("the filter is shorter than this test meant it to be")
+  }
+
+  var rng = random.new(0)
+  signal = List.filled_by(1_000_000, _ => i16.wrap(rng.next()))
+  check_stream(filter, 1, signal[..70_000])
+  check_stream(filter, 400, signal)
+  Console.print("{filter.taps.values.size} taps gave the plain output")
+}
