@@ -11,3 +11,11 @@
 4. My integer output is what the plain sum of taps times samples gives, rounded once. No input makes it wrap or clip.
 5. Keeping every nth sample gives me exactly samples 0, n, 2n and so on of the full output.
 6. The delay that I'm told is the delay that my signal gets, at every frequency that passes.
+
+## Other rules
+- A gap beside or between pass bands is refused if the transitions leave none of it to be quiet. A gap with one quiet frequency is enough, as in a notch, or a high-pass that only removes a constant offset.
+- A request in which nothing passes, or everything does, is refused.
+- Listed pass bands may be in any order, and are joined where they touch or overlap.
+- A filter always has an odd number of taps, so that its delay is a whole number of samples. An even `max_taps` allows one fewer.
+- A constant input is only as accurate as the rest of its band: within the ripple if it passes, and the attenuation if it doesn't.
+- A float sample that isn't finite spoils only the outputs whose taps cover it.

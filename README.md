@@ -1,2 +1,90 @@
 # tapped
 A Stet package that designs low-pass, high-pass and band filters from stated needs, and applies them to a stream that arrives in pieces of any size.
+
+Add it to a project with `stet add DIR local/tapped`, where DIR is this folder.
+
+```stet
+import local/tapped { Request }
+
+fn main() {
+  // Keep 0 to 40 Hz, and make everything from 50 Hz up at least 60 dB quieter.
+  filter = tapped.design(Request {
+    sample_rate: 1000.0,
+    pass: :below(40.0),
+    transition: 10.0,
+    attenuation_db: 60.0,
+  })
+
+  var stream = filter.stream(keep_every: 10), out = List<i32>()
+  readings = List.filled(1000, i16(500))
+  for piece in readings.chunks(64) { stream.push(piece, edit out) }
+
+  // Prints: 365 taps, 182 samples late, 100 outputs, settling at 500
+  size = filter.taps.values.size
+  Console.print("{size} taps, {filter.delay()} samples late, {out.size} outputs, settling at {out[99]}")
+}
+```
+
+demo/main.stet recovers a sensor's signal from under mains hum. Build it with `stet build demo/main.stet -o tmp/demo`.
+
+## Designing
+| Field of `Request` | Meaning |
+|-|-|
+| `sample_rate` | Samples a second. The other frequencies are in the same unit. |
+| `pass` | `:below(f)`, `:above(f)`, `:between(low, high)`, `:outside(low, high)`, or `:bands(list)` for any number of `Band { low, high }` |
+| `transition` | Everything at least this far from each pass band must be quiet. Halving it doubles the taps and the delay. |
+| `attenuation_db` | How much quieter that must become |
+| `ripple_db` | How far the gain in a pass band may be from 0 dB, either way. The default is 0.1. |
+| `max_taps` | The most taps to try. The default is 65,535. |
+
+`design` proposes taps with a Kaiser window, rounds them to integers, measures the rounded taps, and lengthens the list until it meets the request. That takes a few milliseconds for 1,000 taps, and about a second for 65,000. Other methods can find a shorter list.
+
+The checked frequencies are both edges of every band, an even grid of at least 8 points for each tap, and the tops of the tallest ripples between those points.
+
+`design` fails with a `BadRequest` if the request makes no sense, and with a `Shortfall` if no list met it. That has the missing decibels and the frequencies as fields, and prints like this:
+
+    the closest design, of 101 taps (max_taps is 101), is 38.58 dB too loud at 55.08 and has 0.5798 dB too much ripple at 40
+
+Taps have at most 30 fraction bits. That limits attenuation to about 160 dB for short filters and 130 dB for the longest, whatever `max_taps` is.
+
+A `Filter` has `taps.values` and `taps.fraction_bits`, `taps.weights()`, `measured` (its worst attenuation and ripple, and where), `gain_db(frequency)`, `delay()` in input samples, and `delay_seconds()`.
+
+## Streaming
+`filter.stream(keep_every)` takes i16 samples and gives i32 outputs on the same scale, so overshoot is never clipped. `filter.float_stream(keep_every)` takes and gives F64s, and suits sensors with more than 16 bits. Use one stream for each channel.
+
+| Call | What it does |
+|-|-|
+| `push(piece, edit out)` | Appends every output that the piece completes. Clear `out` once you've used them. |
+| `finish(edit out)` | Ends the signal with silence, and appends the tail: the outputs for one sample fewer than there are taps. |
+| `delay()` | The delay in outputs, which may be a fraction |
+
+A stream starts as if only silence had come before. Output n is about input sample `n * keep_every - filter.delay()`. An integer output is the exact sum, rounded once, with halves going up.
+
+When you lower the rate, whatever is left above half of the new rate folds down, and nothing checks for that. To keep it out of a `:below(f)` band, keep `sample_rate / keep_every` at `2 * f + transition` or more.
+
+## Speed
+Neighboring outputs are worked out side by side in vector lanes, and outputs that aren't kept are never worked out. These are millions of input samples a second on one core of a 2 GHz Xeon with AVX-512, from bench/main.stet. The plain loop is as the compiler vectorizes it.
+
+| Taps | dB | `keep_every` | Piece size | Plain loop | Integers | Floats |
+|-:|-:|-:|-:|-:|-:|-:|
+| 33 | 50 | 1 | 4,096 | 80 | 560 | 200 |
+| 123 | 60 | 1 | 4,096 | 28 | 300 | 90 |
+| 123 | 60 | 1 | 20 | 28 | 110 | 38 |
+| 123 | 60 | 1 | 1 | 28 | 36 | 8 |
+| 123 | 60 | 4 | 4,096 | 110 | 820 | 260 |
+| 1,021 | 80 | 1 | 4,096 | 4.5 | 41 | 14 |
+| 1,021 | 80 | 50 | 4,096 | 210 | 850 | 250 |
+
+## What's proved, and what's tested
+**Checked on every call.** `design` measures each list before it accepts it. It's proved that a filter's `measured` is the measurement of its own taps, that those figures meet the request, and that it has no more than `max_taps` taps. When an integer stream starts, it checks that its taps are small enough that no sum can overflow.
+
+**Proved.**
+- A filter's taps are symmetric around the position that `filter.delay()` reports, which is what gives every frequency that delay.
+- The buffer inside a stream offers the same windows of samples however the input was split, one for every nth sample, each as soon as it's complete.
+
+**Only tested.**
+- That the bands and the measurement are right. Designs are checked by a separate sum at a thousand frequencies, and the measurement by a far finer sweep.
+- That reachable requests are met, and that a refusal states the right shortfall.
+- That the outputs made from those windows match the plain version in plain.tests, for any taps, pieces and `keep_every`, including the loudest possible input. The vector code has no proofs, and keeps its run-time bounds checks.
+- That float output is also identical however the input is split.
+- That tones and clicks come out late by the delay that the filter and the stream report.
