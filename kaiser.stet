@@ -65,6 +65,7 @@ fn bessel_i0(x: F64) -> F64 {
   var total = 1.0, term = 1.0
   for k in 1..=50 {
     term *= x * x / F64(4 * k * k)
+    if total + term == total { break }  // The rest are smaller still.
     total += term
   }
 

@@ -8,3 +8,48 @@ test "the fast transform agrees with the gain at each frequency" (middle: i16, r
     expect gain.is_near(taps.gain(0.5 * F64(i) / F64(grid.size - 1)), 1e-12)
   }
 }
+
+data Complex { re: F64, im: F64 }
+
+// The textbook transform, of all the points at once and with nothing left out.
+fn plain_gains(taps: Taps) -> List<F64> {
+  size = 1 << (16 * taps.values.size - 1).bit_width()
+  var points = List.filled(size, Complex { re: 0.0, im: 0.0 })
+  for offset, weight in taps.weights()[taps.delay..] {
+    points[offset].re = if offset == 0 { weight } else { 2.0 * weight }
+  }
+
+  turns = List.filled_by(size / 2, k => {
+    angle = tau * F64(k) / F64(size)
+    Complex { re: angle.cos(), im: -angle.sin() }
+  })
+
+  var transformed = copy points
+  plain_transform(points, 0, turns, edit transformed)
+  transformed[..size / 2 + 1].map(point => point.re)
+}
+
+fn plain_transform(points: [Complex], first: Size, turns: [Complex], edit out: [Complex]) {
+  if out.size <= 1 {
+    out[0] = points[first]
+    return
+  }
+
+  half = out.size / 2
+  stride = points.size / out.size
+  plain_transform(points, first, turns, edit out[..half])
+  plain_transform(points, first + stride, turns, edit out[half..])
+  for k in 0..half {
+    (even, odd, turn) = (out[k], out[half + k], turns[k * stride])
+    re = odd.re * turn.re - odd.im * turn.im
+    im = odd.re * turn.im + odd.im * turn.re
+    out[k] = Complex { re: even.re + re, im: even.im + im }
+    out[half + k] = Complex { re: even.re - re, im: even.im - im }
+  }
+}
+
+test "the gains are the textbook transform's, to the last bit" {
+  delay = each(0, 1, 2, 3, 4, 7, 8, 15, 16, 31, 32, 63, 64, 100, 300)
+  taps = Taps.mirrored(List.filled_by(delay + 1, i => i32.wrap((i + 1) * 2_654_435_761)), 30)
+  expect gains(taps) == plain_gains(taps)
+}
