@@ -66,3 +66,25 @@ test "every size of batch gives the plain output" {
   pieces = List.filled_by(140, outputs => plain.noise(edit rng, outputs * keep_every))
   expect_plain_output(taps, keep_every, pieces)
 }
+
+test "every number of groups gives the plain output" {
+  var rng = random.new(3)
+  taps = Taps.mirrored(List.filled_by(40, i => i32(900_000 / (1 + i * i * i))), 20)
+  expect_plain_output(taps, 1, List.filled_by(17, groups => plain.noise(edit rng, 32 * groups + 5)))
+}
+
+test "the loudest input for a long list of taps neither wraps nor clips" (seed: u32) {
+  var rng = random.new(seed)
+  bits = rng.between(14, 30)
+  top = 1 << rng.between(8, bits)
+  taps = Taps.mirrored(List.filled_by(rng.between(1, 150), _ => i32(rng.between(-top, top))), bits)
+  keep_every = 1 + rng.below(1 << rng.below(8))
+
+  // Each of the two loudest windows ends at a sample that's kept.
+  size = taps.values.size
+  loudest = taps.values.map(tap => if tap > 0 { i16(-32_768) } else { 32_767 })
+  lead = plain.noise(edit rng, size.round_up(keep_every) - size)
+  signal = [i16(0)] + lead + loudest + lead + loudest.map(sample => ~sample)
+  expect_plain_output(taps, keep_every, [signal])
+  expect_plain_output(taps, keep_every, plain.pieces(edit rng, signal))
+}

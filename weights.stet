@@ -1,76 +1,129 @@
 // Recasts taps so that 16-bit multiplies and 32-bit sums, the fastest that vectors have, give the
 // exact answer.
 //
-// Taps that are too large are split into layers of digits, and each layer is cut into runs that are
-// light enough for their sum to fit. Most filters of 60 dB or less need just one or two runs.
+// Taps that are too large are split into layers of digits. The layers are worked through in steps,
+// each of which adds up to four products to the sum in every lane. The steps are cut into runs that
+// are light enough for those sums to fit, and after each run a sum carries its whole part out.
 
 import ./taps { FractionBits, Taps }
-import ./window { Count }
 
-// No sample is beyond 2^15 in size, so weights whose sizes add up to this keep a sum below 2^31.
-const max_load = 65_535
+// The 32-bit sums in a row, which fills one AVX-512 vector or two AVX2 ones.
+internal const lanes = 16
 
-// Adding a run's sum to the total takes about as long as this many taps do.
-const run_cost = 32
+const taps_per_step = 4
 
-// A tap up to this size stays whole when a layer is split off. That leaves zeros in the next
-// layer's long tails, which cost nothing.
-const small_tap = 1024
+pub type Shift = Int where 0 <= it <= 30
 
-pub type Shift = Int where 0 <= it <= 24
+// Digits of the taps from number `first` on. They count `1 << shift` times.
+internal data Layer { first: Size, digits: List<i16>, shift: Shift }
 
-// Weights for the samples from `first` in a window. They count `1 << shift` times.
-internal data Run { first: Size, weights: List<i16>, shift: Shift }
-  where first % 2 == 0 and weights.size % 2 == 0 and weights.sum(w => Int(w).abs()) <= max_load
+internal fn Layer.end(self) -> Size { @first + @digits.size }
 
-// The runs add up to the taps. Vectors multiply samples in pairs, so the window is one longer than
-// the list of taps, and its oldest sample has no weight.
-internal data Weights { window_size: Count, runs: List<Run>, fraction_bits: FractionBits }
+// The weight of any tap in this layer, which is 0 if it has no digit here.
+internal fn Layer.weight(self, tap: Int) -> i16 { @digits.get(tap - @first) else 0 }
 
-internal fn Weights.of(taps: Taps) -> Weights {
+// A run's load is the sum of the sizes of one lane's weights. No sample is beyond 2^15 in size, so
+// this load keeps a sum within an i32, even with a fraction left over from the run before.
+fn max_load(bits: FractionBits) -> Int { ((1 << 31) - (1 << bits)) >> 15 }
+
+// Splits taps into layers that add up to them, from the highest to the lowest. Only the stretch
+// with the large taps is split, so a higher layer is usually short.
+internal fn layers_of(taps: Taps) -> List<Layer> {
   // This keeps every output within an i32. A design of n taps has a load of about sqrt(n) at most.
-  require taps.values.sum(value => Int(value).abs()) <= max_load << taps.fraction_bits
+  require taps.values.sum(value => Int(value).abs()) <= 65_535 << taps.fraction_bits
 
-  var layer = [0] + taps.values.map(value => Int(value)), runs = List<Run>(), shift: Shift = 0
-  while is_worth_splitting(layer) {
-    decreases 24 - shift
+  largest = max_load(taps.fraction_bits) / taps_per_step
+  var rest = taps.values.map(value => Int(value)), first: Size = 0, shift: Shift = 0
+  var layers = List<Layer>()
+  while rest.find_where(tap => tap.abs() > largest) is some(from) {
+    to = 1 + (rest.find_last_where(tap => tap.abs() > largest) else from)
 
-    low = layer.map(tap => if tap.abs() <= small_tap { tap } else { Int(i8.wrap(tap)) })
-    runs.append(runs_of(low, shift))
-    for i, digit in low { layer[i] = (layer[i] - digit) >> 8 }
-    shift += 8
+    // A layer keeps one fraction bit for rounding. Taps that are still too large then, which takes
+    // a gain in the thousands, are shared among several layers.
+    width = min(8, taps.fraction_bits - 1 - shift)
+    higher = rest[from..to].map(tap => {
+      if width == 0 {
+        tap - tap.clamp(-largest, largest)
+      } else {
+        (tap + (1 << width) / 2) >> width
+      }
+    })
+
+    for i, tap in higher { rest[from + i] -= tap << width }
+    layers.push(Layer { first, digits: rest.map(tap => i16(tap)), shift })
+    (rest, first, shift) = (higher, first + from, shift + width)
   }
 
-  runs.append(runs_of(layer, shift))
-  Weights { window_size: layer.size, runs, fraction_bits: taps.fraction_bits }
+  layers.push(Layer { first, digits: rest.map(tap => i16(tap)), shift })
+  layers.reverse()
+  layers
 }
 
-// True if a tap doesn't fit in an i16, or if the layer's runs would cost more than another layer.
-fn is_worth_splitting(layer: [Int]) -> Bool {
-  layer.any(tap => tap.abs() > i16.max_value())
-    or layer.sum(tap => tap.abs()) > max_load * (2 + layer.size / run_cost)
+// Two weights for two neighboring samples. They're packed so that one load can repeat them in every
+// lane.
+internal type Pair = u32
+
+internal fn pair(first: i16, second: i16) -> Pair {
+  u32(u16.wrap(first)) | u32(u16.wrap(second)) << 16
 }
 
-// Cuts a layer into runs between its pairs, and leaves out the zeros at each run's ends.
-fn runs_of(layer: [Int], shift: Shift) -> List<Run> {
-  var runs = List<Run>(), first = 0, end = 0, load = 0
-  for at in 0..layer.size by 2 {
-    pair_load = layer[at].abs() + layer[at + 1].abs()
-    if pair_load == 0 { continue }
-    if load + pair_load > max_load {
-      runs.push(run_of(layer, first, end, shift))
-      load = 0
+// One instruction does this in every lane. It never really wraps, given the limit on a run's load.
+internal inline fn add_products(sum: i32, weights: Pair, first: i16, second: i16) -> i32 {
+  sum +% (i32(first) * i32(i16.wrap(weights)) +% i32(second) * i32(i16.wrap(weights >> 16)))
+}
+
+// The steps from `first` up to `end`, whose weights have this many fraction bits.
+internal data Run { first: Size, end: Size, fraction_bits: FractionBits }
+
+// A step weighs the samples from its offset in a window. It has a first pair for each of `width`
+// lanes, and then a second one for each. No run has fewer fraction bits than the one before.
+internal data Steps<width> {
+  offsets: List<Size>,
+  weights: List<[[Pair; width]; 2]>,
+  runs: List<Run>,
+} where offsets.size == weights.size and runs.size >= 1
+
+// `offsets_in` gives the steps that cover a layer, and `tap_of` says where a step's pair in a lane
+// begins in the taps, counting from the step's offset.
+internal fn Steps.of(
+  taps: Taps,
+  offsets_in: fn(Layer) -> List<Size>,
+  tap_of: fn(Int, Int) -> Int,
+) -> Steps<width> {
+  var offsets = List<Size>(), weights = List<[[Pair; width]; 2]>(), runs = List<Run>()
+  for layer in layers_of(taps) {
+    fraction_bits = FractionBits(taps.fraction_bits - layer.shift)
+    var first = offsets.size, loads = [0; width]
+    for offset in offsets_in(layer) {
+      var step = [[Pair(0); width]; 2], added = [0; width]
+      for half in 0..2 {
+        for lane in 0..width {
+          tap = offset + tap_of(half, lane)
+          step[half][lane] = pair(layer.weight(tap), layer.weight(tap + 1))
+          added[lane] += Int(layer.weight(tap)).abs() + Int(layer.weight(tap + 1)).abs()
+        }
+      }
+
+      if added.all(load => load == 0) { continue }
+      for lane in 0..width { loads[lane] += added[lane] }
+      if loads.any(load => load > max_load(fraction_bits)) {
+        runs.push(Run { first, end: offsets.size, fraction_bits })
+        (first, loads) = (offsets.size, copy added)
+      }
+
+      offsets.push(offset)
+      weights.push(step)
     }
 
-    if load == 0 { first = at }
-    end = at + 2
-    load += pair_load
+    runs.push(Run { first, end: offsets.size, fraction_bits })
   }
 
-  if load > 0 { runs.push(run_of(layer, first, end, shift)) }
-  runs
+  offsets.shrink_to_fit()
+  weights.shrink_to_fit()
+  Steps { offsets, weights, runs }
 }
 
-fn run_of(layer: [Int], first: Size, end: Size, shift: Shift) -> Run {
-  Run { first, weights: layer[first..end].map(tap => i16(tap)), shift }
+// What's left of a sum once its whole part is carried out, in the units of the next run.
+internal inline fn fraction_of(sum: i32, bits: FractionBits, next_bits: FractionBits) -> i32 {
+  (sum & ((i32(1) << bits) - 1)) <<% ((next_bits - bits) & 31)
 }

@@ -6,50 +6,63 @@ pub type Count = Size where it >= 1
 
 spec data Total { value: Int }
 
+// Any piece up to this size fits in the buffer that a stream starts with.
+const usual_piece = 1024
+
 // Window number n is the `size` samples from position `n * step` of the stream. The stream begins
 // with enough silence that the first window ends at the first real sample.
 internal type Windows<T: Plain> {
   pub readonly size: Count,
   pub readonly step: Count,
-  kept: List<T>,
-  // Where the next window begins in `kept`. It's past the end while samples are being skipped.
+  // The latest samples are in `buffer[..end]`. At least `overrun` stale ones follow them, so that
+  // vector code can read past the end.
+  buffer: List<T>,
+  end: Size,
+  overrun: Size,
+  silence: T,
+  // Where the next window begins in the buffer. It's past `end` while samples are being skipped.
   start: Int,
   stream: ProofOnly<List<T>>,
   used: ProofOnly<Total>,
 }
-  claim @kept.size <= @stream.size and identical(@kept[..], @stream[@stream.size - @kept.size..])
-  claim @start >= 0 and @stream.size - @kept.size + @start == @used.value * @step
+  claim @end + @overrun <= @buffer.size
+  claim @end <= @stream.size and identical(@buffer[..@end], @stream[@stream.size - @end..])
+  claim @start >= 0 and @stream.size - @end + @start == @used.value * @step
 
-internal fn Windows.new(size: Count, step: Count, silence: T) -> Windows<T> {
+internal fn Windows.new(size: Count, step: Count, silence: T, overrun: Size = 0) -> Windows<T> {
   claim result.size == size and result.step == step and result.used.value == 0
   claim result.stream.size == size - 1 and every x in result.stream { identical(x, silence) }
 
-  kept = List.filled(size - 1, silence)
   Windows {
     size,
     step,
-    stream: proof_only(kept),
-    kept,
+    buffer: List.filled(size - 1 + usual_piece + overrun, silence),
+    end: size - 1,
+    overrun,
+    silence,
     start: 0,
+    stream: proof_only(List.filled(size - 1, silence)),
     used: proof_only(Total { value: 0 }),
   }
 }
 
 // How many samples to add at a time, so that they and their outputs stay in the processor's cache.
-internal fn Windows.part_size(self) -> Count { 512 * min(@step, 16) }
+internal fn Windows.part_size(self) -> Count { usual_piece * min(@step, 8) }
 
 internal fn Windows.add(edit self, piece: [T]) {
   claim identical(@stream, old @stream + piece) and @used == old @used
   claim @size == old @size and @step == old @step
 
-  // Waiting until half of the list is spent keeps a tiny piece from moving a whole window.
-  spent = min(@start, @kept.size)
-  if spent >= @kept.size - spent {
-    @kept.remove_range(0, spent)
-    @start -= spent
+  // Waiting until the buffer is full keeps a tiny piece from moving a whole window.
+  if @end + piece.size + @overrun > @buffer.size {
+    spent = min(@start, @end)
+    if spent > 0 { @buffer.copy_items(spent, 0, @end - spent) }
+    (@start, @end) = (@start - spent, @end - spent)
+    @buffer.grow_to(@end + piece.size + @overrun, @silence)
   }
 
-  @kept.extend(piece)
+  @buffer[@end..@end + piece.size].copy_from(piece)
+  @end += piece.size
   @stream = proof_only(@stream + piece)
 }
 
@@ -58,16 +71,17 @@ internal fn Windows.ready(self) -> Size {
   claim if result > 0 { (@used.value + result - 1) * @step + @size <= @stream.size }
   claim (@used.value + result) * @step + @size > @stream.size
 
-  spare = @kept.size - @size - @start
+  spare = @end - @size - @start
   if spare < 0 { 0 } else { spare / @step + 1 }
 }
 
-// The samples from the start of the next window on.
+// The samples from the start of the next window on, and then the stale ones.
 internal fn Windows.upcoming(self) -> [T] {
   require @ready() > 0
-  claim identical(result, @stream[@used.value * @step..])
+  spec known = @stream[@used.value * @step..]
+  claim result.size >= known.size + @overrun and identical(result[..known.size], known)
 
-  @kept[@start..]
+  @buffer[@start..]
 }
 
 // Marks this many windows as used.
