@@ -3,6 +3,7 @@
 // Every output adds its products in the same order, oldest first, so where the input was split
 // makes no difference to its rounding.
 
+import ./float_adjacent { FloatAdjacent }
 import ./planes { Planes }
 import ./taps { Taps }
 import ./window { Count, Windows }
@@ -22,6 +23,7 @@ pub type FloatStream {
   weights: List<F64>,
   planes: Planes<F64, 1>,
   taps_delay: Size,
+  adjacent: FloatAdjacent?,
 }
 
 internal fn FloatStream.new(taps: Taps, keep_every: Count) -> FloatStream {
@@ -29,12 +31,18 @@ internal fn FloatStream.new(taps: Taps, keep_every: Count) -> FloatStream {
   windows = Windows<F64>.new(weights.size, keep_every, 0.0)
   max_outputs = windows.part_size().ceil_div(keep_every).round_up(lanes)
   planes = Planes<F64, 1>.new(weights.size, keep_every, max_outputs, 0.0)
-  FloatStream { windows, weights, planes, taps_delay: taps.delay }
+  adjacent = if keep_every == 1 { FloatAdjacent.new(weights) } else { none }
+  FloatStream { windows, weights, planes, taps_delay: taps.delay, adjacent }
 }
 
 // Filters the next piece of the signal, and appends the outputs that it completes to `out`. A
 // sample that isn't finite spoils only the outputs whose taps cover it.
 pub fn FloatStream.push(edit self, piece: [F64], edit out: List<F64>) {
+  if edit @adjacent is some(method) {
+    method.push(piece, edit out)
+    return
+  }
+
   for part in piece.chunks(@windows.part_size()) {
     @windows.add(part)
     count = @windows.ready()

@@ -45,3 +45,35 @@ test "a sample that isn't a number spoils only the outputs that cover it" {
     expect value.is_nan() == (40 <= n <= 42)
   }
 }
+
+fn expect_plain_bits(taps: Taps, keep_every: Count, pieces: [List<F64>]) {
+  expect streamed(taps, keep_every, pieces).map(value => value.bits())
+    == plain.convolve_floats(taps.weights(), pieces.flatten(), keep_every)
+      .map(value => value.bits())
+}
+
+test "any samples give the plain output, to the last bit" (seed: u32) {
+  var rng = random.new(seed)
+  taps = plain.any_taps(edit rng)
+  keep_every = 1 + rng.below(1 << rng.below(9))
+  odd_ones = [F64.nan(), F64.infinity(), -F64.infinity(), F64.max_value(), -5e-324, -0.0]
+  scale = if rng.chance(0.2) { 1e-323 } else { 1.0 }
+  signal = List.filled_by(rng.below(1200), _ => {
+    if rng.chance(0.004) { odd_ones[rng.below(odd_ones.size)] } else { scale * rng.normal() }
+  })
+
+  expect_plain_bits(taps, keep_every, plain.pieces(edit rng, signal))
+}
+
+test "lists of taps of every length give the plain output, to the last bit" {
+  var rng = random.new(4)
+  delay = each(0..=70)
+  taps = Taps.mirrored(List.filled_by(delay + 1, _ => i32.wrap(rng.next())), 30)
+  var signal = List.filled_by(400, _ => rng.normal())
+  signal[200] = F64.nan()
+  expect_plain_bits(taps, each(1, 2), [
+    signal[..70].list(),
+    signal[70..75].list(),
+    signal[75..].list(),
+  ])
+}

@@ -51,3 +51,16 @@ pub fn pieces<T: Copy>(edit rng: random.Rng, signal: [T]) -> List<List<T>> {
 
   cut
 }
+
+// Every nth output for floats, including the tail. Each adds up its products oldest first, with one
+// rounding for each.
+pub fn convolve_floats(weights: [F64], signal: [F64], n: Int) -> List<F64> {
+  List.filled_by((signal.size + weights.size - 1).ceil_div(n), output => {
+    var total = 0.0
+    for age in reverse 0..weights.size {
+      total = (signal.get(output * n - age) else 0.0).mul_add(weights[age], total)
+    }
+
+    total
+  })
+}
