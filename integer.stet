@@ -1,30 +1,47 @@
 // Filters a stream of 16-bit samples, exactly.
 
-import ./adjacent { Adjacent }
+import ./adjacent { Adjacent, group_size }
+import ./distant { Distant }
 import ./spaced { Fours, Single }
 import ./taps { Taps }
 import ./weights { lanes }
 import ./window { Count, Windows }
 
+// From this many samples apart, outputs are distant.
+const distant_spacing = 48
+
+// Distant outputs are worked out side by side if their windows overlap this many times.
+const least_overlap = 8
+
+// The ways to work out a stream's outputs, from the one for the most at a time to the fewest. They
+// all give the same answers.
+type Method =
+  | adjacent(Adjacent, Fours, Single)
+  | close(Fours, Single)
+  | distant(Distant)
+  | apart(Single)
+
 // One signal on its way through a filter.
-pub type Stream {
-  windows: Windows<i16>,
-  single: Single,
-  fours: Fours?,
-  adjacent: Adjacent?,
-  taps_delay: Size,
-}
+pub type Stream { windows: Windows<i16>, method: Method, taps_delay: Size }
 
 internal fn Stream.new(taps: Taps, keep_every: Count) -> Stream {
-  is_close = keep_every < 48
-  overrun = adjacent.overrun + if is_close { lanes * keep_every } else { 0 }
-  Stream {
-    windows: Windows<i16>.new(taps.values.size, keep_every, 0, overrun),
-    single: Single.new(taps),
-    fours: if is_close { Fours.new(taps, keep_every) } else { none },
-    adjacent: if keep_every == 1 { Adjacent.new(taps) } else { none },
-    taps_delay: taps.delay,
+  method: Method = if keep_every == 1 {
+    :adjacent(Adjacent.new(taps), Fours.new(taps, 1), Single.new(taps))
+  } else if keep_every < distant_spacing {
+    :close(Fours.new(taps, keep_every), Single.new(taps))
+  } else if taps.values.size >= least_overlap * keep_every {
+    :distant(Distant.new(taps, keep_every))
+  } else {
+    :apart(Single.new(taps))
   }
+
+  (size, overrun) = match method {
+    :distant(distant) => (distant.window_size, 0)
+    :close(_, _) => (taps.values.size, lanes * keep_every + 64)
+    else => (taps.values.size, adjacent.overrun)
+  }
+
+  Stream { windows: Windows<i16>.new(size, keep_every, 0, overrun), method, taps_delay: taps.delay }
 }
 
 // Filters the next piece of the signal, and appends the outputs that it completes to `out`.
@@ -39,14 +56,19 @@ pub fn Stream.push(edit self, piece: [i16], edit out: List<i32>) {
 
     samples = @windows.upcoming()
     done = out.size
-    if count > 32 and @adjacent is some(method) {
-      out.grow_by(count.round_up(adjacent.group_size), 0)
-      method.filter(samples, edit out[done..])
-    } else if count > 2 and @fours is some(method) {
-      out.grow_by(count.round_up(lanes), 0)
-      method.filter(samples, edit out[done..])
-    } else {
-      for n in 0..count { out.push(@single.output(samples[n * @windows.step..])) }
+    match edit @method {
+      :adjacent(method, _, _) if count > group_size => {
+        out.grow_by(count.round_up(group_size), 0)
+        method.filter(samples, edit out[done..])
+      }
+      :adjacent(_, method, _) | :close(method, _) if count > 2 => {
+        out.grow_by(count.round_up(lanes), 0)
+        method.filter(samples, edit out[done..])
+      }
+      :adjacent(_, _, method) | :close(_, method) | :apart(method) => {
+        for n in 0..count { out.push(method.output(samples[n * @windows.step..])) }
+      }
+      :distant(method) => method.filter(samples, count, edit out)
     }
 
     out.truncate(done + count)

@@ -88,3 +88,10 @@ test "the loudest input for a long list of taps neither wraps nor clips" (seed: 
   expect_plain_output(taps, keep_every, [signal])
   expect_plain_output(taps, keep_every, plain.pieces(edit rng, signal))
 }
+
+test "the methods on both sides of each choice give the plain output" {
+  var rng = random.new(4)
+  taps = Taps.mirrored(List.filled_by(200, i => i32(2_000_000 / (1 + i * i) - 900 * (i % 3))), 22)
+  keep_every = each(distant_spacing - 1, distant_spacing, 49, 50)
+  expect_plain_output(taps, keep_every, plain.pieces(edit rng, plain.noise(edit rng, 2500)))
+}
