@@ -1,10 +1,8 @@
 // Filters a stream of 16-bit samples, exactly.
 
-import ./adjacent { Adjacent, group_size }
 import ./distant { Distant }
-import ./spaced { Fours, Single }
+import ./rows { Eights, Fours, Single }
 import ./taps { Taps }
-import ./weights { lanes }
 import ./window { Count, Windows }
 
 // From this many samples apart, outputs are distant.
@@ -15,18 +13,14 @@ const least_overlap = 8
 
 // The ways to work out a stream's outputs, from the one for the most at a time to the fewest. They
 // all give the same answers.
-type Method =
-  | adjacent(Adjacent, Fours, Single)
-  | close(Fours, Single)
-  | distant(Distant)
-  | apart(Single)
+type Method = adjacent(Eights, Single) | close(Fours, Single) | distant(Distant) | apart(Single)
 
 // One signal on its way through a filter.
 pub type Stream { windows: Windows<i16>, method: Method, taps_delay: Size }
 
 internal fn Stream.new(taps: Taps, keep_every: Count) -> Stream {
   method: Method = if keep_every == 1 {
-    :adjacent(Adjacent.new(taps), Fours.new(taps, 1), Single.new(taps))
+    :adjacent(Eights.new(taps), Single.new(taps))
   } else if keep_every < distant_spacing {
     :close(Fours.new(taps, keep_every), Single.new(taps))
   } else if taps.values.size >= least_overlap * keep_every {
@@ -37,8 +31,8 @@ internal fn Stream.new(taps: Taps, keep_every: Count) -> Stream {
 
   (size, overrun) = match method {
     :distant(distant) => (distant.window_size, 0)
-    :close(_, _) => (taps.values.size, lanes * keep_every + 64)
-    else => (taps.values.size, adjacent.overrun)
+    :close(_, _) => (taps.values.size, rows.overrun(keep_every))
+    :adjacent(_, _) | :apart(_) => (taps.values.size, rows.overrun(1))
   }
 
   Stream { windows: Windows<i16>.new(size, keep_every, 0, overrun), method, taps_delay: taps.delay }
@@ -55,23 +49,14 @@ pub fn Stream.push(edit self, piece: [i16], edit out: List<i32>) {
     if count == 0 { continue }
 
     samples = @windows.upcoming()
-    done = out.size
     match edit @method {
-      :adjacent(method, _, _) if count > group_size => {
-        out.grow_by(count.round_up(group_size), 0)
-        method.filter(samples, edit out[done..])
-      }
-      :adjacent(_, method, _) | :close(method, _) if count > 2 => {
-        out.grow_by(count.round_up(lanes), 0)
-        method.filter(samples, edit out[done..])
-      }
-      :adjacent(_, _, method) | :close(_, method) | :apart(method) => {
-        for n in 0..count { out.push(method.output(samples[n * @windows.step..])) }
-      }
-      :distant(method) => method.filter(samples, count, edit out)
+      :adjacent(eights, _) if count > 2 => eights.filter(samples, count, edit out)
+      :close(fours, _) if count > 2 => fours.filter(samples, count, edit out)
+      :adjacent(_, single) | :close(_, single) | :apart(single) =>
+        single.filter(samples, @windows.step, count, edit out)
+      :distant(distant) => distant.filter(samples, count, edit out)
     }
 
-    out.truncate(done + count)
     @windows.advance(count)
   }
 }

@@ -67,10 +67,10 @@ test "every size of batch gives the plain output" {
   expect_plain_output(taps, keep_every, pieces)
 }
 
-test "every number of groups gives the plain output" {
+test "every number of rows gives the plain output" {
   var rng = random.new(3)
   taps = Taps.mirrored(List.filled_by(40, i => i32(900_000 / (1 + i * i * i))), 20)
-  expect_plain_output(taps, 1, List.filled_by(17, groups => plain.noise(edit rng, 32 * groups + 5)))
+  expect_plain_output(taps, 1, List.filled_by(19, n => plain.noise(edit rng, 16 * n + 5)))
 }
 
 test "the loudest input for a long list of taps neither wraps nor clips" (seed: u32) {

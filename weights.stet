@@ -6,6 +6,7 @@
 // are light enough for those sums to fit, and after each run a sum carries its whole part out.
 
 import ./taps { FractionBits, Taps }
+import ./window { Count }
 
 // The 32-bit sums in a row, which fills one AVX-512 vector or two AVX2 ones.
 internal const lanes = 16
@@ -75,37 +76,35 @@ internal inline fn add_products(sum: i32, weights: Pair, first: i16, second: i16
 // The steps from `first` up to `end`, whose weights have this many fraction bits.
 internal data Run { first: Size, end: Size, fraction_bits: FractionBits }
 
-// A step weighs the samples from its offset in a window. It has a first pair for each of `width`
-// lanes, and then a second one for each. No run has fewer fraction bits than the one before.
-internal data Steps<width> {
-  offsets: List<Size>,
-  weights: List<[[Pair; width]; 2]>,
-  runs: List<Run>,
-} where offsets.size == weights.size and runs.size >= 1
+// A step weighs the samples from its offset in a row's first window. It has two halves, each with a
+// pair of weights for every lane. No run has fewer fraction bits than the one before.
+internal data Steps { offsets: List<Size>, weights: List<[[Pair; lanes]; 2]>, runs: List<Run> }
+  where offsets.size == weights.size and runs.size >= 1
 
-// `offsets_in` gives the steps that cover a layer, and `tap_of` says where a step's pair in a lane
-// begins in the taps, counting from the step's offset.
-internal fn Steps.of(
-  taps: Taps,
-  offsets_in: fn(Layer) -> List<Size>,
-  tap_of: fn(Int, Int) -> Int,
-) -> Steps<width> {
-  var offsets = List<Size>(), weights = List<[[Pair; width]; 2]>(), runs = List<Run>()
+// The steps for a row of `across` outputs that are `spacing` samples apart. Each half of a step has
+// a pair of samples for each of an output's lanes, and the second half is `gap` samples further on.
+internal fn Steps.of(taps: Taps, across: Count, spacing: Count, gap: Count) -> Steps {
+  share = lanes / across
+  var offsets = List<Size>(), weights = List<[[Pair; lanes]; 2]>(), runs = List<Run>()
   for layer in layers_of(taps) {
     fraction_bits = FractionBits(taps.fraction_bits - layer.shift)
-    var first = offsets.size, loads = [0; width]
-    for offset in offsets_in(layer) {
-      var step = [[Pair(0); width]; 2], added = [0; width]
+    var first = offsets.size, loads = [0; lanes]
+    for position in 0..(layer.digits.size + (across - 1) * spacing).ceil_div(2 * share) {
+      // The samples in every second gap belong to second halves.
+      if 2 * share * position / gap % 2 == 1 { continue }
+
+      offset = layer.first + 2 * share * position
+      var step = [[Pair(0); lanes]; 2], added = [0; lanes]
       for half in 0..2 {
-        for lane in 0..width {
-          tap = offset + tap_of(half, lane)
+        for lane in 0..lanes {
+          tap = offset + half * gap + lane % share * 2 - lane / share * spacing
           step[half][lane] = pair(layer.weight(tap), layer.weight(tap + 1))
           added[lane] += Int(layer.weight(tap)).abs() + Int(layer.weight(tap + 1)).abs()
         }
       }
 
       if added.all(load => load == 0) { continue }
-      for lane in 0..width { loads[lane] += added[lane] }
+      for lane in 0..lanes { loads[lane] += added[lane] }
       if loads.any(load => load > max_load(fraction_bits)) {
         runs.push(Run { first, end: offsets.size, fraction_bits })
         (first, loads) = (offsets.size, copy added)
@@ -121,9 +120,4 @@ internal fn Steps.of(
   offsets.shrink_to_fit()
   weights.shrink_to_fit()
   Steps { offsets, weights, runs }
-}
-
-// What's left of a sum once its whole part is carried out, in the units of the next run.
-internal inline fn fraction_of(sum: i32, bits: FractionBits, next_bits: FractionBits) -> i32 {
-  (sum & ((i32(1) << bits) - 1)) <<% ((next_bits - bits) & 31)
 }

@@ -7,32 +7,31 @@ fn rebuilt(taps: Taps) -> List<Int> {
   totals
 }
 
-// Steps of four taps in a row, in one lane.
-fn steps_of(taps: Taps) -> Steps<1> {
-  Steps<1>.of(
-    taps,
-    layer => List.filled_by(layer.digits.size.ceil_div(4), i => Size(layer.first + 4 * i)),
-    (half, _) => 2 * half,
-  )
-}
-
+// Each output of a row gets every tap once, and no lane's sum can overflow.
 fn expect_steps_add_up(taps: Taps) {
-  steps = steps_of(taps)
-  var totals = List.filled(taps.values.size + 3, 0)
+  (across, spacing, gap) = each((8, 1, 8), (4, 3, 8), (1, 1, 32))
+  steps = Steps.of(taps, across, spacing, gap)
+  share = lanes / across
+  var totals = List.filled(across, List.filled(taps.values.size + 99, 0))
   for run in steps.runs {
-    var load = 0
-    for step in run.first..run.end {
-      for i in 0..4 {
-        weight = Int(i16.wrap(steps.weights[step][i / 2][0] >> (i % 2 * 16)))
-        totals[steps.offsets[step] + i] += weight << (taps.fraction_bits - run.fraction_bits)
-        load += weight.abs()
+    for lane in 0..lanes {
+      var load = 0
+      for step in run.first..run.end {
+        for i in 0..4 {
+          weight = Int(i16.wrap(steps.weights[step][i / 2][lane] >> (i % 2 * 16)))
+          sample = steps.offsets[step] + i / 2 * gap + lane % share * 2 + i % 2
+          totals[lane / share][sample] += weight << (taps.fraction_bits - run.fraction_bits)
+          load += weight.abs()
+        }
       }
-    }
 
-    expect 32_768 * load + (1 << run.fraction_bits) - 1 <= i32.max_value()
+      expect 32_768 * load + (1 << run.fraction_bits) - 1 <= i32.max_value()
+    }
   }
 
-  expect totals == taps.values.map(value => Int(value)) + [0, 0, 0]
+  for n, row in totals {
+    expect row == List.filled_by(row.size, i => Int(taps.values.get(i - n * spacing) else 0))
+  }
 }
 
 test "the layers and the runs add up to the taps" (middle: i32, rest: List<i32>, narrowing: u8) {
@@ -55,8 +54,10 @@ test "the runs add up to the largest tap that its fraction bits allow" {
 }
 
 test "a run ends just before its sum could overflow" {
-  expect steps_of(Taps.mirrored([13_107, -13_107, 13_107], 15)).runs.size == 1
-  expect steps_of(Taps.mirrored([13_108, -13_107, 13_107], 15)).runs.size == 2
+  // All five of the taps that aren't 0 fall to one lane.
+  extra = each(i32(0), 1)
+  half = List.filled_by(65, i => if i % 32 == 0 { 13_107 + extra * i32(Int(i == 0)) } else { 0 })
+  expect Steps.of(Taps.mirrored(half, 15), 1, 1, 32).runs.size == 1 + extra
 }
 
 test "only the large taps are in a second layer" {
