@@ -77,3 +77,17 @@ test "lists of taps of every length give the plain output, to the last bit" {
     signal[75..].list(),
   ])
 }
+
+test "one or two samples at a time give the plain output, to the last bit" {
+  var rng = random.new(5)
+  taps = Taps.mirrored(List.filled_by(each(1, 4, 17, 33, 60), _ => i32.wrap(rng.next())), 30)
+  var pieces = List.filled_by(400, _ => List.filled_by(rng.between(1, 2), _ => rng.normal()))
+  pieces[100] = [F64.nan(), 1.0, 2.0]
+  expect_plain_bits(taps, each(1, 2, 3, 20), pieces)
+}
+
+test "what's already in the output list stays" {
+  var stream = FloatStream.new(Taps.mirrored([0, 1], 1), each(1, 2, 50)), out: List<F64> = [7.0]
+  stream.push([10.0], edit out)
+  expect out == [7.0, 5.0]
+}

@@ -57,6 +57,9 @@ internal fn FloatAdjacent.push(edit self, piece: [F64], edit out: List<F64>) {
       blocks = min(left / block_size, blocks_per_move - @column / lanes)
       @whole_blocks(piece[at..][..blocks * block_size], edit out)
       at += blocks * block_size
+    } else if piece.size <= 2 and @weights.size - @settled <= lanes {
+      out.push(@one_sample(piece[at]))
+      at += 1
     } else {
       count = min(left, block_size - @filled)
       @part_of_block(piece[at..][..count], edit out)
@@ -104,11 +107,33 @@ simd fn FloatAdjacent.part_of_block(edit self, samples: [F64], edit out: List<F6
   // The outputs from `filled` on come from stale samples, and mean nothing.
   @add_groups(settled, @weights.size, edit sums)
   out.extend(in_order(sums)[@filled..filled])
-  if filled < block_size {
-    (@filled, @settled) = (filled, settled)
-  } else {
-    (@filled, @settled, @column) = (0, 0, @column + lanes)
+  @settled = settled
+  @advance(samples.size)
+}
+
+// Finishes one output by itself, which is quicker than the whole block if few taps are left. This
+// has no lanes, but `simd` lets it use the processor's fused multiply-add.
+simd fn FloatAdjacent.one_sample(edit self, sample: F64) -> F64 {
+  (lane, row, room) = (@filled / lanes, @filled % lanes, @room())
+  @samples[@filled] = sample
+  @planes[row * room + @column + @weights.size + lane] = sample
+
+  var sum = if @settled > 0 { @sums[row][lane] } else { 0.0 }
+  for group in @settled..@weights.size {
+    for i in 0..lanes {
+      if group == 0 and i < @unused { continue }
+      at = (row + i + 1) % lanes * room + @column + group + lane + (row + i + 1) / lanes
+      sum = @planes[at].mul_add(@weights[group][i], sum)
+    }
   }
+
+  @advance(1)
+  sum
+}
+
+inline fn FloatAdjacent.advance(edit self, count: Size) {
+  @filled += count
+  if @filled == block_size { (@filled, @settled, @column) = (0, 0, @column + lanes) }
 }
 
 // Puts a block's samples in the planes, after the older ones from `column` on.

@@ -106,54 +106,69 @@ simd fn add_samples<rows>(
     for lane in 0..lanes { sums[row][lane] = stage.sums[row][lane] }
   }
 
-  // The piece has the sample for a phase of this period at `origin + phase`.
-  var origin = -first_phase
-  for number in 0..=passed.size {
-    (from, to) = (max(-origin, period.first), min(piece.size - origin, period.size))
-    if from < period.start and from < to {
-      add_phases<rows>(
-        piece[origin + from..origin + min(to, period.start)],
-        stage.weights[(from - period.first) * rows..],
-        edit sums,
-      )
+  // The piece begins partway through one period, and ends partway through another.
+  head = min(piece.size, period.size - first_phase)
+  add_period<rows>(stage, period, first_phase, piece[..head], edit sums)
+  for number in 0..passed.size {
+    if number > 0 {
+      add_period<rows>(stage, period, 0, piece[head..].chunk(number - 1, period.size), edit sums)
     }
 
-    if period.start < to {
-      // Weights of 0 don't keep a lane clear, since a sample may not be finite.
-      if from <= period.start {
-        for lane in 0..lanes {
-          sums[0][lane] = if lane < stage.starting_lanes { 0.0 } else { sums[0][lane] }
-        }
-      }
+    move_up<rows>(edit passed[number], edit sums)
+  }
 
-      rest = max(from, period.start)
-      add_phases<rows>(
-        piece[origin + rest..origin + to],
-        stage.weights[(rest - period.first) * rows..],
-        edit sums,
-      )
-    }
-
-    if number == passed.size { break }
-    (entering, before) = (passed[number], sums)
-    passed[number] = before[rows - 1][lanes - 1]
-    for row in 0..rows {
-      for lane in 0..lanes {
-        sums[row][lane] = if lane > 0 {
-          before[row][lane - 1]
-        } else if row > 0 {
-          before[row - 1][lanes - 1]
-        } else {
-          entering
-        }
-      }
-    }
-
-    origin += period.size
+  if passed.size > 0 {
+    add_period<rows>(stage, period, 0, piece[head + (passed.size - 1) * period.size..], edit sums)
   }
 
   for row in 0..rows {
     for lane in 0..lanes { stage.sums[row][lane] = sums[row][lane] }
+  }
+}
+
+// Adds samples that are all in one period, from a phase on.
+inline fn add_period<rows>(
+  stage: Stage,
+  period: Period,
+  phase: Size,
+  samples: [F64],
+  edit sums: [Row; rows],
+) {
+  // These are the samples before the newest output's window, and those in it.
+  (early, late) = (
+    samples.first_items(max(period.start - phase, 0)),
+    samples.last_items(max(phase + samples.size - period.start, 0)),
+  )
+  if period.first == 0 {
+    add_phases<rows>(early, stage.weights[phase * rows..], edit sums)
+  }
+
+  if late.is_empty() { return }
+
+  // Weights of 0 don't keep a lane clear, since a sample may not be finite.
+  if phase <= period.start {
+    for lane in 0..lanes {
+      sums[0][lane] = if lane < stage.starting_lanes { 0.0 } else { sums[0][lane] }
+    }
+  }
+
+  add_phases<rows>(late, stage.weights[(phase + early.size - period.first) * rows..], edit sums)
+}
+
+// Moves each sum up a lane. `passed` goes into the first lane, and gets what was in the last.
+inline fn move_up<rows>(edit passed: F64, edit sums: [Row; rows]) {
+  (entering, before) = (passed, sums)
+  passed = before[rows - 1][lanes - 1]
+  for row in 0..rows {
+    for lane in 0..lanes {
+      sums[row][lane] = if lane > 0 {
+        before[row][lane - 1]
+      } else if row > 0 {
+        before[row - 1][lanes - 1]
+      } else {
+        entering
+      }
+    }
   }
 }
 
