@@ -54,10 +54,12 @@ internal fn Distant.new(taps: Taps, spacing: Count) -> Distant {
   stretches = List.filled_by(window_size.ceil_div(max_stretch), number => {
     first = number * max_stretch
     size = min(window_size - first, max_stretch)
-    stretch_of(first, size, List.filled_by(under_way, ahead => List.filled_by(size, i => {
-      age = window_size - 1 - (first + i)
-      if age < spacing { Int(taps.values.get(ahead * spacing + age) else 0) } else { 0 }
-    })))
+    columns = List.filled_by(under_way * size, i => {
+      age = window_size - 1 - (first + i % size)
+      if age < spacing { taps.values.get(i / size * spacing + age) else 0 } else { 0 }
+    })
+
+    Stretch.new(first, size, columns)
   })
 
   rows = stretches.map(stretch => stretch.panels.sum(panel => panel.rows)).max() else 0
@@ -71,52 +73,55 @@ internal fn Distant.new(taps: Taps, spacing: Count) -> Distant {
   }
 }
 
-// `columns` has each output's weights for the stretch's samples.
-fn stretch_of(first: Size, size: Size, take columns: List<List<Int>>) -> Stretch {
-  var rest = columns, ahead: Size = 0, shift: Shift = 0
-  var digits = List<List<Int>>(), bands = List<Band>()
-  loop {
-    from = rest.find_where(is_heavy) else 0
-    to = 1 + (rest.find_last_where(is_heavy) else -1)
-    higher = rest[from..to].map(column => column.map(tap => (tap + 128) >> 8))
-    for n, column in higher {
-      for i, tap in column { rest[from + n][i] -= tap << 8 }
+// `columns` has `size` weights for each output that's under way. The outputs whose weights are too
+// heavy for one lane are split, and get another lane in a higher band.
+fn Stretch.new(first: Size, size: Count, take columns: List<i32>) -> Stretch {
+  var rest = columns
+  var from: Size = 0, to: Size = rest.size / size, shift: Shift = 0
+  var digits = List<i16>(), bands = List<Band>()
+  while from < to {
+    var next_from = from, next_to = to
+    while next_from < next_to and is_light(rest.chunk(next_from, size)) { next_from += 1 }
+    while next_from < next_to and is_light(rest.chunk(next_to - 1, size)) { next_to -= 1 }
+
+    (done, chunks) = (digits.size, (to - from).ceil_div(chunk_size))
+    bands.push(Band { first_chunk: done / size / chunk_size, chunks, ahead: from, shift })
+    digits.grow_by(chunks * chunk_size * size, 0)
+    for i, edit tap in rest[from * size..to * size] {
+      higher = if next_from <= from + i / size < next_to { (Int(tap) + 128) >> 8 } else { 0 }
+      digits[done + i] = i16(tap - (higher << 8))
+      tap = i32(higher)
     }
 
-    rest.grow_to(rest.size.round_up(chunk_size), List.filled(size, 0))
-    bands.push(Band {
-      first_chunk: digits.size / chunk_size,
-      chunks: rest.size / chunk_size,
-      ahead,
-      shift,
-    })
-
-    digits.append(rest)
-    if higher.is_empty() { break }
-    (rest, ahead, shift) = (higher, ahead + from, shift + 8)
+    (from, to) = (next_from, next_to)
+    if from < to { shift += 8 }
   }
 
+  Stretch { first, panels: panels_of(digits, size), bands }
+}
+
+fn is_light(column: [i32]) -> Bool {
+  column.sum(tap => Int(tap).abs()) <= max_load and column.all(tap => i16.of(tap) is not none)
+}
+
+// `digits` has `size` weights for each lane.
+fn panels_of(digits: [i16], size: Count) -> List<Panel> {
   var panels = List<Panel>(), done: Size = 0
   while done < digits.size {
-    left = (digits.size - done).ceil_div(lanes)
+    left = (digits.size - done).ceil_div(lanes * size)
     rows = if left <= 2 or left == 4 { 2 } else { 3 }
     var weights = List.filled(size / 2 * rows, [Pair(0); lanes])
-    for lane, column in digits[done..].first_items(rows * lanes) {
+    for lane, column in digits[done..].first_items(rows * lanes * size).chunks(size).list() {
       for i in 0..size / 2 {
-        weights[i * rows + lane / lanes][lane % lanes] =
-          pair(i16(column[2 * i]), i16(column[2 * i + 1]))
+        weights[i * rows + lane / lanes][lane % lanes] = pair(column[2 * i], column[2 * i + 1])
       }
     }
 
     panels.push(Panel { rows, weights })
-    done += rows * lanes
+    done += rows * lanes * size
   }
 
-  Stretch { first, panels, bands }
-}
-
-fn is_heavy(column: List<Int>) -> Bool {
-  column.sum(tap => tap.abs()) > max_load or column.any(tap => tap.abs() > i16.max_value())
+  panels
 }
 
 // Appends an output for each of `count` periods, whose windows begin at samples 0, spacing,

@@ -86,7 +86,12 @@ internal data Steps { offsets: List<Size>, weights: List<[[Pair; lanes]; 2]>, ru
 internal fn Steps.of(taps: Taps, across: Count, spacing: Count, gap: Count) -> Steps {
   share = lanes / across
   var offsets = List<Size>(), weights = List<[[Pair; lanes]; 2]>(), runs = List<Run>()
-  for layer in layers_of(taps) {
+  layers = layers_of(taps)
+  most = layers.sum(layer => (layer.digits.size + (across - 1) * spacing).round_up(2 * gap))
+    / (4 * share)
+  offsets.reserve_exact(most)
+  weights.reserve_exact(most)
+  for layer in layers {
     fraction_bits = FractionBits(taps.fraction_bits - layer.shift)
     var first = offsets.size, loads = [0; lanes]
     for position in 0..(layer.digits.size + (across - 1) * spacing).ceil_div(2 * share) {
@@ -117,7 +122,5 @@ internal fn Steps.of(taps: Taps, across: Count, spacing: Count, gap: Count) -> S
     runs.push(Run { first, end: offsets.size, fraction_bits })
   }
 
-  offsets.shrink_to_fit()
-  weights.shrink_to_fit()
   Steps { offsets, weights, runs }
 }
