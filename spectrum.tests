@@ -1,3 +1,13 @@
+// The whole grid, put together from its combs.
+fn gains(taps: Taps) -> List<F64> {
+  var grid = List.filled(grid_size(taps) / 2 + 1, F64.nan())
+  _ = scan(taps, comb => {
+    for tooth, gain in comb.gains { grid[comb.first + tooth * comb.spacing] = gain }
+  })
+
+  grid
+}
+
 type Tail = List<i16> where it.size <= 20
 
 test "the fast transform agrees with the gain at each frequency" (middle: i16, rest: Tail) {
@@ -52,4 +62,18 @@ test "the gains are the textbook transform's, to the last bit" {
   delay = each(0, 1, 2, 3, 4, 7, 8, 15, 16, 31, 32, 63, 64, 100, 300)
   taps = Taps.mirrored(List.filled_by(delay + 1, i => i32.wrap((i + 1) * 2_654_435_761)), 30)
   expect gains(taps) == plain_gains(taps)
+}
+
+test "the turns are those of the whole grid, in order" (middle: i16, rest: Tail) {
+  taps = Taps.mirrored(([middle] + rest).map(value => i32(value)), 15)
+  grid = plain_gains(taps)
+  var turns = List<Turn>()
+  for i in 1..grid.size - 1 {
+    (rise, next_rise) = (grid[i] - grid[i - 1], grid[i + 1] - grid[i])
+    if rise != 0.0 and rise.sign() * next_rise <= 0.0 {
+      turns.push(Turn { position: i, gain: grid[i] })
+    }
+  }
+
+  expect scan(taps, _ => {}) == turns
 }
