@@ -6,7 +6,7 @@
 // can share one load of them. Only the current period's samples are stored.
 
 import ./taps { FractionBits, Taps }
-import ./weights { Pair, Shift, add_products, lanes, pair }
+import ./weights { Pair, Shift, add_products, keeps_outputs_in_range, lanes, pair }
 import ./window { Count }
 
 // No sample is beyond 2^15 in size, so weights whose sizes add up to this keep a sum below 2^31.
@@ -47,7 +47,7 @@ internal type Distant {
 }
 
 internal fn Distant.new(taps: Taps, spacing: Count) -> Distant {
-  require taps.values.sum(value => Int(value).abs()) <= 65_535 << taps.fraction_bits
+  require keeps_outputs_in_range(taps)
 
   window_size = min(spacing, taps.values.size).round_up(2)
   under_way = taps.values.size.ceil_div(spacing)
@@ -106,18 +106,20 @@ fn is_light(column: [i32]) -> Bool {
 
 // `digits` has `size` weights for each lane.
 fn panels_of(digits: [i16], size: Count) -> List<Panel> {
+  require digits.chunks(size).all(lane => lane.sum(digit => Int(digit).abs()) <= max_load)
+
   var panels = List<Panel>(), done: Size = 0
   while done < digits.size {
     left = (digits.size - done).ceil_div(lanes * size)
     rows = if left <= 2 or left == 4 { 2 } else { 3 }
-    var weights = List.filled(size / 2 * rows, [Pair(0); lanes])
+    var table = List.filled(size / 2 * rows, [Pair(0); lanes])
     for lane, column in digits[done..].first_items(rows * lanes * size).chunks(size).list() {
       for i in 0..size / 2 {
-        weights[i * rows + lane / lanes][lane % lanes] = pair(column[2 * i], column[2 * i + 1])
+        table[i * rows + lane / lanes][lane % lanes] = pair(column[2 * i], column[2 * i + 1])
       }
     }
 
-    panels.push(Panel { rows, weights })
+    panels.push(Panel { rows, weights: table })
     done += rows * lanes * size
   }
 

@@ -5,14 +5,16 @@ import ./rows { Eights, Fours, Single }
 import ./taps { Taps }
 import ./window { Count, Windows }
 
-// From this many samples apart, outputs are distant.
+// From this many samples apart, a row of four outputs would have too many weights of 0.
 const distant_spacing = 48
 
-// Distant outputs are worked out side by side if their windows overlap this many times.
+// Distant outputs are worth their lanes if at least this many are under way at once.
 const least_overlap = 8
 
-// The ways to work out a stream's outputs, from the one for the most at a time to the fewest. They
-// all give the same answers.
+// Fewer outputs than this are quicker one at a time.
+const smallest_batch = 3
+
+// The way that outputs are worked out depends on how far apart they are. The answers don't.
 type Method = adjacent(Eights, Single) | close(Fours, Single) | distant(Distant) | apart(Single)
 
 // One signal on its way through a filter.
@@ -50,8 +52,8 @@ pub fn Stream.push(edit self, piece: [i16], edit out: List<i32>) {
 
     samples = @windows.upcoming()
     match edit @method {
-      :adjacent(eights, _) if count > 2 => eights.filter(samples, count, edit out)
-      :close(fours, _) if count > 2 => fours.filter(samples, count, edit out)
+      :adjacent(eights, _) if count >= smallest_batch => eights.filter(samples, count, edit out)
+      :close(fours, _) if count >= smallest_batch => fours.filter(samples, count, edit out)
       :adjacent(_, single) | :close(_, single) | :apart(single) =>
         single.filter(samples, @windows.step, count, edit out)
       :distant(distant) => distant.filter(samples, count, edit out)

@@ -16,22 +16,25 @@ const taps_per_step = 4
 pub type Shift = Int where 0 <= it <= 30
 
 // Digits of the taps from number `first` on. They count `1 << shift` times.
-internal data Layer { first: Size, digits: List<i16>, shift: Shift }
-
-internal fn Layer.end(self) -> Size { @first + @digits.size }
+data Layer { first: Size, digits: List<i16>, shift: Shift }
 
 // The weight of any tap in this layer, which is 0 if it has no digit here.
-internal fn Layer.weight(self, tap: Int) -> i16 { @digits.get(tap - @first) else 0 }
+fn Layer.weight(self, tap: Int) -> i16 { @digits.get(tap - @first) else 0 }
 
 // A run's load is the sum of the sizes of one lane's weights. No sample is beyond 2^15 in size, so
 // this load keeps a sum within an i32, even with a fraction left over from the run before.
 fn max_load(bits: FractionBits) -> Int { ((1 << 31) - (1 << bits)) >> 15 }
 
+// True if no input can take an output beyond an i32. The weights of a design of n taps add up to
+// about sqrt(n) at most.
+internal fn keeps_outputs_in_range(taps: Taps) -> Bool {
+  taps.values.sum(value => Int(value).abs()) <= 65_535 << taps.fraction_bits
+}
+
 // Splits taps into layers that add up to them, from the highest to the lowest. Only the stretch
 // with the large taps is split, so a higher layer is usually short.
-internal fn layers_of(taps: Taps) -> List<Layer> {
-  // This keeps every output within an i32. A design of n taps has a load of about sqrt(n) at most.
-  require taps.values.sum(value => Int(value).abs()) <= 65_535 << taps.fraction_bits
+fn layers_of(taps: Taps) -> List<Layer> {
+  require keeps_outputs_in_range(taps)
 
   largest = max_load(taps.fraction_bits) / taps_per_step
   var rest = taps.values.map(value => Int(value)), first: Size = 0, shift: Shift = 0
@@ -60,8 +63,7 @@ internal fn layers_of(taps: Taps) -> List<Layer> {
   layers
 }
 
-// Two weights for two neighboring samples. They're packed so that one load can repeat them in every
-// lane.
+// One lane's weights for two neighboring samples, with the first in the low half.
 internal type Pair = u32
 
 internal fn pair(first: i16, second: i16) -> Pair {
@@ -87,14 +89,14 @@ internal fn Steps.of(taps: Taps, across: Count, spacing: Count, gap: Count) -> S
   share = lanes / across
   var offsets = List<Size>(), weights = List<[[Pair; lanes]; 2]>(), runs = List<Run>()
   layers = layers_of(taps)
-  most = layers.sum(layer => (layer.digits.size + (across - 1) * spacing).round_up(2 * gap))
-    / (4 * share)
+  spread = (across - 1) * spacing
+  most = layers.sum(layer => (layer.digits.size + spread).round_up(2 * gap) / (4 * share))
   offsets.reserve_exact(most)
   weights.reserve_exact(most)
   for layer in layers {
     fraction_bits = FractionBits(taps.fraction_bits - layer.shift)
     var first = offsets.size, loads = [0; lanes]
-    for position in 0..(layer.digits.size + (across - 1) * spacing).ceil_div(2 * share) {
+    for position in 0..(layer.digits.size + spread).ceil_div(2 * share) {
       // The samples in every second gap belong to second halves.
       if 2 * share * position / gap % 2 == 1 { continue }
 
@@ -109,6 +111,7 @@ internal fn Steps.of(taps: Taps, across: Count, spacing: Count, gap: Count) -> S
       }
 
       if added.all(load => load == 0) { continue }
+      if added.any(load => load > max_load(fraction_bits)) { panic("any one step fits in a run") }
       for lane in 0..lanes { loads[lane] += added[lane] }
       if loads.any(load => load > max_load(fraction_bits)) {
         runs.push(Run { first, end: offsets.size, fraction_bits })

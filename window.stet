@@ -1,6 +1,4 @@
-// Cuts a stream into the windows of samples that its outputs are made from.
-//
-// This is the only place that sees where one piece of the input ends and the next begins.
+// Cuts an integer stream into the windows of samples that its outputs are made from.
 
 pub type Count = Size where it >= 1
 

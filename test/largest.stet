@@ -30,6 +30,19 @@ fn check_stream(filter: Filter, keep_every: Count, signal: [i16]) {
   }
 }
 
+// Whole samples make every sum exact, so rounding the floats gives the integer output.
+fn check_floats(filter: Filter, keep_every: Count, signal: [i16]) {
+  var stream = filter.float_stream(keep_every), out = List<F64>(), rng = random.new(keep_every)
+  for piece in signal.chunks(777) { stream.push(piece.map(sample => F64(sample)), edit out) }
+  if out.size != signal.size.ceil_div(keep_every) { panic("the number of floats is wrong") }
+  for _ in 0..100 {
+    n = rng.below(out.size)
+    if out[n].round_half_ceiling() != F64(plain_output(filter, signal, n * keep_every)) {
+      panic("a float output is wrong")
+    }
+  }
+}
+
 fn main() {
   filter = tapped.design(Request {
     sample_rate: 1000.0,
@@ -45,6 +58,11 @@ fn main() {
   var rng = random.new(0)
   signal = List.filled_by(1_000_000, _ => i16.wrap(rng.next()))
   check_stream(filter, 1, signal[..70_000])
+  check_stream(filter, 40, signal[..70_000])
   check_stream(filter, 400, signal)
+  check_stream(filter, 4001, signal)
+  check_stream(filter, 30_000, signal)
+  check_floats(filter, 1, signal[..10_000])
+  check_floats(filter, 400, signal)
   Console.print("{filter.taps.values.size} taps gave the plain output")
 }
