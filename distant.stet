@@ -54,10 +54,13 @@ internal fn Distant.new(taps: Taps, spacing: Count) -> Distant {
   stretches = List.filled_by(window_size.ceil_div(max_stretch), number => {
     first = number * max_stretch
     size = min(window_size - first, max_stretch)
-    columns = List.filled_by(under_way * size, i => {
-      age = window_size - 1 - (first + i % size)
-      if age < spacing { taps.values.get(i / size * spacing + age) else 0 } else { 0 }
-    })
+    var columns = List.filled(under_way * size, i32(0))
+    for ahead in 0..under_way {
+      for i, edit tap in columns.chunk(ahead, size) {
+        age = window_size - 1 - (first + i)
+        if age < spacing { tap = taps.values.get(ahead * spacing + age) else 0 }
+      }
+    }
 
     Stretch.new(first, size, columns)
   })
@@ -87,10 +90,12 @@ fn Stretch.new(first: Size, size: Count, take columns: List<i32>) -> Stretch {
     (done, chunks) = (digits.size, (to - from).ceil_div(chunk_size))
     bands.push(Band { first_chunk: done / size / chunk_size, chunks, ahead: from, shift })
     digits.grow_by(chunks * chunk_size * size, 0)
-    for i, edit tap in rest[from * size..to * size] {
-      higher = if next_from <= from + i / size < next_to { (Int(tap) + 128) >> 8 } else { 0 }
-      digits[done + i] = i16(tap - (higher << 8))
-      tap = i32(higher)
+    for column in from..to {
+      for i, edit tap in rest.chunk(column, size) {
+        higher = if next_from <= column < next_to { (Int(tap) + 128) >> 8 } else { 0 }
+        digits[done + (column - from) * size + i] = i16(tap - (higher << 8))
+        tap = i32(higher)
+      }
     }
 
     (from, to) = (next_from, next_to)
