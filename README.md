@@ -37,7 +37,7 @@ demo/main.stet recovers a sensor's signal from under mains hum. Build it with `s
 | `ripple_db` | How far the gain in a pass band may be from 0 dB, either way. The default is 0.1. |
 | `max_taps` | The most taps to try. The default is 65,535. |
 
-`design` proposes taps with a Kaiser window, rounds them to integers, measures the rounded taps, and lengthens the list until it meets the request. That takes a few milliseconds for 1,000 taps, and about a second for 65,000. Other methods can find a shorter list.
+`design` proposes taps with a Kaiser window, rounds them to integers, measures the rounded taps, and lengthens the list until it meets the request. That takes about a millisecond for 1,000 taps, and about a tenth of a second for 65,000. Other methods can find a shorter list.
 
 The checked frequencies are both edges of every band, an even grid of at least 8 points for each tap, and the tops of the tallest ripples between those points.
 
@@ -63,28 +63,32 @@ A stream starts as if only silence had come before. Output n is about input samp
 When you lower the rate, whatever is left above half of the new rate folds down, and nothing checks for that. To keep it out of a `:below(f)` band, keep `sample_rate / keep_every` at `2 * f + transition` or more.
 
 ## Speed
-Neighboring outputs are worked out side by side in vector lanes, and outputs that aren't kept are never worked out. These are millions of input samples a second on one core of a 2 GHz Xeon with AVX-512, from bench/main.stet. The plain loop is as the compiler vectorizes it.
+Neighboring outputs are worked out side by side in vector lanes, and outputs that aren't kept are skipped. An integer output with few neighbors, as in a piece of one sample, has the lanes to itself. These are millions of input samples a second on one core of a 2.7 GHz Xeon with AVX-512, from bench/main.stet. The plain loop is as the compiler vectorizes it.
 
 | Taps | dB | `keep_every` | Piece size | Plain loop | Integers | Floats |
 |-:|-:|-:|-:|-:|-:|-:|
-| 33 | 50 | 1 | 4,096 | 80 | 560 | 200 |
-| 123 | 60 | 1 | 4,096 | 28 | 300 | 90 |
-| 123 | 60 | 1 | 20 | 28 | 110 | 38 |
-| 123 | 60 | 1 | 1 | 28 | 36 | 8 |
-| 123 | 60 | 4 | 4,096 | 110 | 820 | 260 |
-| 1,021 | 80 | 1 | 4,096 | 4.5 | 41 | 14 |
-| 1,021 | 80 | 50 | 4,096 | 210 | 850 | 250 |
+| 33 | 50 | 1 | 4,096 | 130 | 1,000 | 550 |
+| 123 | 60 | 1 | 4,096 | 45 | 800 | 280 |
+| 123 | 60 | 1 | 20 | 45 | 480 | 130 |
+| 123 | 60 | 1 | 1 | 45 | 55 | 17 |
+| 123 | 60 | 4 | 4,096 | 180 | 2,100 | 390 |
+| 1,021 | 80 | 1 | 4,096 | 6.5 | 150 | 46 |
+| 1,021 | 80 | 50 | 4,096 | 300 | 2,500 | 640 |
+
+bench/logger.stet is a vibration logger's ten-minute run: eight channels at 25,600 samples a second, in uneven pieces, each through five filters. It takes 1.5 s and 1.2 MB there, or 3.4 s with only AVX2.
+
+Starting a stream lays its weights out for the vectors, which takes about 20 microseconds and 25 KB for 1,000 taps. So keep a stream for as long as its signal lasts.
 
 ## What's proved, and what's tested
 **Checked on every call.** `design` measures each list before it accepts it. It's proved that a filter's `measured` is the measurement of its own taps, that those figures meet the request, and that it has no more than `max_taps` taps. When an integer stream starts, it checks that its taps are small enough that no sum can overflow.
 
 **Proved.**
 - A filter's taps are symmetric around the position that `filter.delay()` reports, which is what gives every frequency that delay.
-- The buffer inside a stream offers the same windows of samples however the input was split, one for every nth sample, each as soon as it's complete.
+- The buffer inside an integer stream offers the same windows of samples however the input was split, one for every nth sample, each as soon as it's complete.
 
 **Only tested.**
 - That the bands and the measurement are right. Designs are checked by a separate sum at a thousand frequencies, and the measurement by a far finer sweep.
 - That reachable requests are met, and that a refusal states the right shortfall.
-- That the outputs made from those windows match the plain version in plain.tests, for any taps, pieces and `keep_every`, including the loudest possible input. The vector code has no proofs, and keeps its run-time bounds checks.
-- That float output is also identical however the input is split.
+- That the outputs made from those windows match the plain version in plain.tests, for any taps, pieces and `keep_every`, including the loudest possible input. When a long filter keeps every 48th sample or fewer, a window holds only the samples since the last output, and the running totals that carry the rest are only tested too. The vector code has no proofs, and keeps its run-time bounds checks.
+- That float output is also identical however the input is split, and matches a plain sum to the last bit. Float streams don't use the proved buffer.
 - That tones and clicks come out late by the delay that the filter and the stream report.
