@@ -1,5 +1,6 @@
 import random
 import ./plain
+import ./weights { Steps, lanes }
 
 fn streamed(taps: Taps, keep_every: Count, pieces: [List<i16>]) -> List<Int> {
   var stream = Stream.new(taps, keep_every), out = List<i32>(), pushed = 0
@@ -37,13 +38,46 @@ test "any taps, pieces and step give the plain output" (seed: u32) {
 }
 
 test "the loudest possible input neither wraps nor clips" {
-  // The first of these fills one run to its limit, and the second goes just over it.
+  // These are too large for one layer of digits.
   half = each([i32(32_767), -16_384], [32_766, -16_385], [1 << 30, -(1 << 30)], [-32_767, -16_384])
   taps = Taps.mirrored(half, if half[0] > 32_767 { 30 } else { 1 })
   loudest = taps.values.map(tap => if tap > 0 { i16(-32_768) } else { 32_767 })
   signal = loudest.repeat(40) + loudest.map(sample => ~sample).repeat(40)
   expect_plain_output(taps, 1, [signal])
   expect_plain_output(taps, 1, signal.map(sample => [sample].list()))
+}
+
+// The load on the heaviest lane of each run.
+fn run_loads(steps: Steps) -> List<Int> {
+  steps.runs.map(run => {
+    var loads = [0; lanes]
+    for step in steps.weights[run.first..run.end] {
+      for lane in 0..lanes {
+        for pair in [step[0][lane], step[1][lane]] {
+          loads[lane] += Int(i16.wrap(pair)).abs() + Int(i16.wrap(pair >> 16)).abs()
+        }
+      }
+    }
+
+    loads.max() else 0
+  })
+}
+
+test "a full run, after the largest fraction, takes a lane to the top of an i32 in every method" {
+  (keep_every, across, gap) = each((1, 8, 8), (3, 4, 8), (100, 1, 32))
+
+  // Taps that are 64 apart share a lane, and five of these fill a run.
+  taps = Taps.mirrored(List.filled_by(321, i => i32(if i % 64 == 0 { -13_107 } else { 0 })), 15)
+  expect run_loads(Steps.of(taps, across, keep_every, gap)) == [65_535, 65_535, 13_107]
+
+  // With the half that rounds, this one sample leaves a fraction of 32,767 from the first run.
+  oldest = i16(16_379)
+  expect (16_384 - 13_107 * Int(oldest)).floor_mod(32_768) == 32_767
+  lead = (taps.values.size - 1).round_up(keep_every) - (taps.values.size - 1)
+  window = [oldest].list() + List.filled(319, i16(0)) + List.filled(321, each(i16(-32_768), 32_767))
+  signal = List.filled(lead, i16(0)) + window
+  expect_plain_output(taps, keep_every, [signal])
+  expect_plain_output(taps, keep_every, signal.map(sample => [sample].list()))
 }
 
 test "a piece of several parts gives the plain output" {
