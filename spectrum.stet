@@ -83,6 +83,8 @@ fn Transform.new(taps: Taps) -> Transform {
 }
 
 fn Transform.gains(edit self, taps: Taps, first: Size) -> List<F64> {
+  claim terminates
+
   // By symmetry, the gain is the real part of the transform of one half, with each pair doubled.
   doubled = (2.0).ldexp(-taps.fraction_bits)
   for offset, tap in taps.values[taps.delay..] { @points.re[offset] = F64(tap) * doubled }

@@ -37,6 +37,7 @@ pub type Filter {
 
 // Designs a filter, or says what's wrong with the request or how far the closest design fell short.
 pub fn design(request: Request) -> Filter fails BadRequest | Shortfall {
+  claim terminates
   claim if succeeds { identical(result.request, request) }
   claim if succeeds {
     identical(result.measured, response.measure(result.taps, request.zones(), request.sample_rate))
