@@ -1,6 +1,6 @@
 import random
 import ./plain
-import ./weights { Steps, lanes }
+import ./weights { Shape, Steps, lanes }
 
 fn streamed(taps: Taps, keep_every: Count, pieces: [List<i16>]) -> List<Int> {
   var stream = Stream.new(taps, keep_every), out = List<i32>(), pushed = 0
@@ -68,7 +68,8 @@ test "a full run, after the largest fraction, takes a lane to the top of an i32 
 
   // Taps that are 64 apart share a lane, and five of these fill a run.
   taps = Taps.mirrored(List.filled_by(321, i => i32(if i % 64 == 0 { -13_107 } else { 0 })), 15)
-  expect run_loads(Steps.of(taps, across, keep_every, gap)) == [65_535, 65_535, 13_107]
+  expect run_loads(Steps.of(taps, Shape { across: across, spacing: keep_every, gap: gap }))
+    == [65_535, 65_535, 13_107]
 
   // With the half that rounds, this one sample leaves a fraction of 32,767 from the first run.
   oldest = i16(16_379)

@@ -6,7 +6,7 @@
 // a whole vector that straddles two cache lines. Many rows share each load of weights.
 
 import ./taps { FractionBits, Taps }
-import ./weights { Steps, add_products, lanes }
+import ./weights { Shape, Steps, add_products, lanes }
 import ./window { Count }
 
 type Row = [i32; lanes]
@@ -24,13 +24,17 @@ internal type Single { steps: Steps }
 // How many samples may be read after the last window. They don't affect its output.
 internal fn overrun(spacing: Count) -> Size { lanes * spacing + 4 * lanes }
 
-internal fn Eights.new(taps: Taps) -> Eights { Eights { steps: Steps.of(taps, 8, 1, 8) } }
-
-internal fn Fours.new(taps: Taps, spacing: Count) -> Fours {
-  Fours { steps: Steps.of(taps, 4, spacing, 8), spacing }
+internal fn Eights.new(taps: Taps) -> Eights {
+  Eights { steps: Steps.of(taps, Shape { across: 8, spacing: 1, gap: 8 }) }
 }
 
-internal fn Single.new(taps: Taps) -> Single { Single { steps: Steps.of(taps, 1, 1, 32) } }
+internal fn Fours.new(taps: Taps, spacing: Count) -> Fours {
+  Fours { steps: Steps.of(taps, Shape { across: 4, spacing: spacing, gap: 8 }), spacing }
+}
+
+internal fn Single.new(taps: Taps) -> Single {
+  Single { steps: Steps.of(taps, Shape { across: 1, spacing: 1, gap: 32 }) }
+}
 
 // Appends the outputs for `count` windows, which begin at samples 0, 1, 2 and so on.
 internal fn Eights.filter(self, samples: [i16], count: Size, edit out: List<i32>) {

@@ -15,6 +15,14 @@ pub type Taps {
   claim @values.size == 2 * @delay + 1
   claim every offset in 0..=@delay { @values[@delay - offset] == @values[@delay + offset] }
 
+internal proof fn Taps.mirror(self, tap: Int) {
+  require 0 <= tap < @values.size
+  claim @values[tap] == @values[@values.size - 1 - tap]
+
+  offset = (tap - @delay).abs()
+  prove @values[@delay - offset] == @values[@delay + offset]
+}
+
 // Makes a whole list from its middle tap and the ones that follow it.
 internal fn Taps.mirrored(half: [i32], fraction_bits: FractionBits) -> Taps {
   require half.size >= 1

@@ -10,7 +10,7 @@ fn rebuilt(taps: Taps) -> List<Int> {
 // Each output of a row gets every tap once, and no lane's sum can overflow.
 fn expect_steps_add_up(taps: Taps) {
   (across, spacing, gap) = each((8, 1, 8), (4, 3, 8), (1, 1, 32))
-  steps = Steps.of(taps, across, spacing, gap)
+  steps = Steps.of(taps, Shape { across: across, spacing: spacing, gap: gap })
   share = lanes / across
   var totals = List.filled(across, List.filled(taps.values.size + 99, 0))
   for run in steps.runs {
@@ -57,7 +57,8 @@ test "a run ends just before its sum could overflow" {
   // All five of the taps that aren't 0 fall to one lane.
   extra = each(i32(0), 1)
   half = List.filled_by(65, i => if i % 32 == 0 { 13_107 + extra * i32(Int(i == 0)) } else { 0 })
-  expect Steps.of(Taps.mirrored(half, 15), 1, 1, 32).runs.size == 1 + extra
+  expect Steps.of(Taps.mirrored(half, 15), Shape { across: 1, spacing: 1, gap: 32 }).runs.size
+    == 1 + extra
 }
 
 test "only the large taps are in a second layer" {
