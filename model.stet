@@ -30,3 +30,31 @@ pub spec fn rounded(total: Int, bits: Int) -> Int {
 pub spec fn output(taps: Taps, signal: [i16], now: Int) -> Int {
   rounded(sum_from(taps.values, signal, now, 0), taps.fraction_bits)
 }
+
+pub proof fn product_is_bounded(weight: Int, sample: Int) {
+  require -32_768 <= sample <= 32_767
+  claim -32_768 * weight.abs() <= weight * sample <= 32_768 * weight.abs()
+}
+
+// An output depends only on the samples that its taps cover.
+pub proof fn same_window(taps: [i32], a: [i16], a_now: Int, b: [i16], b_now: Int, age: Int) {
+  require age >= 0
+  require every older in age..taps.size {
+    sample_at(a, a_now - older) == sample_at(b, b_now - older)
+  }
+
+  decreases taps.size - age
+  claim sum_from(taps, a, a_now, age) == sum_from(taps, b, b_now, age)
+
+  if age < taps.size { same_window(taps, a, a_now, b, b_now, age + 1) }
+}
+
+pub proof fn sum_is_bounded(taps: [i32], signal: [i16], now: Int, age: Int) {
+  require 0 <= age <= taps.size
+  decreases taps.size - age
+  claim sum_from(taps, signal, now, age).abs() <= 32_768 * taps[age..].sum(tap => Int(tap).abs())
+
+  if age == taps.size { return }
+  sum_is_bounded(taps, signal, now, age + 1)
+  product_is_bounded(taps[age], sample_at(signal, now - age))
+}

@@ -45,6 +45,12 @@ internal fn max_load(bits: FractionBits) -> Int { ((1 << 31) - (1 << bits)) >> 1
 // True if no input can take an output beyond an i32. The weights of a design of n taps add up to
 // about sqrt(n) at most.
 internal fn keeps_outputs_in_range(taps: Taps) -> Bool {
+  claim result == is_in_range(taps)
+
+  taps.values.sum(value => Int(value).abs()) <= 65_535 << taps.fraction_bits
+}
+
+internal spec fn is_in_range(taps: Taps) -> Bool {
   taps.values.sum(value => Int(value).abs()) <= 65_535 << taps.fraction_bits
 }
 
@@ -52,6 +58,7 @@ internal fn keeps_outputs_in_range(taps: Taps) -> Bool {
 // with the large taps is split, so a higher layer is usually short.
 fn layers_of(taps: Taps) -> List<Layer> {
   require keeps_outputs_in_range(taps)
+  claim is_in_range(taps)
   claim every tap, value in taps.values { stacked(result, tap) == value }
   claim every layer in result {
     layer.first + layer.digits.size <= taps.values.size
@@ -146,6 +153,8 @@ internal fn pair(first: i16, second: i16) -> Pair {
 
 // One instruction does this in every lane. It never really wraps, given the limit on a run's load.
 internal inline fn add_products(sum: i32, weights: Pair, first: i16, second: i16) -> i32 {
+  claim wraps_to(sum + Int(low(weights)) * first + Int(high(weights)) * second, result)
+
   sum +% (i32(first) * i32(low(weights)) +% i32(second) * i32(high(weights)))
 }
 
@@ -350,7 +359,10 @@ internal spec data Probe { samples: [i16], start: Int, output: Int }
 // True if the lanes of every output add up to its plain sum, whatever the samples are.
 internal spec fn Steps.are_for(self, taps: Taps, shape: Shape) -> Bool {
   opaque
-  @ends_with(taps.fraction_bits) and every probe: Probe {
+
+  claim if result { @ends_with(taps.fraction_bits) }
+
+  is_in_range(taps) and @ends_with(taps.fraction_bits) and every probe: Probe {
     total(@runs, taps.fraction_bits, shape, probe) == probe.plain_sum(taps, shape)
   }
 }
@@ -415,4 +427,9 @@ internal spec fn Step.total(self, shape: Shape, probe: Probe, count: Int) -> Int
   if count <= 0 { return 0 }
   lane = probe.place(shape) * shape.share() + count - 1
   @total(shape, probe, count - 1) + @lane_sum(shape, probe.samples, probe.start, lane)
+}
+
+// True if a number's low 32 bits are those of `value`.
+internal spec fn wraps_to(exact: Int, value: i32) -> Bool {
+  (exact - value).floor_mod(1 << 32) == 0
 }

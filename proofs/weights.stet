@@ -193,3 +193,22 @@ proof fn shifts_add(whole: Int, low_part: Int, high_part: Int, width: Int, shift
 
   shift_of_sum(shift, width)
 }
+
+internal proof fn pair_sum_is_bounded(weights: Pair, samples: [i16], at: Int) {
+  claim pair_sum(weights, samples, at).abs() <= 32_768 * pair_load(weights)
+
+  model.product_is_bounded(low(weights), sample_at(samples, at))
+  model.product_is_bounded(high(weights), sample_at(samples, at + 1))
+}
+
+internal proof fn output_is_in_range(taps: Taps, signal: [i16], now: Int) {
+  require is_in_range(taps)
+  claim model.output(taps, signal, now).abs() <= 32_768 * 65_535
+
+  model.sum_is_bounded(taps.values, signal, now, 0)
+  sum = sum_from(taps.values, signal, now, 0)
+  prove sum.abs() <= (32_768 * 65_535) << taps.fraction_bits
+  prove model.rounded(sum, taps.fraction_bits).abs() <= 32_768 * 65_535 by {
+    cases taps.fraction_bits
+  }
+}
