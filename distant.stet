@@ -5,8 +5,13 @@
 // output that's a fixed number of periods ahead, so its weights never change, and several periods
 // can share one load of them. Only the current period's samples are stored.
 
+part proofs/distant
+
+import ./model { Cursor, output, sample_at, sum_from }
 import ./taps { FractionBits, Taps }
-import ./weights { Pair, Shift, add_products, keeps_outputs_in_range, lanes, pair }
+import ./weights {
+  Pair, Shift, add_products, high, is_in_range, lanes, low, pair, pair_sum, wraps_to,
+}
 import ./window { Count }
 
 // No sample is beyond 2^15 in size, so weights whose sizes add up to this keep a sum below 2^31.
@@ -28,16 +33,18 @@ type Chunk = [[i32; chunk_size]; max_periods]
 // outputs from `ahead` periods on.
 data Band { first_chunk: Size, chunks: Size, ahead: Size, shift: Shift }
 
-// Two or three rows of lanes. It has their weights for each pair of samples in turn.
-data Panel { rows: Count, weights: List<[Pair; lanes]> }
+// Two or three rows of lanes, from this chunk on. It has their weights for each pair of samples in
+// turn.
+data Panel { first_chunk: Size, rows: Count, weights: List<[Pair; lanes]> }
 
 // The samples from `first` in a period.
-data Stretch { first: Size, panels: List<Panel>, bands: List<Band> }
+data Stretch { first: Size, panels: List<Panel>, bands: List<Band>, source: ProofOnly<Source> }
 
 internal type Distant {
   // How many of a period's latest samples have weights. It's even.
   pub readonly window_size: Count,
-  spacing: Count,
+  pub readonly spacing: Count,
+  pub readonly taps: ProofOnly<Taps>,
   fraction_bits: FractionBits,
   stretches: List<Stretch>,
   // The totals for the next output and those after it. The last `max_periods` are always 0.
@@ -45,164 +52,613 @@ internal type Distant {
   // Working space.
   sums: List<Chunk>,
 }
+  claim @fraction_bits == @taps.fraction_bits and is_in_range(@taps)
+  claim are_laid_out(@stretches, Plan {
+    taps: @taps.values,
+    spacing: @spacing,
+    window_size: @window_size,
+  })
+  claim @window_size >= min(@spacing, @taps.values.size)
+  claim (@totals.size - 2 * max_periods) * @spacing >= @taps.values.size
+
+// True if the next output is the one for sample `now`, and each total has all that the periods
+// before that one add to its output.
+internal spec fn Distant.is_at(self, signal: [i16], now: Int) -> Bool {
+  opaque
+  every ahead, total in @totals {
+    is_congruent(
+      sum_from(@taps.values, signal, now + ahead * @spacing, (ahead + 1) * @spacing),
+      total,
+    )
+  }
+}
 
 internal fn Distant.new(taps: Taps, spacing: Count) -> Distant {
-  require keeps_outputs_in_range(taps)
+  proved require is_in_range(taps)
+  claim result.taps == taps and result.spacing == spacing and result.is_at([], 0)
 
   window_size = min(spacing, taps.values.size).round_up(2)
   under_way = taps.values.size.ceil_div(spacing)
   stretches = List.filled_by(window_size.ceil_div(max_stretch), number => {
-    first = number * max_stretch
-    size = min(window_size - first, max_stretch)
-    var columns = List.filled(under_way * size, i32(0))
-    for ahead in 0..under_way {
-      for i, edit tap in columns.chunk(ahead, size) {
-        age = window_size - 1 - (first + i)
-        if age < spacing { tap = taps.values.get(ahead * spacing + age) else 0 }
-      }
-    }
-
-    Stretch.new(first, size, columns)
+    stretch_of(taps, spacing, window_size, number)
   })
 
   rows = stretches.map(stretch => stretch.panels.sum(panel => panel.rows)).max() else 0
-  Distant {
+  distant = Distant {
     window_size,
     spacing,
+    taps: proof_only(taps),
     fraction_bits: taps.fraction_bits,
     stretches,
     totals: List.filled(under_way + 2 * chunk_size + max_periods, 0),
     sums: List.filled(2 * rows, [[i32(0); chunk_size]; max_periods]),
+  }
+
+  proof starts_in_silence(distant)
+  distant
+}
+
+fn stretch_of(taps: Taps, spacing: Count, window_size: Count, number: Size) -> Stretch {
+  proved require window_size % 2 == 0 and number * max_stretch < window_size
+  spec plan = Plan { taps: taps.values, spacing, window_size }
+  claim result.is_laid_out(plan, number)
+
+  first = number * max_stretch
+  size = min(window_size - first, max_stretch)
+  under_way = taps.values.size.ceil_div(spacing)
+  var columns = List.filled(under_way * size, i32(0))
+  for ahead in 0..under_way {
+    invariant columns.size == under_way * size
+    invariant every done in 0..ahead {
+      plan.gives(column_of(columns, size, done), done, first, size)
+    }
+
+    spec before = columns
+    fill_column(edit columns.chunk(ahead, size), taps, spacing, window_size - first, ahead)
+    proof only_one_changes(before, columns, size, ahead)
+  }
+
+  stretch = Stretch.new(first, size, columns)
+  proof columns_are_taps(stretch, plan, number, under_way)
+  stretch
+}
+
+// The taps that a stretch meets in the output that's `ahead` periods on. The period has `left`
+// samples from the start of the stretch.
+fn fill_column(edit column: [i32], taps: Taps, spacing: Count, left: Size, ahead: Size) {
+  claim every i, tap in column { tap == tap_for(taps.values, spacing, ahead, left - 1 - i) }
+
+  for i, edit tap in column {
+    age = left - 1 - i
+    tap = if age < spacing { taps.values.get(ahead * spacing + age) else 0 } else { 0 }
   }
 }
 
 // `columns` has `size` weights for each output that's under way. The outputs whose weights are too
 // heavy for one lane are split, and get another lane in a higher band.
 fn Stretch.new(first: Size, size: Count, take columns: List<i32>) -> Stretch {
+  proved require size % 2 == 0 and size <= max_stretch
+  claim result.first == first and result.source.size == size and result.source.columns == columns
+  claim result.is_sound()
+
+  spec all = columns
   var rest = columns
   var from: Size = 0, to: Size = rest.size / size, shift: Shift = 0
-  var digits = List<i16>(), bands = List<Band>()
+  var digits = List<i16>(), bands = List<Band>(), first_chunk: Size = 0
+  proof nothing_is_stacked(all, size)
   while from < to {
-    var next_from = from, next_to = to
-    while next_from < next_to and is_light(rest.chunk(next_from, size)) { next_from += 1 }
-    while next_from < next_to and is_light(rest.chunk(next_to - 1, size)) { next_to -= 1 }
-
-    (done, chunks) = (digits.size, (to - from).ceil_div(chunk_size))
-    bands.push(Band { first_chunk: done / size / chunk_size, chunks, ahead: from, shift })
-    digits.grow_by(chunks * chunk_size * size, 0)
-    for column in from..to {
-      for i, edit tap in rest.chunk(column, size) {
-        higher = if next_from <= column < next_to { (Int(tap) + 128) >> 8 } else { 0 }
-        digits[done + (column - from) * size + i] = i16(tap - (higher << 8))
-        tap = i32(higher)
-      }
+    invariant rest.size == all.size and to * size <= rest.size
+    invariant digits.size == first_chunk * chunk_size * size
+    invariant every band in bands { band.first_chunk + band.chunks <= first_chunk }
+    invariant every lane in 0..first_chunk * chunk_size {
+      is_within_load(column_of(digits, size, lane))
     }
 
-    (from, to) = (next_from, next_to)
+    invariant every place: Place {
+      stacked(bands, digits, size, place) + (remainder(rest, size, from, to, place) << shift)
+        == tap_in(column_of(all, size, place.ahead), place.at)
+    }
+
+    (heavy_from, heavy_to) = heavy_columns(rest, size, from, to)
+    band = Band { first_chunk, chunks: (to - from).ceil_div(chunk_size), ahead: from, shift }
+    spec (last_rest, last_digits) = (rest, digits)
+    split_band(edit rest, edit digits, size, band, to, heavy_from, heavy_to)
+    prove every place: Place {
+      stacked(bands + [band], digits, size, place)
+          + (remainder(rest, size, heavy_from, heavy_to, place) << (shift + 8))
+        == tap_in(column_of(all, size, place.ahead), place.at)
+    } by {
+      stack_is_kept(bands, last_digits, digits, size, first_chunk, place)
+      band_is_stacked(band, digits, last_rest, rest, size, to, heavy_from, heavy_to, place)
+    }
+
+    bands.push(band)
+    (from, to, first_chunk) = (heavy_from, heavy_to, first_chunk + band.chunks)
     if from < to { shift += 8 }
   }
 
-  Stretch { first, panels: panels_of(digits, size), bands }
+  source: ProofOnly<Source> = proof_only(Source { size, columns: all, digits, chunks: first_chunk })
+  Stretch { first, panels: panels_of(digits, size, first_chunk), bands, source }
+}
+
+// Narrows a range of columns to the first and the last that are too heavy for one lane.
+fn heavy_columns(columns: [i32], size: Count, from: Size, to: Size) -> (Size, Size) {
+  proved require from <= to
+  claim from <= result.0 <= result.1 <= to
+  claim every ahead in from..to {
+    result.0 <= ahead < result.1 or load_of(column_of(columns, size, ahead)) <= max_load
+  }
+
+  var first = from, end = to
+  while first < end and is_light(columns.chunk(first, size)) {
+    invariant from <= first <= end
+    invariant every ahead in from..first { load_of(column_of(columns, size, ahead)) <= max_load }
+
+    proof column_is_chunk(columns, size, first)
+    first += 1
+  }
+
+  while first < end and is_light(columns.chunk(end - 1, size)) {
+    invariant first <= end <= to
+    invariant every ahead in end..to { load_of(column_of(columns, size, ahead)) <= max_load }
+
+    proof column_is_chunk(columns, size, end - 1)
+    end -= 1
+  }
+
+  (first, end)
 }
 
 fn is_light(column: [i32]) -> Bool {
+  claim if result { load_of(column) <= max_load }
+
   column.sum(tap => Int(tap).abs()) <= max_load and column.all(tap => i16.of(tap) is not none)
 }
 
-// `digits` has `size` weights for each lane.
-fn panels_of(digits: [i16], size: Count) -> List<Panel> {
-  require digits.chunks(size).all(lane => lane.sum(digit => Int(digit).abs()) <= max_load)
+// Appends a band's lanes to the digits, for the columns up to `to`. The heavy ones keep their
+// higher digits.
+fn split_band(
+  edit columns: [i32],
+  edit digits: List<i16>,
+  size: Count,
+  band: Band,
+  to: Size,
+  heavy_from: Size,
+  heavy_to: Size,
+) {
+  spec first_lane = band.first_chunk * chunk_size
+  spec end_lane = (band.first_chunk + band.chunks) * chunk_size
+  proved require size <= max_stretch
+    and to * size <= columns.size
+    and digits.size == first_lane * size
+  proved require band.ahead <= to <= band.ahead + band.chunks * chunk_size
+  proved require every ahead in band.ahead..to {
+    heavy_from <= ahead < heavy_to or load_of(column_of(columns, size, ahead)) <= max_load
+  }
 
-  var panels = List<Panel>(), done: Size = 0
-  while done < digits.size {
-    left = (digits.size - done).ceil_div(lanes * size)
-    rows = if left <= 2 or left == 4 { 2 } else { 3 }
-    var table = List.filled(size / 2 * rows, [Pair(0); lanes])
-    for lane, column in digits[done..].first_items(rows * lanes * size).chunks(size).list() {
-      for i in 0..size / 2 {
-        table[i * rows + lane / lanes][lane % lanes] = pair(column[2 * i], column[2 * i + 1])
-      }
+  claim digits.size == end_lane * size
+  claim every lane in 0..first_lane {
+    column_of(digits, size, lane) == column_of(old digits, size, lane)
+  }
+
+  claim every lane in first_lane..end_lane { is_within_load(column_of(digits, size, lane)) }
+  claim every lane in first_lane + to - band.ahead..end_lane {
+    is_blank(column_of(digits, size, lane))
+  }
+
+  claim every ahead in band.ahead..to {
+    is_split(
+      column_of(old columns, size, ahead),
+      column_of(digits, size, first_lane + ahead - band.ahead),
+      column_of(columns, size, ahead),
+      heavy_from <= ahead < heavy_to,
+    )
+  }
+
+  digits.grow_by(band.chunks * chunk_size * size, 0)
+  proof lanes_are_added(old digits, digits, size, first_lane, end_lane)
+  for ahead in band.ahead..to {
+    spec next = first_lane + ahead - band.ahead
+
+    invariant digits.size == end_lane * size
+    invariant every lane in 0..first_lane {
+      column_of(digits, size, lane) == column_of(old digits, size, lane)
     }
 
-    panels.push(Panel { rows, weights: table })
-    done += rows * lanes * size
+    invariant every lane in first_lane..end_lane { is_within_load(column_of(digits, size, lane)) }
+    invariant every lane in next..end_lane { is_blank(column_of(digits, size, lane)) }
+    invariant every later in ahead..to {
+      column_of(columns, size, later) == column_of(old columns, size, later)
+    }
+
+    invariant every done in band.ahead..ahead {
+      is_split(
+        column_of(old columns, size, done),
+        column_of(digits, size, first_lane + done - band.ahead),
+        column_of(columns, size, done),
+        heavy_from <= done < heavy_to,
+      )
+    }
+
+    lane = band.first_chunk * chunk_size + ahead - band.ahead
+    spec (last_columns, last_digits) = (columns, digits)
+    proof {
+      mul_monotonic(ahead + 1, to, size)
+      column_is_chunk(columns, size, ahead)
+      mul_monotonic(lane + 1, end_lane, size)
+    }
+
+    split_column(
+      edit columns.chunk(ahead, size),
+      edit digits.chunk(lane, size),
+      heavy_from <= ahead < heavy_to,
+    )
+    proof only_one_changes(last_columns, columns, size, ahead)
+    proof only_one_changes(last_digits, digits, size, lane)
+  }
+}
+
+fn split_column(edit column: [i32], edit digits: [i16], is_heavy: Bool) {
+  proved require digits.size == column.size and column.size <= max_stretch
+  proved require is_heavy or load_of(column) <= max_load
+  claim is_split(old column, digits, column, is_heavy) and is_within_load(digits)
+
+  for i, edit tap in column {
+    invariant every j in i..column.size { column[j] == (old column)[j] }
+    invariant every j in 0..i {
+      (old column)[j] == digits[j] + 256 * column[j]
+        and if is_heavy { -128 <= digits[j] <= 127 } else { column[j] == 0 }
+    }
+
+    higher = if is_heavy { (Int(tap) + 128) >> 8 } else { 0 }
+    digits[i] = i16(tap - (higher << 8))
+    tap = i32(higher)
+  }
+
+  proof split_is_light(old column, digits, is_heavy)
+}
+
+// `digits` has `size` weights for each lane of these chunks.
+fn panels_of(digits: [i16], size: Count, chunks: Size) -> List<Panel> {
+  proved require size % 2 == 0 and digits.size == chunks * chunk_size * size
+  claim every panel in result { panel.has(digits, size) }
+  claim are_in_a_row(result) and end_of(result) >= chunks
+
+  var panels = List<Panel>(), first_chunk: Size = 0
+  while first_chunk < chunks {
+    invariant every panel in panels { panel.has(digits, size) }
+    invariant are_in_a_row(panels) and end_of(panels) == first_chunk
+
+    left = (chunks - first_chunk).ceil_div(2)
+    rows = if left <= 2 or left == 4 { 2 } else { 3 }
+    panels.push(Panel.new(digits, size, first_chunk, rows))
+    first_chunk += 2 * rows
   }
 
   panels
 }
 
+fn Panel.new(digits: [i16], size: Count, first_chunk: Size, rows: Count) -> Panel {
+  proved require size % 2 == 0 and 2 <= rows <= 3
+  claim result.first_chunk == first_chunk and result.rows == rows and result.has(digits, size)
+
+  var table = List.filled(size / 2 * rows, [Pair(0); lanes])
+  for lane in 0..rows * lanes {
+    invariant table.size == size / 2 * rows
+    invariant every other in 0..rows * lanes {
+      has_lane(
+        table,
+        rows,
+        other,
+        if other < lane { column_of(digits, size, first_chunk * chunk_size + other) } else { [] },
+        size / 2,
+      )
+    }
+
+    number = first_chunk * chunk_size + lane
+    proof column_is_chunk(digits, size, number)
+    if (number + 1) * size <= digits.size {
+      set_lane(edit table, rows, lane, digits.chunk(number, size))
+    }
+  }
+
+  Panel { first_chunk, rows, weights: table }
+}
+
+fn set_lane(edit table: [[Pair; lanes]], rows: Count, lane: Size, column: [i16]) {
+  proved require 2 <= rows <= 3 and lane < rows * lanes and table.size == column.size / 2 * rows
+  claim has_lane(table, rows, lane, column, column.size / 2)
+  claim every other in 0..rows * lanes {
+    every i in 0..column.size / 2 {
+      other == lane or pair_in(table, rows, other, i) == pair_in(old table, rows, other, i)
+    }
+  }
+
+  for i in 0..column.size / 2 {
+    invariant has_lane(table, rows, lane, column, i)
+    invariant every other in 0..rows * lanes {
+      every j in 0..column.size / 2 {
+        other == lane or pair_in(table, rows, other, j) == pair_in(old table, rows, other, j)
+      }
+    }
+
+    table[i * rows + lane / lanes][lane % lanes] = pair(column[2 * i], column[2 * i + 1])
+  }
+}
+
 // Appends an output for each of `count` periods, whose windows begin at samples 0, spacing,
-// 2 * spacing and so on.
-internal fn Distant.filter(edit self, samples: [i16], count: Size, edit out: List<i32>) {
+// 2 * spacing and so on. The first is the output for sample `now` of the signal.
+internal fn Distant.filter(
+  edit self,
+  samples: [i16],
+  count: Size,
+  edit out: List<i32>,
+  next: ProofOnly<Cursor>,
+) {
+  proved require @is_at(next.signal, next.now)
+  proved require model.shows(
+    samples,
+    next.signal,
+    next.now + 1 - @window_size,
+    (count - 1) * @spacing + @window_size,
+  )
+  claim @taps == old @taps and @spacing == old @spacing and @window_size == old @window_size
+  claim @is_at(next.signal, next.now + count * @spacing)
+  claim model.appends(out, old out, @taps, next.signal, next.now, @spacing, count)
+
   var done: Size = 0
   while done < count {
+    invariant done <= count
+    invariant @taps == old @taps and @spacing == old @spacing and @window_size == old @window_size
+    invariant @is_at(next.signal, next.now + done * @spacing)
+    invariant model.appends(out, old out, @taps, next.signal, next.now, @spacing, done)
+
     left = count - done
     periods = if left <= max_periods { left } else { min(left / 2, max_periods) }
     from = samples[done * @spacing..]
+    first: ProofOnly<Cursor> =
+      proof_only(Cursor { signal: next.signal, now: next.now + done * @spacing })
+    spec before = out
+    proof mul_monotonic(done + periods, count, @spacing)
+    prove model.shows(
+      from,
+      first.signal,
+      first.now + 1 - @window_size,
+      (periods - 1) * @spacing + @window_size,
+    )
     match periods {
-      1 => @add_periods<1>(from, edit out)
-      2 => @add_periods<2>(from, edit out)
-      3 => @add_periods<3>(from, edit out)
-      4 => @add_periods<4>(from, edit out)
-      5 => @add_periods<5>(from, edit out)
-      else => @add_periods<6>(from, edit out)
+      1 => @add_periods<1>(from, edit out, first)
+      2 => @add_periods<2>(from, edit out, first)
+      3 => @add_periods<3>(from, edit out, first)
+      4 => @add_periods<4>(from, edit out, first)
+      5 => @add_periods<5>(from, edit out, first)
+      else => @add_periods<6>(from, edit out, first)
     }
 
+    proof model.appends_join(
+      out,
+      before,
+      old out,
+      @taps,
+      next.signal,
+      next.now,
+      @spacing,
+      done,
+      periods,
+    )
     done += periods
   }
 }
 
-simd fn Distant.add_periods<periods>(edit self, samples: [i16], edit out: List<i32>) {
-  for stretch in @stretches {
-    var done: Size = 0
-    for panel in stretch.panels {
-      if panel.rows == 2 {
-        weigh<2, periods>(panel.weights, samples[stretch.first..], @spacing, edit @sums[done..])
-      } else {
-        weigh<3, periods>(panel.weights, samples[stretch.first..], @spacing, edit @sums[done..])
-      }
+simd fn Distant.add_periods<periods>(
+  edit self,
+  samples: [i16],
+  edit out: List<i32>,
+  next: ProofOnly<Cursor>,
+) {
+  proved require 1 <= periods <= max_periods and @is_at(next.signal, next.now)
+  proved require model.shows(
+    samples,
+    next.signal,
+    next.now + 1 - @window_size,
+    (periods - 1) * @spacing + @window_size,
+  )
+  claim @taps == old @taps and @spacing == old @spacing and @window_size == old @window_size
+  claim @is_at(next.signal, next.now + periods * @spacing)
+  claim model.appends(out, old out, @taps, next.signal, next.now, @spacing, periods)
 
-      done += 2 * panel.rows
-    }
-
-    for band in stretch.bands {
-      add_band<periods>(
-        @sums[band.first_chunk..][..band.chunks],
-        band.shift,
-        edit @totals[band.ahead..],
+  spec plan = Plan { taps: @taps.values, spacing: @spacing, window_size: @window_size }
+  spec before = self
+  for number, stretch in @stretches {
+    invariant @totals.size == before.totals.size
+    invariant every ahead, total in @totals {
+      is_congruent(
+        before.totals[ahead]
+          + plan.progress(next, ahead, periods, number * max_stretch)
+          - plan.progress(next, ahead, periods, 0),
+        total,
       )
     }
+
+    spec batch = Batch {
+      signal: next.signal,
+      start: next.now + 1 - @window_size + stretch.first,
+      spacing: @spacing,
+    }
+
+    proof stretch_is_laid_out(@stretches, plan, number)
+    from = samples[stretch.first..]
+    prove model.shows(
+      from,
+      batch.signal,
+      batch.start,
+      (periods - 1) * @spacing + stretch.source.size,
+    )
+    stretch.weigh<periods>(from, @spacing, edit @sums, proof_only(batch))
+    stretch.add_bands<periods>(@sums, edit @totals, proof_only(batch))
+    prove every ahead, total in @totals {
+      is_congruent(
+        before.totals[ahead]
+          + plan.progress(next, ahead, periods, (number + 1) * max_stretch)
+          - plan.progress(next, ahead, periods, 0),
+        total,
+      )
+    } by {
+      stretch_makes_progress(stretch, plan, number, next, ahead, periods)
+    }
+  }
+
+  spec summed = @totals
+  prove every ahead, total in summed {
+    is_congruent(plan.settled(next, ahead, periods), total)
+  } by {
+    periods_are_added(before, next, ahead, periods, total)
   }
 
   var outputs = [i32(0); periods]
   for period, total in @totals[..periods] {
+    invariant every done in 0..period {
+      outputs[done] == output(@taps, next.signal, next.now + done * @spacing)
+    }
+
+    proof total_is_exact(@taps, next.signal, next.now + period * @spacing, total)
     outputs[period] = i32((total + (1 << (@fraction_bits - 1))) >> @fraction_bits)
   }
 
   out.extend(outputs)
   @totals.copy_items(periods, 0, @totals.size - periods)
+  proof totals_move_on(self, summed, next, periods)
 }
 
-inline fn weigh<rows, periods>(
-  weights: [[Pair; lanes]],
+// Works out every lane's sum for each period.
+inline fn Stretch.weigh<periods>(
+  self,
   samples: [i16],
   spacing: Count,
-  edit out: [Chunk],
+  edit sums: [Chunk],
+  batch: ProofOnly<Batch>,
 ) {
-  require out.size >= 2 * rows
+  proved require 1 <= periods <= max_periods and @is_sound() and batch.spacing == spacing
+  proved require model.shows(
+    samples,
+    batch.signal,
+    batch.start,
+    (periods - 1) * spacing + @source.size,
+  )
+  claim @source.chunks <= sums.size
+  claim every chunk in 0..@source.chunks { batch.gives(sums[chunk], @source, chunk, periods) }
 
-  pairs = weights.size / rows
+  for number, panel in @panels {
+    invariant end_of(@panels[..number]) <= sums.size
+    invariant every chunk in 0..end_of(@panels[..number]) {
+      batch.gives(sums[chunk], @source, chunk, periods)
+    }
+
+    if panel.rows == 2 {
+      panel.weigh<2, periods>(samples, spacing, edit sums, @source, batch)
+    } else {
+      panel.weigh<3, periods>(samples, spacing, edit sums, @source, batch)
+    }
+  }
+}
+
+inline fn Panel.weigh<rows, periods>(
+  self,
+  samples: [i16],
+  spacing: Count,
+  edit chunks: [Chunk],
+  source: ProofOnly<Source>,
+  batch: ProofOnly<Batch>,
+) {
+  require chunks.size >= @first_chunk + 2 * rows
+  proved require 1 <= periods <= max_periods and @rows == rows and batch.spacing == spacing
+  proved require source.size % 2 == 0 and @has(source.digits, source.size)
+  proved require model.shows(
+    samples,
+    batch.signal,
+    batch.start,
+    (periods - 1) * spacing + source.size,
+  )
+  claim every chunk in 0..@first_chunk { chunks[chunk] == (old chunks)[chunk] }
+  claim every chunk in @first_chunk..@first_chunk + 2 * rows {
+    batch.gives(chunks[chunk], source, chunk, periods)
+  }
+
+  pairs = @weights.size / rows
   near = samples[..(periods - 1) * spacing + 2 * pairs]
   var sums = [[i32(0); lanes]; periods * rows]
   for i in 0..pairs {
-    for period in 0..periods {
-      (first, second) = (near[period * spacing + 2 * i], near[period * spacing + 2 * i + 1])
-      for row in 0..rows {
-        at = period * rows + row
-        for lane in 0..lanes {
-          sums[at][lane] =
-            add_products(sums[at][lane], weights[i * rows + row][lane], first, second)
-        }
+    invariant every at in 0..periods * rows {
+      every lane in 0..lanes {
+        wraps_to(
+          batch.sum(
+            source.lane(@first_chunk * chunk_size + at % rows * lanes + lane),
+            at / rows,
+            2 * i,
+          ),
+          sums[at][lane],
+        )
+      }
+    }
+
+    spec before = sums
+    add_pair<rows, periods>(@weights, i, near, spacing, edit sums)
+    prove every at in 0..periods * rows {
+      every lane in 0..lanes {
+        wraps_to(
+          batch.sum(
+            source.lane(@first_chunk * chunk_size + at % rows * lanes + lane),
+            at / rows,
+            2 * (i + 1),
+          ),
+          sums[at][lane],
+        )
+      }
+    } by {
+      mul_monotonic(at / rows, periods - 1, spacing)
+      pair_is_added(self, source, batch, near, at % rows, lane, at / rows, i)
+    }
+  }
+
+  store<rows, periods>(sums, edit chunks[@first_chunk..])
+}
+
+// Adds the products with pair number `i` of each period's samples.
+inline fn add_pair<rows, periods>(
+  weights: [[Pair; lanes]],
+  i: Size,
+  near: [i16],
+  spacing: Count,
+  edit sums: [[i32; lanes]; periods * rows],
+) {
+  claim every at in 0..periods * rows {
+    every lane in 0..lanes {
+      wraps_to(
+        (old sums)[at][lane] + pair_sum(
+          pair_in(weights, rows, at % rows * lanes + lane, i),
+          near,
+          at / rows * spacing + 2 * i,
+        ),
+        sums[at][lane],
+      )
+    }
+  }
+
+  for at in 0..periods * rows {
+    (period, row) = (at / rows, at % rows)
+    (first, second) = (near[period * spacing + 2 * i], near[period * spacing + 2 * i + 1])
+    for lane in 0..lanes {
+      sums[at][lane] = add_products(sums[at][lane], weights[i * rows + row][lane], first, second)
+    }
+  }
+}
+
+inline fn store<rows, periods>(sums: [[i32; lanes]; periods * rows], edit out: [Chunk]) {
+  require out.size >= 2 * rows
+  claim every half in 0..2 * rows {
+    every period in 0..periods {
+      every lane in 0..chunk_size {
+        out[half][period][lane] == sums[period * rows + half / 2][half % 2 * chunk_size + lane]
       }
     }
   }
@@ -216,31 +672,127 @@ inline fn weigh<rows, periods>(
   }
 }
 
+inline fn Stretch.add_bands<periods>(
+  self,
+  sums: [Chunk],
+  edit totals: [Int],
+  batch: ProofOnly<Batch>,
+) {
+  proved require 1 <= periods <= max_periods and @is_sound() and @source.chunks <= sums.size
+  proved require every chunk in 0..@source.chunks {
+    batch.gives(sums[chunk], @source, chunk, periods)
+  }
+
+  claim every ahead, total in totals {
+    is_congruent((old totals)[ahead] + batch.gain(@bands, @source, ahead, periods), total)
+  }
+
+  for number, band in @bands {
+    invariant every ahead, total in totals {
+      is_congruent(
+        (old totals)[ahead] + batch.gain(@bands[..number], @source, ahead, periods),
+        total,
+      )
+    }
+
+    chunks = sums[band.first_chunk..][..band.chunks]
+    spec before = totals
+    add_band<periods>(chunks, band.shift, edit totals[band.ahead..])
+    prove every ahead, total in totals {
+      is_congruent(
+        (old totals)[ahead] + batch.gain(@bands[..number + 1], @source, ahead, periods),
+        total,
+      )
+    } by {
+      band_is_weighed(self, number, sums, batch, ahead, periods, periods)
+      if ahead < band.ahead { nothing_moves_in(chunks, ahead - band.ahead, periods) }
+      prove is_congruent(
+        before[ahead] + (moved_in(chunks, ahead - band.ahead, periods) << band.shift),
+        total,
+      )
+    }
+  }
+}
+
 // A lane of period p is for the output p further on, so each period's sums are moved up p lanes.
-// Nothing here really wraps, as the limit on the taps keeps a total far within an Int.
+// The limit on the taps keeps an output's sum within an Int, so if a total wraps, it wraps back.
 inline fn add_band<periods>(chunks: [Chunk], shift: Shift, edit totals: [Int]) {
+  proved require 1 <= periods <= max_periods
+  claim every ahead, total in totals {
+    is_congruent((old totals)[ahead] + (moved_in(chunks, ahead, periods) << shift), total)
+  }
+
   var before = [[0; chunk_size]; periods]
-  for number in 0..=chunks.size {
-    var sums = [[0; chunk_size]; periods], moved = [0; chunk_size]
-    if number < chunks.size {
-      for period in 0..periods {
-        for lane in 0..chunk_size { sums[period][lane] = Int(chunks[number][period][lane]) }
+  for number in 0..chunks.size + 1 {
+    invariant are_sums_of(before, chunks, number - 1)
+    invariant every ahead, total in totals {
+      if ahead < number * chunk_size {
+        is_congruent((old totals)[ahead] + (moved_in(chunks, ahead, periods) << shift), total)
+      } else {
+        total == (old totals)[ahead]
       }
     }
 
+    sums = widened<periods>(chunks, number)
+    var moved = [0; chunk_size]
     for period in 0..periods {
-      for lane in 0..chunk_size {
-        moved[lane] = moved[lane]
-          +% if lane >= period {
-            sums[period][lane - period]
-          } else {
-            before[period][lane + chunk_size - period]
-          }
+      invariant every lane in 0..chunk_size {
+        moved[lane] == moved_in(chunks, number * chunk_size + lane, period)
       }
+
+      add_moved(edit moved, before[period], sums[period], period)
     }
 
-    edit to = totals.chunk(number, chunk_size)
-    for lane in 0..chunk_size { to[lane] = to[lane] +% (moved[lane] <<% shift) }
+    add_shifted(edit totals.chunk(number, chunk_size), moved, shift)
     before = sums
   }
+
+  prove every ahead in (chunks.size + 1) * chunk_size..totals.size {
+    moved_in(chunks, ahead, periods) == 0
+  } by {
+    nothing_moves_in(chunks, ahead, periods)
+  }
+}
+
+// The sums of a chunk, or zeros after the last one.
+inline fn widened<periods>(chunks: [Chunk], number: Size) -> [[Int; chunk_size]; periods] {
+  proved require periods <= max_periods
+  claim are_sums_of(result, chunks, number)
+
+  var sums = [[0; chunk_size]; periods]
+  if number < chunks.size {
+    for period in 0..periods {
+      for lane in 0..chunk_size { sums[period][lane] = Int(chunks[number][period][lane]) }
+    }
+  }
+
+  sums
+}
+
+inline fn add_moved(
+  edit moved: [Int; chunk_size],
+  before: [Int; chunk_size],
+  sums: [Int; chunk_size],
+  up: Size,
+) {
+  proved require up < chunk_size
+  claim every lane in 0..chunk_size {
+    moved[lane]
+      == (old moved)[lane]
+        +% if lane >= up { sums[lane - up] } else { before[lane + chunk_size - up] }
+  }
+
+  for lane in 0..chunk_size {
+    moved[lane] = moved[lane]
+      +% if lane >= up { sums[lane - up] } else { before[lane + chunk_size - up] }
+  }
+}
+
+inline fn add_shifted(edit totals: [Int], moved: [Int; chunk_size], shift: Shift) {
+  require totals.size == chunk_size
+  claim every lane in 0..chunk_size {
+    is_congruent((old totals)[lane] + (moved[lane] << shift), totals[lane])
+  }
+
+  for lane in 0..chunk_size { totals[lane] = totals[lane] +% (moved[lane] <<% shift) }
 }

@@ -6,14 +6,15 @@ import ./window { Windows }
 fn expect_plain_output(taps: Taps, spacing: Count, pieces: [List<i16>]) {
   var method = Distant.new(taps, spacing), out = List<i32>()
   var windows = Windows<i16>.new(method.window_size, spacing, 0)
+  signal = pieces.flatten()
   for piece in pieces {
     windows.add(piece)
     count = windows.ready()
-    if count > 0 { method.filter(windows.upcoming(), count, edit out) }
+    next: ProofOnly<Cursor> = proof_only(Cursor { signal, now: out.size * spacing })
+    if count > 0 { method.filter(windows.upcoming(), count, edit out, next) }
     windows.advance(count)
   }
 
-  signal = pieces.flatten()
   full = plain.convolve(taps.values, taps.fraction_bits, signal)
   expect out.map(value => Int(value)) == plain.every_nth(full[..signal.size], spacing)
 }

@@ -1,8 +1,12 @@
 // Filters a stream of 16-bit samples, exactly.
 
+part proofs/integer
+
 import ./distant { Distant }
+import ./model { Cursor, appends, gives, kept_count, sample_at }
 import ./rows { Eights, Fours, Single }
 import ./taps { Taps }
+import ./weights { is_in_range }
 import ./window { Count, Windows }
 
 // From this many samples apart, a row of four outputs would have too many weights of 0.
@@ -18,9 +22,24 @@ const smallest_batch = 3
 type Method = adjacent(Eights, Single) | close(Fours, Single) | distant(Distant) | apart(Single)
 
 // One signal on its way through a filter.
-pub type Stream { windows: Windows<i16>, method: Method, taps_delay: Size }
+pub type Stream {
+  windows: Windows<i16>,
+  method: Method,
+  taps_delay: Size,
+  // For claims: the filter's taps, and every sample that has been pushed.
+  pub readonly taps: ProofOnly<Taps>,
+  pub readonly signal: ProofOnly<List<i16>>,
+}
+  claim @taps_delay == @taps.delay
+    and @windows.used.value == kept_count(@signal.size, @windows.step)
+  claim follows(@windows, @signal) and @method.is_ready(@taps, @windows, @signal)
+
+pub spec fn Stream.keep_every(self) -> Count { @windows.step }
 
 internal fn Stream.new(taps: Taps, keep_every: Count) -> Stream {
+  proved require is_in_range(taps)
+  claim result.taps == taps and result.keep_every() == keep_every and result.signal == []
+
   method: Method = if keep_every == 1 {
     :adjacent(Eights.new(taps), Single.new(taps))
   } else if keep_every < distant_spacing {
@@ -37,7 +56,8 @@ internal fn Stream.new(taps: Taps, keep_every: Count) -> Stream {
     :adjacent(_, _) | :apart(_) => (taps.values.size, rows.overrun(1))
   }
 
-  Stream { windows: Windows<i16>.new(size, keep_every, 0, overrun), method, taps_delay: taps.delay }
+  windows = Windows<i16>.new(size, keep_every, 0, overrun)
+  Stream { windows, method, taps_delay: taps.delay, taps: proof_only(taps), signal: proof_only([]) }
 }
 
 // Filters the next piece of the signal, and appends the outputs that it completes to `out`.
@@ -45,29 +65,81 @@ internal fn Stream.new(taps: Taps, keep_every: Count) -> Stream {
 // An output is the exact weighted sum, rounded to the nearest integer, with halves going up. It's
 // an i32 because a filter overshoots at a sharp edge, and so can leave the range of its input.
 pub fn Stream.push(edit self, piece: [i16], edit out: List<i32>) {
-  for part in piece.chunks(@windows.part_size()) {
-    @windows.add(part)
-    count = @windows.ready()
-    if count == 0 { continue }
+  claim @signal == old @signal + piece and @taps == old @taps and @keep_every() == old @keep_every()
+  claim gives(out, old out, @taps, @signal, @keep_every(), (old @signal).size, @signal.size)
 
-    samples = @windows.upcoming()
-    match edit @method {
-      :adjacent(eights, _) if count >= smallest_batch => eights.filter(samples, count, edit out)
-      :close(fours, _) if count >= smallest_batch => fours.filter(samples, count, edit out)
-      :adjacent(_, single) | :close(_, single) | :apart(single) =>
-        single.filter(samples, @windows.step, count, edit out)
-      :distant(distant) => distant.filter(samples, count, edit out)
-    }
+  var at: Size = 0
+  while at < piece.size {
+    invariant at <= piece.size and @signal == old @signal + piece[..at]
+    invariant @taps == old @taps and @keep_every() == old @keep_every()
+    invariant gives(out, old out, @taps, @signal, @keep_every(), (old @signal).size, @signal.size)
 
-    @windows.advance(count)
+    part = piece[at..].first_items(@windows.part_size())
+    spec (earlier, before) = (@signal, out)
+    @push_part(part, edit out)
+    proof model.gives_more(
+      out,
+      before,
+      old out,
+      @taps,
+      earlier,
+      @signal,
+      @keep_every(),
+      (old @signal).size,
+    )
+    at += part.size
   }
+}
+
+inline fn Stream.push_part(edit self, part: [i16], edit out: List<i32>) {
+  claim @signal == old @signal + part and @taps == old @taps and @keep_every() == old @keep_every()
+  claim gives(out, old out, @taps, @signal, @keep_every(), (old @signal).size, @signal.size)
+
+  spec now = @windows.used.value * @windows.step
+  proof if @method is :distant(distant) { distant.stays_at(@signal, @signal + part, now) }
+  @windows.add(part)
+  @signal = proof_only(@signal + part)
+  count = @windows.ready()
+  proof model.kept_count_is_unique(@signal.size, @windows.step, @windows.used.value + count)
+  if count == 0 { return }
+
+  samples = @windows.upcoming()
+  prove model.shows(
+    samples,
+    @signal,
+    now + 1 - @windows.size,
+    (count - 1) * @windows.step + @windows.size,
+  )
+  match edit @method {
+    :adjacent(eights, _) if count >= smallest_batch => eights.filter(samples, count, edit out)
+    :close(fours, _) if count >= smallest_batch => fours.filter(samples, count, edit out)
+    :adjacent(_, single) | :close(_, single) | :apart(single) =>
+      single.filter(samples, @windows.step, count, edit out)
+    :distant(distant) =>
+      distant.filter(samples, count, edit out, proof_only(Cursor { signal: @signal, now }))
+  }
+
+  proof if @method is not :distant(_) {
+    windows_are_the_signals(out, old out, @taps, samples, @signal, now, @windows.step, count)
+  }
+
+  @windows.advance(count)
 }
 
 // Ends the signal with silence, and appends the outputs that its last samples still affect.
 pub fn Stream.finish(take self, edit out: List<i32>) {
+  spec signal = old @signal
+  spec end = signal.size + old @taps.values.size - 1
+  claim gives(out, old out, @taps, signal, @keep_every(), signal.size, end)
+
   @push(List.filled(2 * @taps_delay, i16(0)), edit out)
+  proof model.gives_alike(out, old out, @taps, @signal, signal, @keep_every(), signal.size, end)
 }
 
 // How many outputs late the signal comes out. It's a fraction unless `keep_every` divides the
 // filter's delay.
-pub fn Stream.delay(self) -> F64 { F64(@taps_delay) / F64(@windows.step) }
+pub fn Stream.delay(self) -> F64 {
+  claim identical(result, F64(@taps.delay) / F64(@keep_every()))
+
+  F64(@taps_delay) / F64(@windows.step)
+}

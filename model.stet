@@ -58,3 +58,139 @@ pub proof fn sum_is_bounded(taps: [i32], signal: [i16], now: Int, age: Int) {
   sum_is_bounded(taps, signal, now, age + 1)
   product_is_bounded(taps[age], sample_at(signal, now - age))
 }
+
+// A position in a signal.
+pub spec data Cursor { signal: [i16], now: Int }
+
+// True if the first `count` samples are those of the signal from `start`.
+pub spec fn shows(samples: [i16], signal: [i16], start: Int, count: Int) -> Bool {
+  every i in 0..count { sample_at(samples, i) == sample_at(signal, start + i) }
+}
+
+// True if `out` is `before`, and then `count` samples of the full output: number `first`, and every
+// `step`th one after it.
+pub spec fn appends(
+  out: [i32],
+  before: [i32],
+  taps: Taps,
+  signal: [i16],
+  first: Int,
+  step: Int,
+  count: Int,
+) -> Bool {
+  out.size == before.size + count
+    and before.is_prefix_of(out)
+    and every i in before.size..out.size {
+      out[i] == output(taps, signal, first + (i - before.size) * step)
+    }
+}
+
+pub proof fn appends_join(
+  out: [i32],
+  middle: [i32],
+  before: [i32],
+  taps: Taps,
+  signal: [i16],
+  first: Int,
+  step: Int,
+  count: Int,
+  more: Int,
+) {
+  require appends(middle, before, taps, signal, first, step, count)
+  require appends(out, middle, taps, signal, first + count * step, step, more)
+  claim appends(out, before, taps, signal, first, step, count + more)
+}
+
+pub proof fn silence_sums_to_nothing(taps: [i32], now: Int, age: Int) {
+  require age >= 0
+  decreases taps.size - age
+  claim sum_from(taps, [], now, age) == 0
+
+  if age < taps.size { silence_sums_to_nothing(taps, now, age + 1) }
+}
+
+// How many of the numbers 0, `step`, `2 * step` and so on are below `size`.
+pub spec fn kept_count(size: Int, step: Int) -> Int {
+  opaque
+
+  require step >= 1
+  claim (result - 1) * step < size <= result * step
+
+  (size + step - 1).floor_div(step)
+}
+
+pub proof fn kept_count_is_unique(size: Int, step: Int, count: Int) {
+  require step >= 1, (count - 1) * step < size <= count * step
+  claim kept_count(size, step) == count
+}
+
+// True if `out` is `before`, and then the kept samples of the full output in `from..to`.
+pub spec fn gives(
+  out: [i32],
+  before: [i32],
+  taps: Taps,
+  signal: [i16],
+  step: Int,
+  from: Int,
+  to: Int,
+) -> Bool {
+  require step >= 1
+
+  first = kept_count(from, step)
+  appends(out, before, taps, signal, first * step, step, kept_count(to, step) - first)
+}
+
+// Outputs don't depend on the samples that come after them.
+pub proof fn gives_alike(
+  out: [i32],
+  before: [i32],
+  taps: Taps,
+  signal: [i16],
+  other: [i16],
+  step: Int,
+  from: Int,
+  to: Int,
+) {
+  require step >= 1, gives(out, before, taps, signal, step, from, to)
+  require every i in 0..to { sample_at(signal, i) == sample_at(other, i) }
+  claim gives(out, before, taps, other, step, from, to)
+
+  first = kept_count(from, step)
+  prove every i in before.size..out.size {
+    out[i] == output(taps, other, first * step + (i - before.size) * step)
+  } by {
+    now = first * step + (i - before.size) * step
+    mul_monotonic(first + i - before.size, kept_count(to, step) - 1, step)
+    same_window(taps.values, signal, now, other, now, 0)
+  }
+}
+
+pub proof fn gives_more(
+  out: [i32],
+  middle: [i32],
+  before: [i32],
+  taps: Taps,
+  earlier: [i16],
+  signal: [i16],
+  step: Int,
+  from: Int,
+) {
+  require step >= 1, earlier.is_prefix_of(signal)
+  require gives(middle, before, taps, earlier, step, from, earlier.size)
+  require gives(out, middle, taps, signal, step, earlier.size, signal.size)
+  claim gives(out, before, taps, signal, step, from, signal.size)
+
+  gives_alike(middle, before, taps, earlier, signal, step, from, earlier.size)
+  (first, second) = (kept_count(from, step), kept_count(earlier.size, step))
+  appends_join(
+    out,
+    middle,
+    before,
+    taps,
+    signal,
+    first * step,
+    step,
+    second - first,
+    kept_count(signal.size, step) - second,
+  )
+}

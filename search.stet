@@ -4,6 +4,7 @@ import ./kaiser
 import ./request { Band, BadRequest, Request, TapLimit, Zones }
 import ./response { Response, measure }
 import ./taps { Taps }
+import ./weights { is_in_range, keeps_outputs_in_range }
 
 // A list that's long enough for this is limited by the rounding of its taps, which leaves an error
 // of -130 to -160 dB, so a longer one would be no better.
@@ -56,6 +57,7 @@ internal fn find(request: Request) -> Attempt fails BadRequest | Shortfall {
   claim if succeeds { result.measured.attenuation_db >= request.attenuation_db }
   claim if succeeds { result.measured.ripple_db <= request.ripple_db }
   claim if succeeds { result.taps.values.size <= request.max_taps }
+  claim if succeeds { is_in_range(result.taps) }
 
   zones = request.zones()
   ideal = ideal_bands(request, zones)
@@ -76,6 +78,7 @@ internal fn find(request: Request) -> Attempt fails BadRequest | Shortfall {
     attempt = Attempt { taps, measured }
     if measured.attenuation_db >= request.attenuation_db
         and measured.ripple_db <= request.ripple_db {
+      if not keeps_outputs_in_range(taps) { panic("only billions of taps could be that loud") }
       return attempt
     }
 

@@ -9,6 +9,7 @@ import ./request as requests
 import ./response
 import ./search
 import ./taps as tap_lists
+import ./weights
 import ./window
 
 pub type Request = requests.Request
@@ -34,6 +35,8 @@ pub type Filter {
   claim @measured.attenuation_db >= @request.attenuation_db
   claim @measured.ripple_db <= @request.ripple_db
   claim @taps.values.size <= @request.max_taps
+  // No input can take an output beyond an i32.
+  claim weights.is_in_range(@taps)
 
 // Designs a filter, or says what's wrong with the request or how far the closest design fell short.
 pub fn design(request: Request) -> Filter fails BadRequest | Shortfall {
@@ -67,7 +70,11 @@ pub fn Filter.gain_db(self, frequency: F64) -> F64 {
 
 // Starts a signal of 16-bit samples through the filter, as if only silence had come before. Of the
 // filtered samples, it keeps numbers 0, `keep_every`, `2 * keep_every` and so on.
-pub fn Filter.stream(self, keep_every: Count = 1) -> Stream { Stream.new(@taps, keep_every) }
+pub fn Filter.stream(self, keep_every: Count = 1) -> Stream {
+  claim result.taps == @taps and result.keep_every() == keep_every and result.signal == []
+
+  Stream.new(@taps, keep_every)
+}
 
 // Like `stream`, for samples that are floats or have more than 16 bits. It uses the same taps.
 pub fn Filter.float_stream(self, keep_every: Count = 1) -> FloatStream {

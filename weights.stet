@@ -57,8 +57,6 @@ internal spec fn is_in_range(taps: Taps) -> Bool {
 // Splits taps into layers that add up to them, from the highest to the lowest. Only the stretch
 // with the large taps is split, so a higher layer is usually short.
 fn layers_of(taps: Taps) -> List<Layer> {
-  require keeps_outputs_in_range(taps)
-  claim is_in_range(taps)
   claim every tap, value in taps.values { stacked(result, tap) == value }
   claim every layer in result {
     layer.first + layer.digits.size <= taps.values.size
@@ -190,6 +188,7 @@ internal type Steps {
   claim every i in 1..@runs.size { @runs[i - 1].fraction_bits <= @runs[i].fraction_bits }
 
 internal fn Steps.of(taps: Taps, shape: Shape) -> Steps {
+  proved require is_in_range(taps)
   claim result.are_for(taps, shape)
 
   layers = layers_of(taps)

@@ -2,7 +2,7 @@
 
 pub type Count = Size where it >= 1
 
-spec data Total { value: Int }
+internal spec data Total { value: Int }
 
 // Any piece up to this size fits in the buffer that a stream starts with.
 const usual_piece = 1024
@@ -20,8 +20,8 @@ internal type Windows<T: Plain> {
   silence: T,
   // Where the next window begins in the buffer. It's past `end` while samples are being skipped.
   start: Int,
-  stream: ProofOnly<List<T>>,
-  used: ProofOnly<Total>,
+  pub readonly stream: ProofOnly<List<T>>,
+  pub readonly used: ProofOnly<Total>,
 }
   claim @end + @overrun <= @buffer.size
   claim @end <= @stream.size and identical(@buffer[..@end], @stream[@stream.size - @end..])
