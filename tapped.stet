@@ -78,5 +78,8 @@ pub fn Filter.stream(self, keep_every: Count = 1) -> Stream {
 
 // Like `stream`, for samples that are floats or have more than 16 bits. It uses the same taps.
 pub fn Filter.float_stream(self, keep_every: Count = 1) -> FloatStream {
+  claim identical(result.weights, @taps.weights())
+  claim result.keep_every() == keep_every and result.signal.size == 0
+
   FloatStream.new(@taps, keep_every)
 }

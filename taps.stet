@@ -34,7 +34,14 @@ internal fn Taps.mirrored(half: [i32], fraction_bits: FractionBits) -> Taps {
 }
 
 // The taps as plain numbers. The conversion is exact.
-pub fn Taps.weights(self) -> List<F64> { @values.map(value => F64(value).ldexp(-@fraction_bits)) }
+pub fn Taps.weights(self) -> List<F64> {
+  claim result.size == @values.size
+  claim every tap, weight in result { identical(weight, result[result.size - 1 - tap]) } by {
+    @mirror(tap)
+  }
+
+  @values.map(value => F64(value).ldexp(-@fraction_bits))
+}
 
 // What a wave's size is multiplied by, for a frequency in cycles per sample. It's negative where
 // the wave comes out upside down.
