@@ -26,7 +26,8 @@ pub spec fn FloatStream.keep_every(self) -> Count { @step }
 
 spec fn Method.is_ready(self, weights: [F64], step: Int, signal: [F64]) -> Bool {
   match self {
-    :adjacent(_) => step == 1
+    :adjacent(method) =>
+      step == 1 and identical(method.plain, weights) and method.is_at(signal, signal.size)
     :spaced(method) => step == method.spacing()
       and identical(method.weights, weights)
       and method.is_at(signal, signal.size)
@@ -58,13 +59,14 @@ internal fn FloatStream.new(taps: Taps, keep_every: Count) -> FloatStream {
 pub fn FloatStream.push(edit self, piece: [F64], edit out: List<F64>) {
   claim identical(@signal, old @signal + piece)
   claim identical(@weights, old @weights) and @keep_every() == old @keep_every()
-  claim if @keep_every() > 1 {
-    gives(out, old out, @weights, @signal, @keep_every(), (old @signal).size, @signal.size)
-  }
+  claim gives(out, old out, @weights, @signal, @keep_every(), (old @signal).size, @signal.size)
 
   next: ProofOnly<Cursor> = proof_only(Cursor { signal: @signal + piece, now: @signal.size })
   match edit @method {
-    :adjacent(method) => method.push(piece, edit out)
+    :adjacent(method) => {
+      proof method.stays_at(@signal, next.signal, next.now)
+      method.push(piece, edit out, next)
+    }
     :spaced(method) => {
       proof method.stays_at(@signal, next.signal, next.now)
       method.push(piece, edit out, next)
@@ -78,14 +80,10 @@ pub fn FloatStream.push(edit self, piece: [F64], edit out: List<F64>) {
 pub fn FloatStream.finish(take self, edit out: List<F64>) {
   spec signal = old @signal
   spec end = signal.size + old @weights.size - 1
-  claim if @keep_every() > 1 {
-    gives(out, old out, @weights, signal, @keep_every(), signal.size, end)
-  }
+  claim gives(out, old out, @weights, signal, @keep_every(), signal.size, end)
 
   @push(List.filled(2 * @taps_delay, 0.0), edit out)
-  proof if @keep_every() > 1 {
-    float_model.gives_alike(out, old out, @weights, @signal, signal, @step, signal.size, end)
-  }
+  proof float_model.gives_alike(out, old out, @weights, @signal, signal, @step, signal.size, end)
 }
 
 // How many outputs late the signal comes out. It's a fraction unless `keep_every` divides the

@@ -10,6 +10,10 @@
 // A piece seldom ends with a block. The block's sums are then kept as far as the samples that have
 // come can settle them, and only its last few taps are gone through again for the next piece.
 
+part proofs/float_adjacent
+
+import ./float_model { Cursor, appends, output, sample_at, shows, sum_of }
+
 const lanes = 8
 const block_size = lanes * lanes
 
@@ -34,78 +38,184 @@ internal type FloatAdjacent {
   // Its sums over the first `settled` groups of weights.
   sums: Block = [[0.0; lanes]; lanes],
   settled: Size = 0,
+  pub readonly plain: ProofOnly<List<F64>>,
+}
+  claim are_grouped(@weights, @unused, @plain)
+  claim @planes.size == lanes * (@weights.size + blocks_per_move * lanes)
+
+// True if the next sample is number `now`, and all that's stored is right for the ones before it.
+internal spec fn FloatAdjacent.is_at(self, signal: [F64], now: Int) -> Bool {
+  @column < blocks_per_move * lanes and @has_come_to(Cursor { signal, now })
 }
 
 internal fn FloatAdjacent.new(weights: [F64]) -> FloatAdjacent {
+  proved require weights.size >= 1
+  claim identical(result.plain, weights) and result.is_at([], 0)
+
   groups = weights.size.ceil_div(lanes)
   unused = groups * lanes - weights.size
   var grouped = List.filled(groups, [0.0; lanes])
   for tap, weight in weights {
+    invariant grouped.size == groups
+    invariant every done in 0..tap {
+      identical(grouped[(unused + done) / lanes][(unused + done) % lanes], weights[done])
+    }
+
     grouped[(unused + tap) / lanes][(unused + tap) % lanes] = weight
   }
 
   planes = List.filled(lanes * (groups + blocks_per_move * lanes), 0.0)
-  FloatAdjacent { weights: grouped, unused, planes }
+  FloatAdjacent { weights: grouped, unused, planes, plain: proof_only(weights) }
 }
 
-// Takes the next samples, and appends an output for each.
-internal fn FloatAdjacent.push(edit self, piece: [F64], edit out: List<F64>) {
+// Takes the samples from `first` on, and appends an output for each.
+internal fn FloatAdjacent.push(
+  edit self,
+  piece: [F64],
+  edit out: List<F64>,
+  first: ProofOnly<Cursor>,
+) {
+  proved require @is_at(first.signal, first.now) and shows(piece, first.signal, first.now)
+  claim identical(@plain, old @plain) and @is_at(first.signal, first.now + piece.size)
+  claim appends(out, old out, @plain, first.signal, first.now, 1, piece.size)
+
   var at: Size = 0
   while at < piece.size {
+    invariant at <= piece.size
+      and identical(@plain, old @plain)
+      and @is_at(first.signal, first.now + at)
+    invariant appends(out, old out, @plain, first.signal, first.now, 1, at)
+
     left = piece.size - at
+    next: ProofOnly<Cursor> = proof_only(first.after(at))
     if @filled == 0 and left >= block_size {
       blocks = min(left / block_size, blocks_per_move - @column / lanes)
-      @whole_blocks(piece[at..][..blocks * block_size], edit out)
+      @whole_blocks(piece[at..][..blocks * block_size], edit out, next)
       at += blocks * block_size
     } else if piece.size <= 2 and @weights.size - @settled <= lanes {
-      out.push(@one_sample(piece[at]))
+      out.push(@one_sample(piece[at], next))
       at += 1
     } else {
       count = min(left, block_size - @filled)
-      @part_of_block(piece[at..][..count], edit out)
+      @part_of_block(piece[at..][..count], edit out, next)
       at += count
     }
 
-    if @column == blocks_per_move * lanes {
-      room = @room()
-      for plane in 0..lanes {
-        @planes.copy_items(plane * room + @column, plane * room, @weights.size)
-      }
+    if @column == blocks_per_move * lanes { @move_back(proof_only(first.after(at))) }
+  }
+}
 
-      @column = 0
+// Moves the samples that are still needed to the start of their planes.
+inline fn FloatAdjacent.move_back(edit self, next: ProofOnly<Cursor>) {
+  proved require @column == blocks_per_move * lanes and @has_come_to(next)
+  claim identical(@plain, old @plain) and @is_at(next.signal, next.now)
+
+  room = @room()
+  for plane in 0..lanes {
+    invariant @planes.size == (old @planes).size
+    invariant every i in plane * room..@planes.size { identical(@planes[i], (old @planes)[i]) }
+    invariant every done in 0..plane {
+      every column in 0..@weights.size {
+        identical(
+          cell(@planes, room, done, column),
+          cell(old @planes, room, done, @column + column),
+        )
+      }
+    }
+
+    spec before = @planes
+    @planes.copy_items(plane * room + @column, plane * room, @weights.size)
+    prove every done in 0..plane {
+      every column in 0..@weights.size {
+        identical(cell(@planes, room, done, column), cell(before, room, done, column))
+      }
+    } by {
+      mul_monotonic(done + 1, plane, room)
     }
   }
+
+  @column = 0
 }
 
 fn FloatAdjacent.room(self) -> Size { @planes.size / lanes }
 
-simd fn FloatAdjacent.whole_blocks(edit self, samples: [F64], edit out: List<F64>) {
+simd fn FloatAdjacent.whole_blocks(
+  edit self,
+  samples: [F64],
+  edit out: List<F64>,
+  next: ProofOnly<Cursor>,
+) {
+  proved require @is_at(next.signal, next.now) and shows(samples, next.signal, next.now)
+  proved require @filled == 0 and samples.size % block_size == 0
+  proved require @column + samples.size / lanes <= blocks_per_move * lanes
+  claim identical(@plain, old @plain) and @has_come_to(next.after(samples.size))
+  claim appends(out, old out, @plain, next.signal, next.now, 1, samples.size)
+
   blocks = samples.size / block_size
+  spec origin = @origin(next.now)
   for block in 0..blocks {
-    @deal(samples.chunk(block, block_size), @column + block * lanes)
+    invariant identical(self, FloatAdjacent { ..old self, planes: @planes })
+      and @planes.size == (old @planes).size
+    invariant are_dealt(@planes, @room(), origin, next.after(block * block_size))
+
+    @deal(
+      samples.chunk(block, block_size),
+      @column + block * lanes,
+      proof_only(next.after(block * block_size)),
+      proof_only(block_size),
+    )
   }
 
-  for _ in 0..blocks {
+  spec dealt = self
+  for block in 0..blocks {
+    invariant identical(self, FloatAdjacent { ..dealt, column: @column })
+      and @column == dealt.column + block * lanes
+    invariant appends(out, old out, @plain, next.signal, next.now, 1, block * block_size)
+
     var sums = [[0.0; lanes]; lanes]
-    @add_groups(0, @weights.size, edit sums)
+    @add_groups(
+      0,
+      @weights.size,
+      edit sums,
+      proof_only(
+        Progress {
+          signal: next.signal,
+          start: next.now + block * block_size,
+          end: next.now + samples.size,
+        }
+      ),
+    )
     out.extend(in_order(sums))
     @column += lanes
   }
 }
 
-simd fn FloatAdjacent.part_of_block(edit self, samples: [F64], edit out: List<F64>) {
+simd fn FloatAdjacent.part_of_block(
+  edit self,
+  samples: [F64],
+  edit out: List<F64>,
+  next: ProofOnly<Cursor>,
+) {
+  proved require @is_at(next.signal, next.now) and shows(samples, next.signal, next.now)
+  proved require 1 <= samples.size <= block_size - @filled
+  claim identical(@plain, old @plain) and @has_come_to(next.after(samples.size))
+  claim appends(out, old out, @plain, next.signal, next.now, 1, samples.size)
+
   filled = @filled + samples.size
+  block: ProofOnly<Progress> = proof_only(
+    Progress { signal: next.signal, start: next.now - @filled, end: next.now + samples.size }
+  )
   @samples[@filled..filled].copy_from(samples)
-  @deal(@samples, @column)
+  @deal(@samples, @column, proof_only(next.after(-@filled)), proof_only(filled))
 
   var sums = [[0.0; lanes]; lanes]
   if @settled > 0 { sums = copy @sums }
   settled = max(@weights.size - (block_size - filled).ceil_div(lanes), 0)
-  @add_groups(@settled, settled, edit sums)
+  @add_groups(@settled, settled, edit sums, block)
   @sums = sums
 
   // The outputs from `filled` on come from stale samples, and mean nothing.
-  @add_groups(settled, @weights.size, edit sums)
+  @add_groups(settled, @weights.size, edit sums, block)
   out.extend(in_order(sums)[@filled..filled])
   @settled = settled
   @advance(samples.size)
@@ -113,16 +223,32 @@ simd fn FloatAdjacent.part_of_block(edit self, samples: [F64], edit out: List<F6
 
 // Finishes one output by itself, which is quicker than the whole block if few taps are left. This
 // has no lanes, but `simd` lets it use the processor's fused multiply-add.
-simd fn FloatAdjacent.one_sample(edit self, sample: F64) -> F64 {
+simd fn FloatAdjacent.one_sample(edit self, sample: F64, next: ProofOnly<Cursor>) -> F64 {
+  proved require @is_at(next.signal, next.now)
+    and identical(sample, sample_at(next.signal, next.now))
+  claim identical(@plain, old @plain) and @has_come_to(next.after(1))
+  claim identical(result, output(@plain, next.signal, next.now))
+
   (lane, row, room) = (@filled / lanes, @filled % lanes, @room())
+  spec origin = @origin(next.now)
+  spec start = next.now + 1 - @plain.size
   @samples[@filled] = sample
   @planes[row * room + @column + @weights.size + lane] = sample
+  proof one_is_dealt(old @planes, @planes, room, origin, next, row, @column + @weights.size + lane)
 
   var sum = if @settled > 0 { @sums[row][lane] } else { 0.0 }
   for group in @settled..@weights.size {
+    invariant identical(sum, sum_of(@plain, next.signal, start, group * lanes - @unused))
+
     for i in 0..lanes {
+      invariant identical(sum, sum_of(@plain, next.signal, start, group * lanes + i - @unused))
+
       if group == 0 and i < @unused { continue }
       at = (row + i + 1) % lanes * room + @column + group + lane + (row + i + 1) / lanes
+      prove identical(
+        cell(@planes, room, (row + i + 1) % lanes, @column + group + lane + (row + i + 1) / lanes),
+        sample_at(next.signal, start + group * lanes + i - @unused),
+      )
       sum = @planes[at].mul_add(@weights[group][i], sum)
     }
   }
@@ -136,24 +262,65 @@ inline fn FloatAdjacent.advance(edit self, count: Size) {
   if @filled == block_size { (@filled, @settled, @column) = (0, 0, @column + lanes) }
 }
 
-// Puts a block's samples in the planes, after the older ones from `column` on.
-inline fn FloatAdjacent.deal(edit self, samples: [F64], column: Size) {
+// Puts a block's samples in the planes, after the older ones from `column` on. Only the first
+// `count` have come.
+inline fn FloatAdjacent.deal(
+  edit self,
+  samples: [F64],
+  column: Size,
+  start: ProofOnly<Cursor>,
+  count: ProofOnly<Int>,
+) {
+  spec origin = start.now - (column + old @weights.size) * lanes
   require samples.size == block_size
+  proved require 0 <= count <= block_size and column + lanes <= blocks_per_move * lanes
+  proved require are_dealt(@planes, @room(), origin, start)
+    and shows(samples[..count], start.signal, start.now)
+  claim identical(self, FloatAdjacent { ..old self, planes: @planes })
+    and @planes.size == (old @planes).size
+  claim are_dealt(@planes, @room(), origin, start.after(count))
 
   var rows = [[0.0; lanes]; lanes]
   for row in 0..lanes {
     for lane in 0..lanes { rows[row][lane] = samples[lanes * row + lane] }
   }
 
-  room = @room()
-  edit to = @planes[column + @weights.size..][..(lanes - 1) * room + lanes]
+  (room, first) = (@room(), column + @weights.size)
+  edit to = @planes[first..][..(lanes - 1) * room + lanes]
+  spec before = to
   for plane in 0..lanes {
-    for lane in 0..lanes { to[plane * room + lane] = rows[lane][plane] }
+    invariant are_written(before, to, room, samples, plane * lanes)
+
+    for lane in 0..lanes {
+      invariant are_written(before, to, room, samples, plane * lanes + lane)
+
+      spec last = to
+      to[plane * room + lane] = rows[lane][plane]
+      proof one_is_written(before, last, to, room, samples, plane, lane)
+    }
   }
+
+  proof block_is_dealt(old @planes, @planes, room, first, samples, start, count)
 }
 
 // Adds the current block's products with these groups of weights.
-inline fn FloatAdjacent.add_groups(self, first: Size, end: Size, edit sums: Block) {
+inline fn FloatAdjacent.add_groups(
+  self,
+  first: Size,
+  end: Size,
+  edit sums: Block,
+  block: ProofOnly<Progress>,
+) {
+  spec origin = block.start - (@column + @weights.size) * lanes
+  proved require first <= end <= @weights.size and @column + lanes <= blocks_per_move * lanes
+  proved require are_dealt(@planes, @room(), origin, Cursor {
+    signal: block.signal,
+    now: block.end,
+  })
+
+  proved require block.has_sums(sums, @plain, first * lanes - @unused)
+  claim block.has_sums(sums, @plain, end * lanes - @unused)
+
   if first >= end { return }
 
   room = @room()
@@ -164,12 +331,41 @@ inline fn FloatAdjacent.add_groups(self, first: Size, end: Size, edit sums: Bloc
     for lane in 0..lanes { near[lanes - 1 + i][lane] = planes[i * room + first + lane] }
   }
 
+  prove every i in 1..lanes {
+    block.has_row(near[lanes - 1 + i], @plain, first * lanes + i - 1 - @unused)
+  } by {
+    row_is_dealt(self, block, planes, first, i, near[lanes - 1 + i])
+  }
+
   if first == 0 {
-    add_group(planes[1..], room, weights[0], @unused, edit near, edit sums)
+    proof group_is_dealt(self, block, planes, 1)
+    add_group(
+      planes[1..],
+      room,
+      weights[0],
+      @unused,
+      edit near,
+      edit sums,
+      proof_only(Group { block, plain: @plain, first_tap: -@unused }),
+    )
   }
 
   for group in max(first, 1)..end {
-    add_group(planes[group + 1..], room, weights[group], 0, edit near, edit sums)
+    invariant block.has_sums(sums, @plain, group * lanes - @unused)
+    invariant every i in 1..lanes {
+      block.has_row(near[lanes - 1 + i], @plain, group * lanes + i - 1 - @unused)
+    }
+
+    proof group_is_dealt(self, block, planes, group + 1)
+    add_group(
+      planes[group + 1..],
+      room,
+      weights[group],
+      0,
+      edit near,
+      edit sums,
+      proof_only(Group { block, plain: @plain, first_tap: group * lanes - @unused }),
+    )
   }
 }
 
@@ -180,26 +376,66 @@ inline fn add_group(
   unused: Size,
   edit near: Near,
   edit sums: Block,
+  group: ProofOnly<Group>,
 ) {
-  for i in 0..lanes - 1 {
-    for lane in 0..lanes { near[i][lane] = near[lanes + i][lane] }
+  spec block = group.block
+  spec plain = group.plain
+  spec tap = group.first_tap
+  proved require unused == max(-tap, 0) and weights.size == lanes
+  proved require every i in unused..lanes { identical(weights[i], sample_at(plain, tap + i)) }
+  proved require block.has_planes(planes, room, plain, tap + lanes - 1)
+  proved require block.has_sums(sums, plain, tap)
+  proved require every i in 1..lanes { block.has_row(near[lanes - 1 + i], plain, tap + i - 1) }
+  claim block.has_sums(sums, plain, tap + lanes)
+  claim every i in 1..lanes {
+    block.has_row(near[lanes - 1 + i], plain, tap + lanes + i - 1)
   }
 
+  move_near(edit near)
   for i in 0..lanes {
+    invariant block.has_sums(sums, plain, tap + i)
+    invariant every row in 0..lanes - 1 + i { block.has_row(near[row], plain, tap + row) }
+
     for lane in 0..lanes { near[lanes - 1 + i][lane] = planes[i * room + lane] }
+    prove block.has_row(near[lanes - 1 + i], plain, tap + lanes - 1 + i)
 
     // A weight of 0 wouldn't do for an unused one, as it would let in a sample that isn't finite.
     if i < unused { continue }
-    weight = weights[i]
-    for row in 0..lanes {
-      for lane in 0..lanes {
-        sums[row][lane] = near[i + row][lane].mul_add(weight, sums[row][lane])
-      }
+    spec before = sums
+    add_tap(near, i, weights[i], edit sums)
+    proof tap_is_added(block, plain, tap, i, near, before, sums)
+  }
+}
+
+// The last seven rows for one group are the first seven for the next.
+inline fn move_near(edit near: Near) {
+  claim every i in 0..lanes - 1 {
+    every lane in 0..lanes { identical(near[i][lane], (old near)[lanes + i][lane]) }
+  }
+
+  for i in 0..lanes - 1 {
+    for lane in 0..lanes { near[i][lane] = near[lanes + i][lane] }
+  }
+}
+
+inline fn add_tap(near: Near, i: Size, weight: F64, edit sums: Block) {
+  require i < lanes
+  claim every row in 0..lanes {
+    every lane in 0..lanes {
+      identical(sums[row][lane], near[i + row][lane].mul_add(weight, (old sums)[row][lane]))
+    }
+  }
+
+  for row in 0..lanes {
+    for lane in 0..lanes {
+      sums[row][lane] = near[i + row][lane].mul_add(weight, sums[row][lane])
     }
   }
 }
 
 inline fn in_order(sums: Block) -> [F64; block_size] {
+  claim every n in 0..block_size { identical(result[n], sums[n % lanes][n / lanes]) }
+
   var outputs = [0.0; block_size]
   for row in 0..lanes {
     for lane in 0..lanes { outputs[lanes * row + lane] = sums[lane][row] }
