@@ -1,0 +1,16 @@
+import ./tapped { Request }
+
+// The laws are about calls that return, so this shows that ordinary ones do.
+test "a step settles at its height, through either kind of stream" {
+  filter = tapped.design(Request {
+    sample_rate: 1000.0,
+    pass: :below(100.0),
+    transition: 100.0,
+    attenuation_db: 60.0,
+  })
+
+  keep_every = each(1, 4)
+  expect filtered(filter, keep_every, [List.filled(100, i16(500))])[60 / keep_every] == 500
+  expect floats_filtered(filter, keep_every, [List.filled(100, 500.0)])[60 / keep_every]
+    .is_near(500.0, 0.5)
+}
