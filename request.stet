@@ -1,5 +1,7 @@
 // What a caller asks of a filter, and the frequencies at which it has to pass or be quiet.
 
+part proofs/request
+
 // The frequencies from `low` to `high`, including both.
 pub data Band { low: F64, high: F64 }
 
@@ -48,6 +50,22 @@ BadRequest is Shown {
 internal data Zones { pass: List<Band>, quiet: List<Band> }
 
 internal fn Request.zones(self) -> Zones fails BadRequest {
+  claim if succeeds {
+    every f: F64 { has(result.pass, f) == @passes(f) }
+  }
+
+  claim if succeeds {
+    every f: F64 {
+      if @must_quiet(f) { has(result.quiet, f) }
+    }
+  }
+
+  claim if succeeds {
+    @has_good_settings() and result.pass.size >= 1 and result.quiet.size >= 1
+  }
+
+  claim if fails problem { @has_problem(problem) }
+
   check_positive(:sample_rate, @sample_rate)
   check_positive(:transition, @transition)
   check_positive(:attenuation_db, @attenuation_db)
@@ -55,7 +73,9 @@ internal fn Request.zones(self) -> Zones fails BadRequest {
 
   top = @sample_rate / 2.0
   listed = @pass.listed(top)
-  for band in listed {
+  for done, band in listed {
+    invariant every earlier in listed[..done] { earlier.is_within(top) }
+
     if not (0.0 <= band.low <= band.high <= top) { fail :bad_band(band) }
   }
 
@@ -64,23 +84,108 @@ internal fn Request.zones(self) -> Zones fails BadRequest {
   pass = merged(listed)
   [first, ..] = pass else fail :nothing_passes
   last = pass[pass.size - 1]
+  proof zones_are_true(self, listed, pass)
 
   var quiet = List<Band>()
   if first.low > 0.0 {
+    proof gap_is_true(self, pass, 0)
     quiet.push(quiet_part(Band { low: 0.0, high: first.low }, 0.0, @transition))
   }
 
   for i in 1..pass.size {
+    invariant every f: F64 {
+      if @must_quiet(f) and f < pass[i - 1].low { has(quiet, f) }
+    }
+
+    invariant quiet.size > 0 or i == 1 and first.low <= 0.0
+
+    proof gap_is_true(self, pass, i)
     gap = Band { low: pass[i - 1].high, high: pass[i].low }
     quiet.push(quiet_part(gap, @transition, @transition))
   }
 
   if last.high < top {
+    proof gap_is_true(self, pass, pass.size)
     quiet.push(quiet_part(Band { low: last.high, high: top }, @transition, 0.0))
   }
 
   if quiet.is_empty() { fail :everything_passes }
   Zones { pass, quiet }
+}
+
+// What a request means, for claims.
+
+internal spec fn has(bands: [Band], f: F64) -> Bool {
+  any band in bands { band.low <= f <= band.high }
+}
+
+spec fn Band.is_within(self, top: F64) -> Bool { 0.0 <= @low <= @high <= top }
+
+spec fn is_positive(value: F64) -> Bool { value.is_finite() and value >= F64.smallest_normal() }
+
+spec fn Request.has_good_settings(self) -> Bool {
+  is_positive(@sample_rate)
+    and is_positive(@transition)
+    and is_positive(@attenuation_db)
+    and is_positive(@ripple_db)
+}
+
+internal spec fn Request.passes(self, f: F64) -> Bool {
+  top = @sample_rate / 2.0
+  match @pass {
+    :below(high) => 0.0 <= f <= high
+    :above(low) => low <= f <= top
+    :between(low, high) => low <= f <= high
+    :outside(low, high) => 0.0 <= f <= low or high <= f <= top
+    :bands(bands) => has(bands, f)
+  }
+}
+
+// True if a frequency doesn't pass, and is at least the transition away from all that do.
+internal spec fn Request.must_quiet(self, f: F64) -> Bool {
+  0.0 <= f <= @sample_rate / 2.0 and not @passes(f) and match @pass {
+    :below(high) => f >= high + @transition
+    :above(low) => f <= low - @transition
+    :between(low, high) => f <= low - @transition or f >= high + @transition
+    :outside(low, high) => low + @transition <= f <= high - @transition
+    :bands(bands) => are_far(bands, @transition, f)
+  }
+}
+
+spec fn are_far(bands: [Band], transition: F64, f: F64) -> Bool {
+  every band in bands {
+    f < band.low and f <= band.low - transition or f > band.high and f >= band.high + transition
+  }
+}
+
+// True if a refusal is for something that's really wrong with the request.
+internal spec fn Request.has_problem(self, problem: BadRequest) -> Bool {
+  top = @sample_rate / 2.0
+  match problem {
+    :not_positive(:sample_rate) => not is_positive(@sample_rate)
+    :not_positive(:transition) => not is_positive(@transition)
+    :not_positive(:attenuation_db) => not is_positive(@attenuation_db)
+    :not_positive(:ripple_db) => not is_positive(@ripple_db)
+    :bad_band(band) => not band.is_within(top) and @names(band)
+    :nothing_passes => @pass is :bands(bands) and bands.size == 0
+    :everything_passes => every f: F64 {
+      if 0.0 <= f <= top { @passes(f) }
+    }
+    :narrow_gap(gap) => gap.is_within(top)
+      and gap.low < gap.high
+      and (gap.low == 0.0 or @passes(gap.low))
+      and (gap.high == top or @passes(gap.high))
+      and every f: F64 {
+        if gap.low <= f <= gap.high {
+          not @must_quiet(f) and (f == gap.low or f == gap.high or not @passes(f))
+        }
+      }
+  }
+}
+
+spec fn Request.names(self, band: Band) -> Bool {
+  @pass is :outside(low, high) and identical(band, Band { low, high })
+    or any listed in @pass.listed(@sample_rate / 2.0) { identical(listed, band) }
 }
 
 fn check_positive(setting: Setting, value: F64) fails BadRequest {
@@ -100,8 +205,21 @@ fn Pass.listed(self, top: F64) -> List<Band> {
 
 // Sorts the bands, and joins those that touch or overlap.
 fn merged(bands: [Band]) -> List<Band> {
+  proved require every band in bands { band.low <= band.high }
+  claim every f: F64 { has(result, f) == has(bands, f) }
+  claim are_apart(result)
+    and have_edges_of(result, bands)
+    and (result.size == 0) == (bands.size == 0)
+
   var joined = List<Band>()
-  for band in bands.sorted_by(each => each.low) {
+  sorted = bands.sorted_by(each => each.low)
+  for done, band in sorted {
+    invariant every f: F64 { has(joined, f) == has(sorted[..done], f) }
+    invariant are_apart(joined)
+      and have_edges_of(joined, bands)
+      and (joined.size == 0) == (done == 0)
+    invariant done == 0 or joined[joined.size - 1].low <= sorted[done - 1].low
+
     if edit joined.last() is some(last) and band.low <= last.high {
       last.high = max(last.high, band.high)
     } else {
@@ -115,6 +233,21 @@ fn merged(bands: [Band]) -> List<Band> {
 // What's left of a gap once a margin is taken from each end. A gap with nothing left is refused,
 // since the caller meant to remove it and it would come through.
 fn quiet_part(gap: Band, low_margin: F64, high_margin: F64) -> Band fails BadRequest {
+  proved require 0.0 <= gap.low < gap.high
+  claim if succeeds {
+    every f: F64 {
+      if gap.low <= f <= gap.high and gap.low + low_margin <= f <= gap.high - high_margin {
+        result.low <= f <= result.high
+      }
+    }
+  }
+
+  claim if fails problem {
+    problem is :narrow_gap(named)
+      and identical(named, gap)
+      and gap.low + low_margin > gap.high - high_margin
+  }
+
   low = gap.low + low_margin
   high = gap.high - high_margin
 
