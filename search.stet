@@ -58,12 +58,17 @@ internal fn find(request: Request) -> Attempt fails BadRequest | Shortfall {
   claim if succeeds { result.measured.ripple_db <= request.ripple_db }
   claim if succeeds { result.taps.values.size <= request.max_taps }
   claim if succeeds { is_in_range(result.taps) }
+  claim if fails BadRequest(problem) { request.has_problem(problem) }
+  claim if fails Shortfall(shortfall) {
+    shortfall.is_true_of(request) and shortfall.was_measured(request)
+  }
+
+  claim if fails Shortfall(_) { longest_misses(request) }
 
   zones = request.zones()
   ideal = ideal_bands(request, zones)
   transition = request.transition / request.sample_rate
-  allowed = (request.max_taps - 1) / 2
-  longest = kaiser.delay_for(precision_limit_db, transition).ceil().to_int_clamped(0, allowed)
+  longest = longest_delay(request)
 
   // A window leaves the same error in every band, so the stricter demand sets the length.
   needed_db = max(request.attenuation_db, flatness_db(request.ripple_db))
@@ -71,6 +76,12 @@ internal fn find(request: Request) -> Attempt fails BadRequest | Shortfall {
   var closest: Attempt? = none
   loop {
     invariant 0 <= delay <= longest
+    invariant if closest is some(earlier) {
+      identical(earlier.measured, measure(earlier.taps, zones, request.sample_rate))
+        and not is_met(request, earlier.measured)
+        and earlier.taps.values.size <= request.max_taps
+    }
+
     decreases longest - delay
 
     taps = kaiser.propose(ideal, transition, delay)
@@ -105,6 +116,52 @@ internal fn find(request: Request) -> Attempt fails BadRequest | Shortfall {
     step = max(kaiser.extra_delay_for(miss / 2.0, transition), F64(delay) / 200.0)
     delay += step.to_int_clamped(1, longest - delay)
   }
+}
+
+// The search ends at the longest list that's allowed, or at one that's limited by its rounding.
+fn longest_delay(request: Request) -> Int {
+  spec enough = kaiser.delay_for(200.0, request.transition / request.sample_rate)
+  claim 0 <= result and 2 * result + 1 <= request.max_taps
+  claim 2 * (result + 1) + 1 > request.max_taps or not (F64(result) < enough)
+
+  allowed = (request.max_taps - 1) / 2
+  transition = request.transition / request.sample_rate
+  kaiser.delay_for(precision_limit_db, transition).ceil().to_int_clamped(0, allowed)
+}
+
+// True if the request is sound, and the longest list that's proposed for it doesn't meet it.
+internal spec fn longest_misses(request: Request) -> Bool {
+  zones = request.zones() catch _ { return false }
+  transition = request.transition / request.sample_rate
+  taps = kaiser.propose(ideal_bands(request, zones), transition, longest_delay(request))
+  not is_met(request, measure(taps, zones, request.sample_rate))
+}
+
+// True if the measurement is that of a list with the stated number of taps.
+internal spec fn Shortfall.was_measured(self, request: Request) -> Bool {
+  zones = request.zones() catch _ { return false }
+  any taps: Taps {
+    taps.values.size == @tap_count
+      and identical(@measured, measure(taps, zones, request.sample_rate))
+  }
+}
+
+spec fn is_met(request: Request, measured: Response) -> Bool {
+  measured.attenuation_db >= request.attenuation_db and measured.ripple_db <= request.ripple_db
+}
+
+// True if the measurement misses the request, and each figure says by how much.
+internal spec fn Shortfall.is_true_of(self, request: Request) -> Bool {
+  not is_met(request, @measured)
+    and is_excess(@missing_attenuation_db, request.attenuation_db, @measured.attenuation_db)
+    and is_excess(@excess_ripple_db, @measured.ripple_db, request.ripple_db)
+    and @tap_count <= request.max_taps
+    and @max_taps == request.max_taps
+}
+
+spec fn is_excess(excess: F64, value: F64, limit: F64) -> Bool {
+  (if value > limit { excess == value - limit and excess > 0.0 })
+    and (if value <= limit { excess == 0.0 })
 }
 
 // The pass bands in cycles per sample, widened to the middle of their transitions.

@@ -46,6 +46,15 @@ pub fn design(request: Request) -> Filter fails BadRequest | Shortfall {
     identical(result.measured, response.measure(result.taps, request.zones(), request.sample_rate))
   }
 
+  // A refusal says what's really wrong.
+  claim if fails BadRequest(problem) { request.has_problem(problem) }
+  claim if fails Shortfall(shortfall) {
+    shortfall.is_true_of(request) and shortfall.was_measured(request)
+  }
+
+  // A sound request is refused only if the longest list that may be tried misses it too.
+  claim if fails Shortfall(_) { search.longest_misses(request) }
+
   found = search.find(request)
   Filter { request, taps: found.taps, measured: found.measured }
 }

@@ -46,6 +46,8 @@ pub fn Taps.weights(self) -> List<F64> {
 // What a wave's size is multiplied by, for a frequency in cycles per sample. It's negative where
 // the wave comes out upside down.
 internal fn Taps.gain(self, frequency: F64) -> F64 {
+  claim never panics
+
   var total = F64(@values[@delay])
   for offset in 1..=@delay {
     total += 2.0 * F64(@values[@delay + offset]) * (tau * frequency * F64(offset)).cos()
