@@ -58,6 +58,7 @@ internal type Distant {
     spacing: @spacing,
     window_size: @window_size,
   })
+  claim every stretch in @stretches { stretch.fits(@sums.size, @totals.size) }
   claim @window_size >= min(@spacing, @taps.values.size)
   claim (@totals.size - 2 * max_periods) * @spacing >= @taps.values.size
 
@@ -83,7 +84,7 @@ internal fn Distant.new(taps: Taps, spacing: Count) -> Distant {
     stretch_of(taps, spacing, window_size, number)
   })
 
-  rows = stretches.map(stretch => stretch.panels.sum(panel => panel.rows)).max() else 0
+  chunks = stretches.map(stretch => stretch.chunks()).max() else 0
   distant = Distant {
     window_size,
     spacing,
@@ -91,17 +92,25 @@ internal fn Distant.new(taps: Taps, spacing: Count) -> Distant {
     fraction_bits: taps.fraction_bits,
     stretches,
     totals: List.filled(under_way + 2 * chunk_size + max_periods, 0),
-    sums: List.filled(2 * rows, [[i32(0); chunk_size]; max_periods]),
+    sums: List.filled(chunks, [[i32(0); chunk_size]; max_periods]),
   }
 
   proof starts_in_silence(distant)
   distant
 }
 
+// How many chunks the panels fill.
+fn Stretch.chunks(self) -> Size {
+  claim every panel in @panels { panel.first_chunk + 2 * panel.rows <= result }
+
+  @panels.map(panel => panel.first_chunk + 2 * panel.rows).max() else 0
+}
+
 fn stretch_of(taps: Taps, spacing: Count, window_size: Count, number: Size) -> Stretch {
   proved require window_size % 2 == 0 and number * max_stretch < window_size
   spec plan = Plan { taps: taps.values, spacing, window_size }
   claim result.is_laid_out(plan, number)
+  claim result.bands_fit(taps.values.size.ceil_div(spacing) + 2 * chunk_size)
 
   first = number * max_stretch
   size = min(window_size - first, max_stretch)
@@ -139,7 +148,7 @@ fn fill_column(edit column: [i32], taps: Taps, spacing: Count, left: Size, ahead
 fn Stretch.new(first: Size, size: Count, take columns: List<i32>) -> Stretch {
   proved require size % 2 == 0 and size <= max_stretch
   claim result.first == first and result.source.size == size and result.source.columns == columns
-  claim result.is_sound()
+  claim result.is_sound() and result.bands_fit(columns.size / size + 2 * chunk_size)
 
   spec all = columns
   var rest = columns
@@ -147,7 +156,11 @@ fn Stretch.new(first: Size, size: Count, take columns: List<i32>) -> Stretch {
   var digits = List<i16>(), bands = List<Band>(), first_chunk: Size = 0
   proof nothing_is_stacked(all, size)
   while from < to {
-    invariant rest.size == all.size and to * size <= rest.size
+    invariant rest.size == all.size and to * size <= rest.size and to <= all.size / size
+    invariant every band in bands {
+      band.ahead + band.chunks * chunk_size < all.size / size + chunk_size
+    }
+
     invariant digits.size == first_chunk * chunk_size * size
     invariant every band in bands { band.first_chunk + band.chunks <= first_chunk }
     invariant every lane in 0..first_chunk * chunk_size {
@@ -396,6 +409,7 @@ internal fn Distant.filter(
   next: ProofOnly<Cursor>,
 ) {
   proved require @is_at(next.signal, next.now)
+    and samples.size >= (count - 1) * @spacing + @window_size
   proved require model.shows(
     samples,
     next.signal,
@@ -457,6 +471,7 @@ simd fn Distant.add_periods<periods>(
   next: ProofOnly<Cursor>,
 ) {
   proved require 1 <= periods <= max_periods and @is_at(next.signal, next.now)
+  proved require samples.size >= (periods - 1) * @spacing + @window_size
   proved require model.shows(
     samples,
     next.signal,
@@ -470,7 +485,7 @@ simd fn Distant.add_periods<periods>(
   spec plan = Plan { taps: @taps.values, spacing: @spacing, window_size: @window_size }
   spec before = self
   for number, stretch in @stretches {
-    invariant @totals.size == before.totals.size
+    invariant @totals.size == before.totals.size and @sums.size == before.sums.size
     invariant every ahead, total in @totals {
       is_congruent(
         before.totals[ahead]
@@ -539,6 +554,8 @@ inline fn Stretch.weigh<periods>(
   batch: ProofOnly<Batch>,
 ) {
   proved require 1 <= periods <= max_periods and @is_sound() and batch.spacing == spacing
+  proved require samples.size >= (periods - 1) * spacing + @source.size
+  proved require every panel in @panels { panel.first_chunk + 2 * panel.rows <= sums.size }
   proved require model.shows(
     samples,
     batch.signal,
@@ -572,6 +589,7 @@ inline fn Panel.weigh<rows, periods>(
 ) {
   require chunks.size >= @first_chunk + 2 * rows
   proved require 1 <= periods <= max_periods and @rows == rows and batch.spacing == spacing
+  proved require samples.size >= (periods - 1) * spacing + source.size
   proved require source.size % 2 == 0 and @has(source.digits, source.size)
   proved require model.shows(
     samples,
@@ -679,6 +697,7 @@ inline fn Stretch.add_bands<periods>(
   batch: ProofOnly<Batch>,
 ) {
   proved require 1 <= periods <= max_periods and @is_sound() and @source.chunks <= sums.size
+  proved require @bands_fit(totals.size)
   proved require every chunk in 0..@source.chunks {
     batch.gives(sums[chunk], @source, chunk, periods)
   }
@@ -717,7 +736,7 @@ inline fn Stretch.add_bands<periods>(
 // A lane of period p is for the output p further on, so each period's sums are moved up p lanes.
 // The limit on the taps keeps an output's sum within an Int, so if a total wraps, it wraps back.
 inline fn add_band<periods>(chunks: [Chunk], shift: Shift, edit totals: [Int]) {
-  proved require 1 <= periods <= max_periods
+  proved require 1 <= periods <= max_periods and (chunks.size + 1) * chunk_size <= totals.size
   claim every ahead, total in totals {
     is_congruent((old totals)[ahead] + (moved_in(chunks, ahead, periods) << shift), total)
   }

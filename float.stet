@@ -57,6 +57,8 @@ internal fn FloatStream.new(taps: Taps, keep_every: Count) -> FloatStream {
 // Filters the next piece of the signal, and appends the outputs that it completes to `out`. A
 // sample that isn't finite spoils only the outputs whose taps cover it.
 pub fn FloatStream.push(edit self, piece: [F64], edit out: List<F64>) {
+  claim never panics
+  claim terminates
   claim identical(@signal, old @signal + piece)
   claim identical(@weights, old @weights) and @keep_every() == old @keep_every()
   claim gives(out, old out, @weights, @signal, @keep_every(), (old @signal).size, @signal.size)
@@ -80,6 +82,8 @@ pub fn FloatStream.push(edit self, piece: [F64], edit out: List<F64>) {
 pub fn FloatStream.finish(take self, edit out: List<F64>) {
   spec signal = old @signal
   spec end = signal.size + old @weights.size - 1
+  claim never panics
+  claim terminates
   claim gives(out, old out, @weights, signal, @keep_every(), signal.size, end)
 
   @push(List.filled(2 * @taps_delay, 0.0), edit out)

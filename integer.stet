@@ -65,6 +65,8 @@ internal fn Stream.new(taps: Taps, keep_every: Count) -> Stream {
 // An output is the exact weighted sum, rounded to the nearest integer, with halves going up. It's
 // an i32 because a filter overshoots at a sharp edge, and so can leave the range of its input.
 pub fn Stream.push(edit self, piece: [i16], edit out: List<i32>) {
+  claim never panics
+  claim terminates
   claim @signal == old @signal + piece and @taps == old @taps and @keep_every() == old @keep_every()
   claim gives(out, old out, @taps, @signal, @keep_every(), (old @signal).size, @signal.size)
 
@@ -130,6 +132,8 @@ inline fn Stream.push_part(edit self, part: [i16], edit out: List<i32>) {
 pub fn Stream.finish(take self, edit out: List<i32>) {
   spec signal = old @signal
   spec end = signal.size + old @taps.values.size - 1
+  claim never panics
+  claim terminates
   claim gives(out, old out, @taps, signal, @keep_every(), signal.size, end)
 
   @push(List.filled(2 * @taps_delay, i16(0)), edit out)

@@ -62,6 +62,17 @@ internal fn Single.new(taps: Taps) -> Single {
   Single { steps: Steps.of(taps, single), taps: proof_only(taps) }
 }
 
+// True if there are samples for `count` windows that are `spacing` apart, and some to spare.
+internal spec fn has_room(
+  samples: [i16],
+  taps: Taps,
+  spacing: Int,
+  count: Int,
+  spare: Int,
+) -> Bool {
+  samples.size >= (count - 1) * spacing + taps.values.size + spare
+}
+
 // True if `out` is `before`, and then the outputs for `count` windows that are `spacing` apart.
 internal spec fn has_outputs(
   out: [i32],
@@ -85,6 +96,7 @@ internal spec fn window_output(taps: Taps, samples: [i16], spacing: Int, number:
 
 // Appends the outputs for `count` windows, which begin at samples 0, 1, 2 and so on.
 internal fn Eights.filter(self, samples: [i16], count: Size, edit out: List<i32>) {
+  proved require has_room(samples, @taps, 1, count, lanes * 5)
   claim has_outputs(out, old out, @taps, samples, 1, count)
 
   end = out.size + count
@@ -113,7 +125,7 @@ internal fn Eights.filter(self, samples: [i16], count: Size, edit out: List<i32>
 }
 
 simd fn Eights.append<rows>(self, samples: [i16], edit out: List<i32>) {
-  proved require rows % 2 == 0
+  proved require rows % 2 == 0 and has_room(samples, @taps, 1, 8 * rows, 11)
   claim has_outputs(out, old out, @taps, samples, 1, 8 * rows)
 
   var wholes = [[i32(0); lanes]; rows], sums = [[i32(0); lanes]; rows]
@@ -152,6 +164,7 @@ inline fn mean(a: i32, b: i32) -> i32 {
 // Appends the outputs for `count` windows, which begin at samples 0, spacing, 2 * spacing and so
 // on.
 internal fn Fours.filter(self, samples: [i16], count: Size, edit out: List<i32>) {
+  proved require has_room(samples, @taps, @spacing, count, lanes * (@spacing + 4))
   claim has_outputs(out, old out, @taps, samples, @spacing, count)
 
   end = out.size + count
@@ -161,6 +174,7 @@ internal fn Fours.filter(self, samples: [i16], count: Size, edit out: List<i32>)
 
     spec before = out
     batches = min((count - at).ceil_div(lanes), 3)
+    proof mul_monotonic(at + (batches - 1) * lanes, count - 1, @spacing)
     match batches {
       1 => @append<4>(samples[at * @spacing..], edit out)
       2 => @append<8>(samples[at * @spacing..], edit out)
@@ -175,7 +189,7 @@ internal fn Fours.filter(self, samples: [i16], count: Size, edit out: List<i32>)
 }
 
 simd fn Fours.append<rows>(self, samples: [i16], edit out: List<i32>) {
-  proved require rows % 4 == 0
+  proved require rows % 4 == 0 and has_room(samples, @taps, @spacing, 4 * rows, 15)
   claim has_outputs(out, old out, @taps, samples, @spacing, 4 * rows)
 
   var wholes = [[i32(0); lanes]; rows], sums = [[i32(0); lanes]; rows]
@@ -235,12 +249,14 @@ internal simd fn Single.filter(
   count: Size,
   edit out: List<i32>,
 ) {
+  proved require has_room(samples, @taps, spacing, count, lanes * 5)
   claim has_outputs(out, old out, @taps, samples, spacing, count)
 
   for n in 0..count {
     invariant has_outputs(out, old out, @taps, samples, spacing, n)
 
     var wholes = [[i32(0); lanes]; 1], sums = [[i32(0); lanes]; 1]
+    proof mul_monotonic(n, count - 1, spacing)
     window = samples[n * spacing..]
     bits = sum_rows<1, 1>(@steps, proof_only(single), window, 0, 32, edit wholes, edit sums)
     spec probe = Probe { samples: window, start: 0, output: 0 }
@@ -275,6 +291,9 @@ inline fn sum_rows<across, rows>(
   edit sums: [Row; rows],
 ) -> FractionBits {
   proved require shape.across == across and shape.gap == gap and steps.runs.size >= 1
+  proved require steps.start_before(
+    samples.size + 1 - (rows - 1) * stride - gap - 2 * (lanes / across)
+  )
   proved require every row in 0..rows {
     every lane in 0..lanes { wholes[row][lane] == 0 }
   }
@@ -396,6 +415,9 @@ inline fn add_run<across, rows>(
   edit sums: [Row; rows],
 ) {
   proved require shape.across == across and shape.gap == gap
+  proved require steps.start_before(
+    samples.size + 1 - (rows - 1) * stride - gap - 2 * (lanes / across)
+  )
   proved require weights.holds(steps.offsets, steps.weights, run.first, run.steps)
   claim every row in 0..rows {
     every lane in 0..lanes {
@@ -456,6 +478,7 @@ inline fn add_half<across, rows>(
   stride: Size,
   edit sums: [Row; rows],
 ) {
+  proved require (rows - 1) * stride + first + 2 * (lanes / across) <= near.size
   claim every row in 0..rows {
     every lane in 0..lanes {
       at = row * stride + first + lane % (lanes / across) * 2
@@ -465,6 +488,7 @@ inline fn add_half<across, rows>(
 
   share = lanes / across
   for row in 0..rows {
+    proof mul_monotonic(row, rows - 1, stride)
     repeated = near[row * stride + first..][..2 * share]
     for lane in 0..lanes {
       (older, newer) = (repeated[lane % share * 2], repeated[lane % share * 2 + 1])

@@ -164,6 +164,9 @@ internal data Shape { across: Count, spacing: Count, gap: Count }
 // How many lanes each output has.
 internal fn Shape.share(self) -> Count { lanes / @across }
 
+// How far the last output's window is from the first's.
+internal fn Shape.spread(self) -> Int { (@across - 1) * @spacing }
+
 // A step's two halves, each with a pair of weights for every lane.
 type Halves = [[Pair; lanes]; 2]
 
@@ -192,7 +195,7 @@ internal fn Steps.of(taps: Taps, shape: Shape) -> Steps {
   claim result.are_for(taps, shape)
 
   layers = layers_of(taps)
-  spread = (shape.across - 1) * shape.spacing
+  spread = shape.spread()
   most =
     layers.sum(layer => (layer.digits.size + spread).round_up(2 * shape.gap) / (4 * shape.share()))
   var offsets = List<Size>(), weights = List<Halves>()
@@ -200,6 +203,7 @@ internal fn Steps.of(taps: Taps, shape: Shape) -> Steps {
   weights.reserve_exact(most)
   var steps = Steps { offsets, weights, runs: [] }
   for done, layer in layers {
+    invariant steps.start_before(taps.values.size + spread)
     invariant if done == 0 {
       steps.runs.size == 0
     } else {
@@ -233,6 +237,10 @@ fn Steps.add_layer(edit self, layer: Layer, bits: FractionBits, shape: Shape) {
   proved require layer.shift < bits and layer.is_light(bits)
   proved require @runs.size == 0 or @runs[@runs.size - 1].fraction_bits <= bits - layer.shift
   claim @ends_with(bits - layer.shift)
+  claim every offset in @offsets {
+    (old @offsets).has(offset) or offset < layer.first + layer.digits.size + shape.spread()
+  }
+
   claim every probe: Probe {
     total(@runs, bits, shape, probe)
       == total(old @runs, bits, shape, probe)
@@ -241,12 +249,16 @@ fn Steps.add_layer(edit self, layer: Layer, bits: FractionBits, shape: Shape) {
 
   fraction_bits = FractionBits(bits - layer.shift)
   width = 2 * shape.share()
-  positions = (layer.digits.size + (shape.across - 1) * shape.spacing).ceil_div(width)
+  positions = (layer.digits.size + shape.spread()).ceil_div(width)
   var first = @offsets.size, loads = [0; lanes]
   spec earlier = @runs
   spec var open: List<Step> = []
   for position in 0..positions {
     invariant @offsets.size == @weights.size and first + open.size == @offsets.size
+    invariant every offset in @offsets {
+      (old @offsets).has(offset) or offset < layer.first + layer.digits.size + shape.spread()
+    }
+
     invariant holds(@offsets, @weights, first, open)
     invariant every run in @runs { holds(@offsets, @weights, run.first, run.steps) }
     invariant every i in 1..@runs.size { @runs[i - 1].fraction_bits <= @runs[i].fraction_bits }
@@ -359,11 +371,20 @@ internal spec data Probe { samples: [i16], start: Int, output: Int }
 internal spec fn Steps.are_for(self, taps: Taps, shape: Shape) -> Bool {
   opaque
 
-  claim if result { @ends_with(taps.fraction_bits) }
-
-  is_in_range(taps) and @ends_with(taps.fraction_bits) and every probe: Probe {
-    total(@runs, taps.fraction_bits, shape, probe) == probe.plain_sum(taps, shape)
+  claim if result {
+    @ends_with(taps.fraction_bits) and @start_before(taps.values.size + shape.spread())
   }
+
+  is_in_range(taps)
+    and @ends_with(taps.fraction_bits)
+    and @start_before(taps.values.size + shape.spread())
+    and every probe: Probe {
+      total(@runs, taps.fraction_bits, shape, probe) == probe.plain_sum(taps, shape)
+    }
+}
+
+internal spec fn Steps.start_before(self, end: Int) -> Bool {
+  every offset in @offsets { offset < end }
 }
 
 internal spec fn Steps.ends_with(self, bits: Int) -> Bool {

@@ -16,7 +16,7 @@ internal type Windows<T: Plain> {
   // vector code can read past the end.
   buffer: List<T>,
   end: Size,
-  overrun: Size,
+  pub readonly overrun: Size,
   silence: T,
   // Where the next window begins in the buffer. It's past `end` while samples are being skipped.
   start: Int,
@@ -28,7 +28,10 @@ internal type Windows<T: Plain> {
   claim @start >= 0 and @stream.size - @end + @start == @used.value * @step
 
 internal fn Windows.new(size: Count, step: Count, silence: T, overrun: Size = 0) -> Windows<T> {
-  claim result.size == size and result.step == step and result.used.value == 0
+  claim result.size == size
+    and result.step == step
+    and result.used.value == 0
+    and result.overrun == overrun
   claim result.stream.size == size - 1 and every x in result.stream { identical(x, silence) }
 
   Windows {
@@ -49,7 +52,7 @@ internal fn Windows.part_size(self) -> Count { usual_piece * min(@step, 8) }
 
 internal fn Windows.add(edit self, piece: [T]) {
   claim identical(@stream, old @stream + piece) and @used == old @used
-  claim @size == old @size and @step == old @step
+  claim @size == old @size and @step == old @step and @overrun == old @overrun
 
   // Waiting until the buffer is full keeps a tiny piece from moving a whole window.
   if @end + piece.size + @overrun > @buffer.size {
@@ -85,7 +88,7 @@ internal fn Windows.upcoming(self) -> [T] {
 // Marks this many windows as used.
 internal fn Windows.advance(edit self, count: Size) {
   claim @used.value == old @used.value + count and identical(@stream, old @stream)
-  claim @size == old @size and @step == old @step
+  claim @size == old @size and @step == old @step and @overrun == old @overrun
 
   @start += count * @step
   @used = proof_only(Total { value: @used.value + count })

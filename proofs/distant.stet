@@ -257,6 +257,15 @@ spec fn Stretch.is_sound(self) -> Bool {
     }
 }
 
+// True if there are enough chunks for a stretch's sums, and enough totals for its bands.
+spec fn Stretch.fits(self, chunks: Int, totals: Int) -> Bool {
+  (every panel in @panels { panel.first_chunk + 2 * panel.rows <= chunks }) and @bands_fit(totals)
+}
+
+spec fn Stretch.bands_fit(self, totals: Int) -> Bool {
+  every band in @bands { band.ahead + (band.chunks + 1) * chunk_size <= totals }
+}
+
 // Stretches
 
 spec data Plan { taps: [i32], spacing: Int, window_size: Int }

@@ -67,7 +67,7 @@ spec fn Stage.is_laid_out(self, plan: Plan) -> Bool {
   @has_weights(plan)
     and @first_age > -lanes
     and start < size
-    and @sums.size >= 1
+    and 1 <= @sums.size <= max_rows
     and plan.count(@first_age + @sums.size * lanes, 0) <= plan.weights.size
     and (first == 0 or first == start and @first_age + @sums.size * lanes <= 1)
 }
@@ -102,12 +102,14 @@ spec fn are_laid_out(stages: [Stage], plan: Plan) -> Bool {
 }
 
 proof fn rows_are_shared(rows: Int, count: Int, number: Int) {
-  require 0 <= number < count <= rows
+  require 0 <= number < count <= rows <= count * max_rows
+  claim (number + 1) * rows / count - number * rows / count <= max_rows
   claim 0 <= number * rows / count < (number + 1) * rows / count <= rows
   claim count * rows / count == rows
 
   mul_monotonic(number + 1, count, rows)
   quotient_bound(count * rows, count, rows)
+  quotient_bound((number + 1) * rows, count, number * rows / count + max_rows + 1)
   quotient_bound((number + 1) * rows, count, rows + 1)
   quotient_bound((number + 1) * rows, count, number * rows / count + 1)
 }
@@ -118,7 +120,7 @@ proof fn stages_are_laid_out(stages: [Stage], plan: Plan, rows: Int, under_way: 
   spec spacing = plan.period.size
 
   require size >= 1, (under_way - 1) * spacing < size <= under_way * spacing
-  require (rows - 1) * lanes < under_way <= rows * lanes, 1 <= count <= rows
+  require (rows - 1) * lanes < under_way <= rows * lanes, 1 <= count <= rows <= count * max_rows
   require plan.period.first == max(spacing - size, 0),
     plan.period.start == under_way * spacing - size
   require every number, stage in stages {
