@@ -537,7 +537,8 @@ simd fn Distant.add_periods<periods>(
     }
 
     proof total_is_exact(@taps, next.signal, next.now + period * @spacing, total)
-    outputs[period] = i32((total + (1 << (@fraction_bits - 1))) >> @fraction_bits)
+    proof weights.output_is_in_range(@taps, next.signal, next.now + period * @spacing)
+    outputs[period] = i32.wrap((total +% (1 << (@fraction_bits - 1))) >> @fraction_bits)
   }
 
   out.extend(outputs)
@@ -572,9 +573,9 @@ inline fn Stretch.weigh<periods>(
     }
 
     if panel.rows == 2 {
-      panel.weigh<2, periods>(samples, spacing, edit sums, @source, batch)
+      panel.weigh<2, periods>(samples, spacing, edit sums[panel.first_chunk..], @source, batch)
     } else {
-      panel.weigh<3, periods>(samples, spacing, edit sums, @source, batch)
+      panel.weigh<3, periods>(samples, spacing, edit sums[panel.first_chunk..], @source, batch)
     }
   }
 }
@@ -583,11 +584,11 @@ inline fn Panel.weigh<rows, periods>(
   self,
   samples: [i16],
   spacing: Count,
-  edit chunks: [Chunk],
+  edit out: [Chunk],
   source: ProofOnly<Source>,
   batch: ProofOnly<Batch>,
 ) {
-  require chunks.size >= @first_chunk + 2 * rows
+  require out.size >= 2 * rows
   proved require 1 <= periods <= max_periods and @rows == rows and batch.spacing == spacing
   proved require samples.size >= (periods - 1) * spacing + source.size
   proved require source.size % 2 == 0 and @has(source.digits, source.size)
@@ -597,10 +598,7 @@ inline fn Panel.weigh<rows, periods>(
     batch.start,
     (periods - 1) * spacing + source.size,
   )
-  claim every chunk in 0..@first_chunk { chunks[chunk] == (old chunks)[chunk] }
-  claim every chunk in @first_chunk..@first_chunk + 2 * rows {
-    batch.gives(chunks[chunk], source, chunk, periods)
-  }
+  claim every half in 0..2 * rows { batch.gives(out[half], source, @first_chunk + half, periods) }
 
   pairs = @weights.size / rows
   near = samples[..(periods - 1) * spacing + 2 * pairs]
@@ -638,7 +636,7 @@ inline fn Panel.weigh<rows, periods>(
     }
   }
 
-  store<rows, periods>(sums, edit chunks[@first_chunk..])
+  store<rows, periods>(sums, edit out)
 }
 
 // Adds the products with pair number `i` of each period's samples.

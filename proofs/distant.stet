@@ -664,7 +664,7 @@ proof fn periods_are_added(before: Distant, next: Cursor, ahead: Int, periods: I
 proof fn total_is_exact(taps: Taps, signal: [i16], now: Int, total: Int) {
   require is_in_range(taps), Int.min_value() <= total <= Int.max_value()
   require is_congruent(sum_from(taps.values, signal, now, 0), total)
-  claim total == sum_from(taps.values, signal, now, 0)
+  claim total == sum_from(taps.values, signal, now, 0) and total.abs() <= 1 << 61
 
   model.sum_is_bounded(taps.values, signal, now, 0)
   prove sum_from(taps.values, signal, now, 0).abs() <= 1 << 61
