@@ -117,7 +117,6 @@ fn stretch_of(taps: Taps, spacing: Count, window_size: Count, number: Size) -> S
   under_way = taps.values.size.ceil_div(spacing)
   var columns = List.filled(under_way * size, i32(0))
   for ahead in 0..under_way {
-    invariant columns.size == under_way * size
     invariant every done in 0..ahead {
       plan.gives(column_of(columns, size, done), done, first, size)
     }
@@ -128,7 +127,6 @@ fn stretch_of(taps: Taps, spacing: Count, window_size: Count, number: Size) -> S
   }
 
   stretch = Stretch.new(first, size, columns)
-  proof columns_are_taps(stretch, plan, number, under_way)
   stretch
 }
 
@@ -154,18 +152,8 @@ fn Stretch.new(first: Size, size: Count, take columns: List<i32>) -> Stretch {
   var rest = columns
   var from: Size = 0, to: Size = rest.size / size, shift: Shift = 0
   var digits = List<i16>(), bands = List<Band>(), first_chunk: Size = 0
-  proof nothing_is_stacked(all, size)
   while from < to {
     invariant rest.size == all.size and to * size <= rest.size and to <= all.size / size
-    invariant every band in bands {
-      band.ahead + band.chunks * chunk_size < all.size / size + chunk_size
-    }
-
-    invariant digits.size == first_chunk * chunk_size * size
-    invariant every band in bands { band.first_chunk + band.chunks <= first_chunk }
-    invariant every lane in 0..first_chunk * chunk_size {
-      is_within_load(column_of(digits, size, lane))
-    }
 
     invariant every place: Place {
       stacked(bands, digits, size, place) + (remainder(rest, size, from, to, place) << shift)
@@ -204,20 +192,12 @@ fn heavy_columns(columns: [i32], size: Count, from: Size, to: Size) -> (Size, Si
 
   var first = from, end = to
   while first < end and is_light(columns.chunk(first, size)) {
-    invariant from <= first <= end
     invariant every ahead in from..first { load_of(column_of(columns, size, ahead)) <= max_load }
 
-    proof column_is_chunk(columns, size, first)
     first += 1
   }
 
-  while first < end and is_light(columns.chunk(end - 1, size)) {
-    invariant first <= end <= to
-    invariant every ahead in end..to { load_of(column_of(columns, size, ahead)) <= max_load }
-
-    proof column_is_chunk(columns, size, end - 1)
-    end -= 1
-  }
+  while first < end and is_light(columns.chunk(end - 1, size)) { end -= 1 }
 
   (first, end)
 }
@@ -271,15 +251,7 @@ fn split_band(
   digits.grow_by(band.chunks * chunk_size * size, 0)
   proof lanes_are_added(old digits, digits, size, first_lane, end_lane)
   for ahead in band.ahead..to {
-    spec next = first_lane + ahead - band.ahead
-
-    invariant digits.size == end_lane * size
-    invariant every lane in 0..first_lane {
-      column_of(digits, size, lane) == column_of(old digits, size, lane)
-    }
-
     invariant every lane in first_lane..end_lane { is_within_load(column_of(digits, size, lane)) }
-    invariant every lane in next..end_lane { is_blank(column_of(digits, size, lane)) }
     invariant every later in ahead..to {
       column_of(columns, size, later) == column_of(old columns, size, later)
     }
@@ -294,20 +266,13 @@ fn split_band(
     }
 
     lane = band.first_chunk * chunk_size + ahead - band.ahead
-    spec (last_columns, last_digits) = (columns, digits)
-    proof {
-      mul_monotonic(ahead + 1, to, size)
-      column_is_chunk(columns, size, ahead)
-      mul_monotonic(lane + 1, end_lane, size)
-    }
+    proof column_is_chunk(columns, size, ahead)
 
     split_column(
       edit columns.chunk(ahead, size),
       edit digits.chunk(lane, size),
       heavy_from <= ahead < heavy_to,
     )
-    proof only_one_changes(last_columns, columns, size, ahead)
-    proof only_one_changes(last_digits, digits, size, lane)
   }
 }
 
@@ -317,12 +282,6 @@ fn split_column(edit column: [i32], edit digits: [i16], is_heavy: Bool) {
   claim is_split(old column, digits, column, is_heavy) and is_within_load(digits)
 
   for i, edit tap in column {
-    invariant every j in i..column.size { column[j] == (old column)[j] }
-    invariant every j in 0..i {
-      (old column)[j] == digits[j] + 256 * column[j]
-        and if is_heavy { -128 <= digits[j] <= 127 } else { column[j] == 0 }
-    }
-
     higher = if is_heavy { (Int(tap) + 128) >> 8 } else { 0 }
     digits[i] = i16(tap - (higher << 8))
     tap = i32(higher)
@@ -339,7 +298,6 @@ fn panels_of(digits: [i16], size: Count, chunks: Size) -> List<Panel> {
 
   var panels = List<Panel>(), first_chunk: Size = 0
   while first_chunk < chunks {
-    invariant every panel in panels { panel.has(digits, size) }
     invariant are_in_a_row(panels) and end_of(panels) == first_chunk
 
     left = (chunks - first_chunk).ceil_div(2)
@@ -357,7 +315,6 @@ fn Panel.new(digits: [i16], size: Count, first_chunk: Size, rows: Count) -> Pane
 
   var table = List.filled(size / 2 * rows, [Pair(0); lanes])
   for lane in 0..rows * lanes {
-    invariant table.size == size / 2 * rows
     invariant every other in 0..rows * lanes {
       has_lane(
         table,
@@ -369,7 +326,6 @@ fn Panel.new(digits: [i16], size: Count, first_chunk: Size, rows: Count) -> Pane
     }
 
     number = first_chunk * chunk_size + lane
-    proof column_is_chunk(digits, size, number)
     if (number + 1) * size <= digits.size {
       set_lane(edit table, rows, lane, digits.chunk(number, size))
     }
@@ -388,13 +344,6 @@ fn set_lane(edit table: [[Pair; lanes]], rows: Count, lane: Size, column: [i16])
   }
 
   for i in 0..column.size / 2 {
-    invariant has_lane(table, rows, lane, column, i)
-    invariant every other in 0..rows * lanes {
-      every j in 0..column.size / 2 {
-        other == lane or pair_in(table, rows, other, j) == pair_in(old table, rows, other, j)
-      }
-    }
-
     table[i * rows + lane / lanes][lane % lanes] = pair(column[2 * i], column[2 * i + 1])
   }
 }
@@ -422,17 +371,14 @@ internal fn Distant.filter(
 
   var done: Size = 0
   while done < count {
-    invariant done <= count
-    invariant @taps == old @taps and @spacing == old @spacing and @window_size == old @window_size
+    // Each batch of periods leaves the totals ready for the next.
     invariant @is_at(next.signal, next.now + done * @spacing)
-    invariant model.appends(out, old out, @taps, next.signal, next.now, @spacing, done)
 
     left = count - done
     periods = if left <= max_periods { left } else { min(left / 2, max_periods) }
     from = samples[done * @spacing..]
     first: ProofOnly<Cursor> =
       proof_only(Cursor { signal: next.signal, now: next.now + done * @spacing })
-    spec before = out
     proof mul_monotonic(done + periods, count, @spacing)
     prove model.shows(
       from,
@@ -449,17 +395,6 @@ internal fn Distant.filter(
       else => @add_periods<6>(from, edit out, first)
     }
 
-    proof model.appends_join(
-      out,
-      before,
-      old out,
-      @taps,
-      next.signal,
-      next.now,
-      @spacing,
-      done,
-      periods,
-    )
     done += periods
   }
 }
@@ -485,7 +420,7 @@ simd fn Distant.add_periods<periods>(
   spec plan = Plan { taps: @taps.values, spacing: @spacing, window_size: @window_size }
   spec before = self
   for number, stretch in @stretches {
-    invariant @totals.size == before.totals.size and @sums.size == before.sums.size
+    // Each total has gained its products with the stretches so far, in all of these periods.
     invariant every ahead, total in @totals {
       is_congruent(
         before.totals[ahead]
@@ -503,12 +438,6 @@ simd fn Distant.add_periods<periods>(
 
     proof stretch_is_laid_out(@stretches, plan, number)
     from = samples[stretch.first..]
-    prove model.shows(
-      from,
-      batch.signal,
-      batch.start,
-      (periods - 1) * @spacing + stretch.source.size,
-    )
     stretch.weigh<periods>(from, @spacing, edit @sums, proof_only(batch))
     stretch.add_bands<periods>(@sums, edit @totals, proof_only(batch))
     prove every ahead, total in @totals {
@@ -567,7 +496,6 @@ inline fn Stretch.weigh<periods>(
   claim every chunk in 0..@source.chunks { batch.gives(sums[chunk], @source, chunk, periods) }
 
   for number, panel in @panels {
-    invariant end_of(@panels[..number]) <= sums.size
     invariant every chunk in 0..end_of(@panels[..number]) {
       batch.gives(sums[chunk], @source, chunk, periods)
     }
@@ -705,15 +633,7 @@ inline fn Stretch.add_bands<periods>(
   }
 
   for number, band in @bands {
-    invariant every ahead, total in totals {
-      is_congruent(
-        (old totals)[ahead] + batch.gain(@bands[..number], @source, ahead, periods),
-        total,
-      )
-    }
-
     chunks = sums[band.first_chunk..][..band.chunks]
-    spec before = totals
     add_band<periods>(chunks, band.shift, edit totals[band.ahead..])
     prove every ahead, total in totals {
       is_congruent(
@@ -723,10 +643,6 @@ inline fn Stretch.add_bands<periods>(
     } by {
       band_is_weighed(self, number, sums, batch, ahead, periods, periods)
       if ahead < band.ahead { nothing_moves_in(chunks, ahead - band.ahead, periods) }
-      prove is_congruent(
-        before[ahead] + (moved_in(chunks, ahead - band.ahead, periods) << band.shift),
-        total,
-      )
     }
   }
 }
@@ -766,8 +682,6 @@ inline fn add_band<periods>(chunks: [Chunk], shift: Shift, edit totals: [Int]) {
 
   prove every ahead in (chunks.size + 1) * chunk_size..totals.size {
     moved_in(chunks, ahead, periods) == 0
-  } by {
-    nothing_moves_in(chunks, ahead, periods)
   }
 }
 

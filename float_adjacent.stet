@@ -56,7 +56,6 @@ internal fn FloatAdjacent.new(weights: [F64]) -> FloatAdjacent {
   unused = groups * lanes - weights.size
   var grouped = List.filled(groups, [0.0; lanes])
   for tap, weight in weights {
-    invariant grouped.size == groups
     invariant every done in 0..tap {
       identical(grouped[(unused + done) / lanes][(unused + done) % lanes], weights[done])
     }
@@ -84,7 +83,6 @@ internal fn FloatAdjacent.push(
     invariant at <= piece.size
       and identical(@plain, old @plain)
       and @is_at(first.signal, first.now + at)
-    invariant appends(out, old out, @plain, first.signal, first.now, 1, at)
 
     left = piece.size - at
     next: ProofOnly<Cursor> = proof_only(first.after(at))
@@ -112,7 +110,6 @@ inline fn FloatAdjacent.move_back(edit self, next: ProofOnly<Cursor>) {
 
   room = @room()
   for plane in 0..lanes {
-    invariant @planes.size == (old @planes).size
     invariant every i in plane * room..@planes.size { identical(@planes[i], (old @planes)[i]) }
     invariant every done in 0..plane {
       every column in 0..@weights.size {
@@ -123,15 +120,7 @@ inline fn FloatAdjacent.move_back(edit self, next: ProofOnly<Cursor>) {
       }
     }
 
-    spec before = @planes
     @planes.copy_items(plane * room + @column, plane * room, @weights.size)
-    prove every done in 0..plane {
-      every column in 0..@weights.size {
-        identical(cell(@planes, room, done, column), cell(before, room, done, column))
-      }
-    } by {
-      mul_monotonic(done + 1, plane, room)
-    }
   }
 
   @column = 0
@@ -152,12 +141,7 @@ simd fn FloatAdjacent.whole_blocks(
   claim appends(out, old out, @plain, next.signal, next.now, 1, samples.size)
 
   blocks = samples.size / block_size
-  spec origin = @origin(next.now)
   for block in 0..blocks {
-    invariant identical(self, FloatAdjacent { ..old self, planes: @planes })
-      and @planes.size == (old @planes).size
-    invariant are_dealt(@planes, @room(), origin, next.after(block * block_size))
-
     @deal(
       samples.chunk(block, block_size),
       @column + block * lanes,
@@ -166,12 +150,7 @@ simd fn FloatAdjacent.whole_blocks(
     )
   }
 
-  spec dealt = self
   for block in 0..blocks {
-    invariant identical(self, FloatAdjacent { ..dealt, column: @column })
-      and @column == dealt.column + block * lanes
-    invariant appends(out, old out, @plain, next.signal, next.now, 1, block * block_size)
-
     var sums = [[0.0; lanes]; lanes]
     @add_groups(
       0,
@@ -289,8 +268,6 @@ inline fn FloatAdjacent.deal(
   edit to = @planes[first..][..(lanes - 1) * room + lanes]
   spec before = to
   for plane in 0..lanes {
-    invariant are_written(before, to, room, samples, plane * lanes)
-
     for lane in 0..lanes {
       invariant are_written(before, to, room, samples, plane * lanes + lane)
 
@@ -338,7 +315,6 @@ inline fn FloatAdjacent.add_groups(
   }
 
   if first == 0 {
-    proof group_is_dealt(self, block, planes, 1)
     add_group(
       planes[1..],
       room,
@@ -351,6 +327,7 @@ inline fn FloatAdjacent.add_groups(
   }
 
   for group in max(first, 1)..end {
+    // The sums have had the earlier groups, and `near` has the first seven rows for this one.
     invariant block.has_sums(sums, @plain, group * lanes - @unused)
     invariant every i in 1..lanes {
       block.has_row(near[lanes - 1 + i], @plain, group * lanes + i - 1 - @unused)
@@ -393,7 +370,6 @@ inline fn add_group(
 
   move_near(edit near)
   for i in 0..lanes {
-    invariant block.has_sums(sums, plain, tap + i)
     invariant every row in 0..lanes - 1 + i { block.has_row(near[row], plain, tap + row) }
 
     for lane in 0..lanes { near[lanes - 1 + i][lane] = planes[i * room + lane] }

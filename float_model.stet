@@ -97,10 +97,6 @@ pub proof fn gives_alike(
   first = kept_count(from, step)
   prove every i in before.size..out.size {
     identical(out[i], output(weights, other, first * step + (i - before.size) * step))
-  } by {
-    now = first * step + (i - before.size) * step
-    mul_monotonic(first + i - before.size, kept_count(to, step) - 1, step)
-    same_sum(weights, signal, other, now + 1 - weights.size, weights.size, to)
   }
 }
 

@@ -72,19 +72,9 @@ internal fn FloatSpaced.new(weights: [F64], spacing: Count) -> FloatSpaced {
   spare_lanes = rows * lanes - under_way
   spec plan = Plan { weights, period }
   stages = List.filled_by(count, number => {
-    proof rows_are_shared(rows, count, number)
     (first_row, end_row) = (number * rows / count, (number + 1) * rows / count)
     Stage.new(weights, period, first_row * lanes - spare_lanes, end_row - first_row)
   })
-
-  prove every number, stage in stages {
-    stage.has_weights(plan)
-      and stage.is_clear()
-      and stage.first_age == number * rows / count * lanes - spare_lanes
-      and stage.sums.size == (number + 1) * rows / count - number * rows / count
-  } by {
-    rows_are_shared(rows, count, number)
-  }
 
   proof stages_are_laid_out(stages, plan, rows, under_way)
 
@@ -111,20 +101,14 @@ fn Stage.new(weights: [F64], period: Period, first_age: Int, rows: Size) -> Stag
   table.reserve_exact((period.size - period.first) * rows)
   for phase in period.first..period.size {
     invariant table.size == (phase - period.first) * rows
-    invariant every done in period.first..phase { plan.has_phase(table, rows, first_age, done) }
 
     spec before = table
     for row in 0..rows {
-      invariant table.size == before.size + row and identical(table[..before.size], before)
       invariant every done in 0..row {
         plan.has_row(table[before.size + done], first_age + done * lanes, phase)
       }
 
       table.push(row_of(weights, period, first_age + row * lanes, phase))
-    }
-
-    prove every done in period.first..phase { plan.has_phase(table, rows, first_age, done) } by {
-      mul_monotonic(done + 1 - period.first, phase - period.first, rows)
     }
   }
 
@@ -171,10 +155,6 @@ internal fn FloatSpaced.push(
 
   spec before = self
   spec plan = Plan { weights: @weights, period: @period }
-  proof {
-    unfold @is_at(next.signal, next.now)
-    unfold are_laid_out(@stages, plan)
-  }
 
   done = out.size
   count = (@phase + piece.size) / @period.size
@@ -205,14 +185,12 @@ internal fn FloatSpaced.push(
     }
   }
 
-  proof layout_is_kept(before.stages, @stages, plan)
   prove every n, sum in passed {
     identical(sum, output(@weights, next.signal, first * spacing + n * spacing))
   }
 
   @phase = phase
   proof model.kept_count_is_unique(end.now, spacing, first + count)
-  proof unfold @is_at(end.signal, end.now)
 }
 
 // `passed` has the sum that enters at the end of each period, and is given the one that leaves.
@@ -380,11 +358,7 @@ inline fn add_phases<rows>(samples: [F64], weights: [Row], edit sums: [Row; rows
   require weights.size >= samples.size * rows
   claim are_added(old sums, sums, samples, weights, samples.size)
 
-  for phase, sample in samples {
-    invariant are_added(old sums, sums, samples, weights, phase)
-
-    add_phase<rows>(sample, weights, phase, edit sums)
-  }
+  for phase, sample in samples { add_phase<rows>(sample, weights, phase, edit sums) }
 }
 
 inline fn add_phase<rows>(sample: F64, weights: [Row], phase: Size, edit sums: [Row; rows]) {

@@ -72,8 +72,7 @@ pub fn Stream.push(edit self, piece: [i16], edit out: List<i32>) {
 
   var at: Size = 0
   while at < piece.size {
-    invariant at <= piece.size and @signal == old @signal + piece[..at]
-    invariant @taps == old @taps and @keep_every() == old @keep_every()
+    // The parts so far have given what one piece would.
     invariant gives(out, old out, @taps, @signal, @keep_every(), (old @signal).size, @signal.size)
 
     part = piece[at..].first_items(@windows.part_size())
@@ -102,7 +101,6 @@ inline fn Stream.push_part(edit self, part: [i16], edit out: List<i32>) {
   @windows.add(part)
   @signal = proof_only(@signal + part)
   count = @windows.ready()
-  proof model.kept_count_is_unique(@signal.size, @windows.step, @windows.used.value + count)
   if count == 0 { return }
 
   samples = @windows.upcoming()

@@ -56,7 +56,6 @@ pub proof fn sum_is_bounded(taps: [i32], signal: [i16], now: Int, age: Int) {
 
   if age == taps.size { return }
   sum_is_bounded(taps, signal, now, age + 1)
-  product_is_bounded(taps[age], sample_at(signal, now - age))
 }
 
 // A position in a signal.
@@ -83,22 +82,6 @@ pub spec fn appends(
     and every i in before.size..out.size {
       out[i] == output(taps, signal, first + (i - before.size) * step)
     }
-}
-
-pub proof fn appends_join(
-  out: [i32],
-  middle: [i32],
-  before: [i32],
-  taps: Taps,
-  signal: [i16],
-  first: Int,
-  step: Int,
-  count: Int,
-  more: Int,
-) {
-  require appends(middle, before, taps, signal, first, step, count)
-  require appends(out, middle, taps, signal, first + count * step, step, more)
-  claim appends(out, before, taps, signal, first, step, count + more)
 }
 
 pub proof fn silence_sums_to_nothing(taps: [i32], now: Int, age: Int) {
@@ -158,10 +141,6 @@ pub proof fn gives_alike(
   first = kept_count(from, step)
   prove every i in before.size..out.size {
     out[i] == output(taps, other, first * step + (i - before.size) * step)
-  } by {
-    now = first * step + (i - before.size) * step
-    mul_monotonic(first + i - before.size, kept_count(to, step) - 1, step)
-    same_window(taps.values, signal, now, other, now, 0)
   }
 }
 
@@ -181,16 +160,4 @@ pub proof fn gives_more(
   claim gives(out, before, taps, signal, step, from, signal.size)
 
   gives_alike(middle, before, taps, earlier, signal, step, from, earlier.size)
-  (first, second) = (kept_count(from, step), kept_count(earlier.size, step))
-  appends_join(
-    out,
-    middle,
-    before,
-    taps,
-    signal,
-    first * step,
-    step,
-    second - first,
-    kept_count(signal.size, step) - second,
-  )
 }

@@ -15,9 +15,7 @@ pub fn filtered(filter: Filter, keep_every: Count, pieces: [List<i16>]) -> List<
   var stream = filter.stream(keep_every), out = List<i32>()
   proof model.kept_count_is_unique(0, keep_every, 0)
   for done, piece in pieces {
-    invariant stream.taps == filter.taps and stream.keep_every() == keep_every
     invariant stream.signal == pieces[..done].flat_map(each => each)
-    invariant model.gives(out, [], filter.taps, stream.signal, keep_every, 0, stream.signal.size)
 
     spec (earlier, before) = (stream.signal, out)
     stream.push(piece, edit out)
@@ -79,11 +77,8 @@ pub fn floats_filtered(filter: Filter, keep_every: Count, pieces: [List<F64>]) -
 
   var stream = filter.float_stream(keep_every), out = List<F64>()
   spec weights = stream.weights
-  proof model.kept_count_is_unique(0, keep_every, 0)
   for done, piece in pieces {
-    invariant identical(stream.weights, weights) and stream.keep_every() == keep_every
     invariant identical(stream.signal, pieces[..done].flat_map(each => each))
-    invariant float_model.gives(out, [], weights, stream.signal, keep_every, 0, stream.signal.size)
 
     spec earlier = stream.signal
     spec before = out
@@ -142,18 +137,5 @@ pub proof fn float_reaches_no_further(filter: Filter, a: List<F64>, b: List<F64>
   prove every now in 0..a.size + reach {
     at <= now <= at + reach
       or identical(float_model.output(weights, a, now), float_model.output(weights, b, now))
-  } by {
-    sums_agree(weights, a, b, at, now - reach, reach + 1)
   }
-}
-
-proof fn sums_agree(weights: [F64], a: [F64], b: [F64], at: Int, start: Int, count: Int) {
-  require a.size == b.size, every i in 0..a.size { i == at or identical(a[i], b[i]) }
-  require at < start or at >= start + count
-  claim identical(
-    float_model.sum_of(weights, a, start, count),
-    float_model.sum_of(weights, b, start, count),
-  )
-
-  if count > 0 { sums_agree(weights, a, b, at, start, count - 1) }
 }

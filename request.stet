@@ -97,8 +97,6 @@ internal fn Request.zones(self) -> Zones fails BadRequest {
       if @must_quiet(f) and f < pass[i - 1].low { has(quiet, f) }
     }
 
-    invariant quiet.size > 0 or i == 1 and first.low <= 0.0
-
     proof gap_is_true(self, pass, i)
     gap = Band { low: pass[i - 1].high, high: pass[i].low }
     quiet.push(quiet_part(gap, @transition, @transition))
@@ -111,6 +109,74 @@ internal fn Request.zones(self) -> Zones fails BadRequest {
 
   if quiet.is_empty() { fail :everything_passes }
   Zones { pass, quiet }
+}
+
+fn check_positive(setting: Setting, value: F64) fails BadRequest {
+  // A subnormal number counts as 0, since it can't even be halved accurately.
+  if not (value.is_finite() and value >= F64.smallest_normal()) { fail :not_positive(setting) }
+}
+
+fn Pass.listed(self, top: F64) -> List<Band> {
+  match self {
+    :below(high) => [Band { low: 0.0, high }]
+    :above(low) => [Band { low, high: top }]
+    :between(low, high) => [Band { low, high }]
+    :outside(low, high) => [Band { low: 0.0, high: low }, Band { low: high, high: top }]
+    :bands(bands) => bands
+  }
+}
+
+// Sorts the bands, and joins those that touch or overlap.
+fn merged(bands: [Band]) -> List<Band> {
+  proved require every band in bands { band.low <= band.high }
+  claim every f: F64 { has(result, f) == has(bands, f) }
+  claim are_apart(result)
+    and have_edges_of(result, bands)
+    and (result.size == 0) == (bands.size == 0)
+
+  var joined = List<Band>()
+  sorted = bands.sorted_by(each => each.low)
+  for done, band in sorted {
+    invariant every f: F64 { has(joined, f) == has(sorted[..done], f) }
+    invariant are_apart(joined)
+      and have_edges_of(joined, bands)
+      and (joined.size == 0) == (done == 0)
+    invariant done == 0 or joined[joined.size - 1].low <= sorted[done - 1].low
+
+    if edit joined.last() is some(last) and band.low <= last.high {
+      last.high = max(last.high, band.high)
+    } else {
+      joined.push(band)
+    }
+  }
+
+  joined
+}
+
+// What's left of a gap once a margin is taken from each end. A gap with nothing left is refused,
+// since the caller meant to remove it and it would come through.
+fn quiet_part(gap: Band, low_margin: F64, high_margin: F64) -> Band fails BadRequest {
+  proved require 0.0 <= gap.low < gap.high
+  claim if succeeds {
+    every f: F64 {
+      if gap.low <= f <= gap.high and gap.low + low_margin <= f <= gap.high - high_margin {
+        result.low <= f <= result.high
+      }
+    }
+  }
+
+  claim if fails problem {
+    problem is :narrow_gap(named)
+      and identical(named, gap)
+      and gap.low + low_margin > gap.high - high_margin
+  }
+
+  low = gap.low + low_margin
+  high = gap.high - high_margin
+
+  // Margins that meet exactly on paper can cross by a rounding error.
+  if low - high > 4.0 * F64.epsilon() * gap.high { fail :narrow_gap(gap) }
+  Band { low: max(min(low, high), gap.low), high: min(max(low, high), gap.high) }
 }
 
 // What a request means, for claims.
@@ -186,72 +252,4 @@ internal spec fn Request.has_problem(self, problem: BadRequest) -> Bool {
 spec fn Request.names(self, band: Band) -> Bool {
   @pass is :outside(low, high) and identical(band, Band { low, high })
     or any listed in @pass.listed(@sample_rate / 2.0) { identical(listed, band) }
-}
-
-fn check_positive(setting: Setting, value: F64) fails BadRequest {
-  // A subnormal number counts as 0, since it can't even be halved accurately.
-  if not (value.is_finite() and value >= F64.smallest_normal()) { fail :not_positive(setting) }
-}
-
-fn Pass.listed(self, top: F64) -> List<Band> {
-  match self {
-    :below(high) => [Band { low: 0.0, high }]
-    :above(low) => [Band { low, high: top }]
-    :between(low, high) => [Band { low, high }]
-    :outside(low, high) => [Band { low: 0.0, high: low }, Band { low: high, high: top }]
-    :bands(bands) => bands
-  }
-}
-
-// Sorts the bands, and joins those that touch or overlap.
-fn merged(bands: [Band]) -> List<Band> {
-  proved require every band in bands { band.low <= band.high }
-  claim every f: F64 { has(result, f) == has(bands, f) }
-  claim are_apart(result)
-    and have_edges_of(result, bands)
-    and (result.size == 0) == (bands.size == 0)
-
-  var joined = List<Band>()
-  sorted = bands.sorted_by(each => each.low)
-  for done, band in sorted {
-    invariant every f: F64 { has(joined, f) == has(sorted[..done], f) }
-    invariant are_apart(joined)
-      and have_edges_of(joined, bands)
-      and (joined.size == 0) == (done == 0)
-    invariant done == 0 or joined[joined.size - 1].low <= sorted[done - 1].low
-
-    if edit joined.last() is some(last) and band.low <= last.high {
-      last.high = max(last.high, band.high)
-    } else {
-      joined.push(band)
-    }
-  }
-
-  joined
-}
-
-// What's left of a gap once a margin is taken from each end. A gap with nothing left is refused,
-// since the caller meant to remove it and it would come through.
-fn quiet_part(gap: Band, low_margin: F64, high_margin: F64) -> Band fails BadRequest {
-  proved require 0.0 <= gap.low < gap.high
-  claim if succeeds {
-    every f: F64 {
-      if gap.low <= f <= gap.high and gap.low + low_margin <= f <= gap.high - high_margin {
-        result.low <= f <= result.high
-      }
-    }
-  }
-
-  claim if fails problem {
-    problem is :narrow_gap(named)
-      and identical(named, gap)
-      and gap.low + low_margin > gap.high - high_margin
-  }
-
-  low = gap.low + low_margin
-  high = gap.high - high_margin
-
-  // Margins that meet exactly on paper can cross by a rounding error.
-  if low - high > 4.0 * F64.epsilon() * gap.high { fail :narrow_gap(gap) }
-  Band { low: max(min(low, high), gap.low), high: min(max(low, high), gap.high) }
 }

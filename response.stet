@@ -97,7 +97,6 @@ fn Worst.consider_comb(edit self, comb: Comb, grid: Grid, band: Band, error_of: 
   low = (whole(grid.position(band.low).ceil()) - comb.first).ceil_div(comb.spacing)
   high = (whole(grid.position(band.high).floor()) - comb.first).floor_div(comb.spacing)
   for tooth in low..high + 1 {
-    invariant @error >= old @error or @error.is_nan() and (old @error).is_nan()
     invariant every done in max(low, 0)..min(tooth, comb.gains.size) {
       not (error_of(comb.gains[done]) > @error)
     }

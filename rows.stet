@@ -7,7 +7,7 @@
 
 part proofs/rows
 
-import ./model { output, rounded, sample_at, sum_from }
+import ./model { output }
 import ./taps { FractionBits, Taps }
 import ./weights {
   Pair, Probe, Run, Shape, Shift, Step, Steps, add_products, lanes, pair_sum, wraps_to,
@@ -102,8 +102,6 @@ internal fn Eights.filter(self, samples: [i16], count: Size, edit out: List<i32>
   end = out.size + count
   var at: Size = 0
   while at < count {
-    invariant has_outputs(out, old out, @taps, samples, 1, at)
-
     spec before = out
     batches = min((count - at).ceil_div(lanes), 8)
     match batches {
@@ -133,8 +131,6 @@ simd fn Eights.append<rows>(self, samples: [i16], edit out: List<i32>) {
 
   var outputs = [i32(0); 8 * rows]
   for part in 0..rows / 2 {
-    invariant every n in 0..lanes * part { outputs[n] == window_output(@taps, samples, 1, n) }
-
     whole = add_neighbors(wholes[2 * part], wholes[2 * part + 1])
     (a, b) = (
       every_other<0>(sums[2 * part], sums[2 * part + 1]),
@@ -170,8 +166,6 @@ internal fn Fours.filter(self, samples: [i16], count: Size, edit out: List<i32>)
   end = out.size + count
   var at: Size = 0
   while at < count {
-    invariant has_outputs(out, old out, @taps, samples, @spacing, at)
-
     spec before = out
     batches = min((count - at).ceil_div(lanes), 3)
     proof mul_monotonic(at + (batches - 1) * lanes, count - 1, @spacing)
@@ -253,10 +247,7 @@ internal simd fn Single.filter(
   claim has_outputs(out, old out, @taps, samples, spacing, count)
 
   for n in 0..count {
-    invariant has_outputs(out, old out, @taps, samples, spacing, n)
-
     var wholes = [[i32(0); lanes]; 1], sums = [[i32(0); lanes]; 1]
-    proof mul_monotonic(n, count - 1, spacing)
     window = samples[n * spacing..]
     bits = sum_rows<1, 1>(@steps, proof_only(single), window, 0, 32, edit wholes, edit sums)
     spec probe = Probe { samples: window, start: 0, output: 0 }
@@ -271,9 +262,7 @@ internal simd fn Single.filter(
 
     proof lanes_give_output(@steps, @taps, single, probe)
     proof window_moves(@taps, samples, spacing, n, 0)
-    prove whole +% i32.wrap(sum >> bits) == window_output(@taps, samples, spacing, n) by {
-      unfold window_output(@taps, window, spacing, 0)
-    }
+    prove whole +% i32.wrap(sum >> bits) == window_output(@taps, samples, spacing, n)
 
     out.push(whole +% i32.wrap(sum >> bits))
   }
@@ -433,16 +422,6 @@ inline fn add_run<across, rows>(
   var others = [[i32(0); lanes]; rows]
   offsets = steps.offsets[run.first..run.end]
   for step, halves in steps.weights[run.first..run.end] {
-    invariant every row in 0..rows {
-      every lane in 0..lanes {
-        wraps_to(
-          (old sums)[row][lane]
-            + Lane { shape, samples, start: row * stride, lane }.sum(run.steps[..step]),
-          sums[row][lane] +% others[row][lane],
-        )
-      }
-    }
-
     near = samples[offsets[step]..offsets[step] + (rows - 1) * stride + gap + 2 * (lanes / across)]
     spec (last_sums, last_others) = (sums, others)
     add_half<across, rows>(halves[0], near, 0, stride, edit sums)
@@ -462,7 +441,6 @@ inline fn add_run<across, rows>(
         )
       }
     } by {
-      mul_monotonic(row, rows - 1, stride)
       step_is_added(Lane { shape, samples, start: row * stride, lane }, run.steps, step, near)
     }
   }

@@ -18,9 +18,6 @@ pub type Taps {
 internal proof fn Taps.mirror(self, tap: Int) {
   require 0 <= tap < @values.size
   claim @values[tap] == @values[@values.size - 1 - tap]
-
-  offset = (tap - @delay).abs()
-  prove @values[@delay - offset] == @values[@delay + offset]
 }
 
 // Makes a whole list from its middle tap and the ones that follow it.
@@ -36,9 +33,7 @@ internal fn Taps.mirrored(half: [i32], fraction_bits: FractionBits) -> Taps {
 // The taps as plain numbers. The conversion is exact.
 pub fn Taps.weights(self) -> List<F64> {
   claim result.size == @values.size
-  claim every tap, weight in result { identical(weight, result[result.size - 1 - tap]) } by {
-    @mirror(tap)
-  }
+  claim every tap, weight in result { identical(weight, result[result.size - 1 - tap]) }
 
   @values.map(value => F64(value).ldexp(-@fraction_bits))
 }

@@ -100,7 +100,6 @@ fn layers_of(taps: Taps) -> List<Layer> {
 
     spec whole = rest
     for i, tap in higher {
-      invariant rest.size == whole.size
       invariant every j in 0..rest.size {
         rest[j] == whole[j] - if from <= j < from + i { higher[j - from] << width } else { 0 }
       }

@@ -20,8 +20,6 @@ proof fn column_is_chunk<T: Exact>(items: [T], size: Int, number: Int) {
     column_of(items, size, number),
     if (number + 1) * size <= items.size { items[number * size..(number + 1) * size] } else { [] },
   )
-
-  unfold column_of(items, size, number)
 }
 
 proof fn only_one_changes<T: Exact>(before: [T], after: [T], size: Int, number: Int) {
@@ -33,21 +31,11 @@ proof fn only_one_changes<T: Exact>(before: [T], after: [T], size: Int, number: 
   claim identical(column_of(after, size, number), after[number * size..(number + 1) * size])
   claim every other in 0..number {
     identical(column_of(after, size, other), column_of(before, size, other))
-  } by {
-    mul_monotonic(other + 1, number, size)
-    column_is_chunk(before, size, other)
-    column_is_chunk(after, size, other)
   }
 
   claim every other in number + 1..after.size + 1 {
     identical(column_of(after, size, other), column_of(before, size, other))
-  } by {
-    mul_monotonic(number + 1, other, size)
-    column_is_chunk(before, size, other)
-    column_is_chunk(after, size, other)
   }
-
-  column_is_chunk(after, size, number)
 }
 
 spec fn tap_in(column: [i32], at: Int) -> Int {
@@ -71,18 +59,10 @@ proof fn lanes_are_added(before: [i16], after: [i16], size: Int, first: Int, end
   require before.is_prefix_of(after), every i in before.size..after.size { after[i] == 0 }
   claim every lane in 0..first {
     column_of(after, size, lane) == column_of(before, size, lane)
-  } by {
-    mul_monotonic(lane + 1, first, size)
-    column_is_chunk(before, size, lane)
-    column_is_chunk(after, size, lane)
   }
 
   claim every lane in first..end {
     is_blank(column_of(after, size, lane)) and is_within_load(column_of(after, size, lane))
-  } by {
-    mul_monotonic(first, lane, size)
-    column_is_chunk(after, size, lane)
-    sum_bounds(column_of(after, size, lane), digit => Int(digit).abs(), 0, 0)
   }
 }
 
@@ -111,14 +91,6 @@ proof fn split_is_light(column: [i32], digits: [i16], is_heavy: Bool) {
 
   require is_heavy or load_of(column) <= max_load
   claim is_within_load(digits)
-
-  if is_heavy {
-    sum_bounds(digits, digit => Int(digit).abs(), 0, 128)
-  } else {
-    prove every n in 0..=digits.size {
-      digits[..n].sum(digit => Int(digit).abs()) == load_of(column[..n])
-    }
-  }
 }
 
 // The band's digits for the output that's this many periods ahead.
@@ -134,17 +106,6 @@ spec fn stacked(bands: [Band], digits: [i16], size: Int, place: Place) -> Int {
 // What's still to be put in a band.
 spec fn remainder(rest: [i32], size: Int, from: Int, to: Int, place: Place) -> Int {
   if from <= place.ahead < to { tap_in(column_of(rest, size, place.ahead), place.at) } else { 0 }
-}
-
-proof fn nothing_is_stacked(columns: [i32], size: Int) {
-  require size >= 1
-  claim every place: Place {
-    remainder(columns, size, 0, columns.size / size, place)
-      == tap_in(column_of(columns, size, place.ahead), place.at)
-  } by {
-    unfold column_of(columns, size, place.ahead)
-    if place.ahead >= columns.size / size { quotient_bound(columns.size, size, place.ahead + 1) }
-  }
 }
 
 proof fn stack_is_kept(
@@ -198,9 +159,6 @@ proof fn band_is_stacked(
   spec whole = remainder(before, size, band.ahead, to, place)
   spec higher = remainder(after, size, heavy_from, heavy_to, place)
   claim whole << band.shift == (digit << band.shift) + (higher << (band.shift + 8))
-
-  prove whole == digit + 256 * higher
-  shift_of_sum(band.shift, 8)
 }
 
 // Panels
@@ -308,38 +266,6 @@ spec fn are_laid_out(stretches: [Stretch], plan: Plan) -> Bool {
 proof fn stretch_is_laid_out(stretches: [Stretch], plan: Plan, number: Int) {
   require are_laid_out(stretches, plan), 0 <= number < stretches.size
   claim stretches[number].is_laid_out(plan, number)
-
-  unfold are_laid_out(stretches, plan)
-}
-
-// The outputs that aren't under way have no columns, and need none.
-proof fn columns_are_taps(stretch: Stretch, plan: Plan, number: Int, under_way: Int) {
-  spec columns = stretch.source.columns
-  spec size = stretch.source.size
-  spec first = stretch.first
-
-  require stretch.is_sound(),
-    first == number * max_stretch,
-    size == min(plan.window_size - first, max_stretch)
-  require plan.spacing >= 1,
-    columns.size == under_way * size,
-    under_way * plan.spacing >= plan.taps.size
-  require every ahead in 0..under_way {
-    plan.gives(column_of(columns, size, ahead), ahead, first, size)
-  }
-
-  claim stretch.is_laid_out(plan, number)
-
-  prove every place: Place {
-    plan.gives(column_of(columns, size, place.ahead), place.ahead, first, size)
-  } by {
-    if place.ahead >= under_way {
-      mul_monotonic(under_way, place.ahead, size)
-      mul_monotonic(under_way, place.ahead, plan.spacing)
-    }
-
-    unfold column_of(columns, size, place.ahead)
-  }
 }
 
 // Weighing
@@ -389,9 +315,6 @@ proof fn pair_is_added(
   claim batch.sum(digits, period, 2 * (i + 1))
     == batch.sum(digits, period, 2 * i)
       + pair_sum(pair_in(panel.weights, panel.rows, row * lanes + lane, i), near, at)
-
-  prove has_lane(panel.weights, panel.rows, row * lanes + lane, digits, source.size / 2)
-  unfold batch.sum(digits, period, 2 * (i + 1)) 2
 }
 
 proof fn sum_is_within_load(batch: Batch, lane: [i16], period: Int, count: Int) {
@@ -479,13 +402,8 @@ proof fn band_is_weighed(
   sum_is_within_load(batch, digits, period, source.size)
   if 0 <= lane < band.chunks * chunk_size {
     chunk = band.first_chunk + lane / chunk_size
-    prove digits == source.lane(chunk * chunk_size + lane % chunk_size)
-    prove is_within_load(digits)
     prove batch.gives(sums[chunk], source, chunk, periods)
-    prove wraps_to(batch.sum(digits, period, source.size), sums[chunk][period][lane % chunk_size])
   }
-
-  prove sum_in(chunks, period, lane) == batch.sum(digits, period, source.size)
 }
 
 // From stretches to outputs
@@ -555,28 +473,6 @@ spec fn Plan.batch(self, next: Cursor, first: Int) -> Batch {
   Batch { signal: next.signal, start: next.now + 1 - @window_size + first, spacing: @spacing }
 }
 
-proof fn reach_grows(plan: Plan, next: Cursor, ahead: Int, period: Int, position: Int) {
-  require plan.spacing >= 1, position < plan.window_size
-
-  spec age = plan.window_size - 1 - position
-  claim plan.reach(next, ahead, period, position + 1)
-    == plan.reach(next, ahead, period, position)
-      + tap_for(plan.taps, plan.spacing, ahead - period, age) * sample_at(
-        next.signal,
-        next.now + period * plan.spacing - age,
-      )
-
-  if ahead >= period and age < plan.spacing {
-    mul_nonnegative(ahead - period, plan.spacing)
-    unfold sum_from(
-      plan.taps,
-      next.signal,
-      next.now + ahead * plan.spacing,
-      (ahead - period) * plan.spacing + age,
-    )
-  }
-}
-
 proof fn stack_is_reach(
   stretch: Stretch,
   plan: Plan,
@@ -597,11 +493,8 @@ proof fn stack_is_reach(
   stack_grows(batch, stretch.bands, stretch.source, place, period)
   if count == 0 { return }
   stack_is_reach(stretch, plan, number, next, ahead, period, count - 1)
-  column = column_of(stretch.source.columns, stretch.source.size, place.ahead)
-  prove plan.gives(column, place.ahead, stretch.first, stretch.source.size)
   prove stacked(stretch.bands, stretch.source.digits, stretch.source.size, place)
     == tap_for(plan.taps, plan.spacing, ahead - period, plan.window_size - stretch.first - count)
-  reach_grows(plan, next, ahead, period, stretch.first + count - 1)
 }
 
 proof fn stretch_makes_progress(
@@ -635,7 +528,6 @@ proof fn whole_window_settles(plan: Plan, next: Cursor, ahead: Int, periods: Int
 
   if periods == 0 { return }
   whole_window_settles(plan, next, ahead, periods - 1, end)
-  if ahead >= periods - 1 { mul_nonnegative(ahead - (periods - 1), plan.spacing) }
 }
 
 spec fn Distant.plan(self) -> Plan {
@@ -656,9 +548,7 @@ proof fn periods_are_added(before: Distant, next: Cursor, ahead: Int, periods: I
 
   claim is_congruent(plan.settled(next, ahead, periods), total)
 
-  unfold before.is_at(next.signal, next.now)
   whole_window_settles(plan, next, ahead, periods, end)
-  prove is_congruent(plan.settled(next, ahead, 0), before.totals[ahead])
 }
 
 proof fn total_is_exact(taps: Taps, signal: [i16], now: Int, total: Int) {
@@ -667,7 +557,6 @@ proof fn total_is_exact(taps: Taps, signal: [i16], now: Int, total: Int) {
   claim total == sum_from(taps.values, signal, now, 0) and total.abs() <= 1 << 61
 
   model.sum_is_bounded(taps.values, signal, now, 0)
-  prove sum_from(taps.values, signal, now, 0).abs() <= 1 << 61
 }
 
 proof fn totals_move_on(after: Distant, summed: [Int], next: Cursor, periods: Int) {
@@ -682,26 +571,6 @@ proof fn totals_move_on(after: Distant, summed: [Int], next: Cursor, periods: In
 
   spec now = next.now + periods * after.spacing
   claim after.is_at(next.signal, now)
-
-  unfold after.is_at(next.signal, now)
-  prove every ahead, total in after.totals {
-    is_congruent(
-      sum_from(
-        after.taps.values,
-        next.signal,
-        now + ahead * after.spacing,
-        (ahead + 1) * after.spacing,
-      ),
-      total,
-    )
-  } by {
-    if ahead + periods < summed.size {
-      prove is_congruent(after.plan().settled(next, ahead + periods, periods), total)
-    } else {
-      mul_monotonic(summed.size - 2 * max_periods, ahead + 1 - periods, after.spacing)
-      prove after.plan().settled(next, ahead, periods) == 0
-    }
-  }
 }
 
 proof fn starts_in_silence(distant: Distant) {
@@ -711,12 +580,6 @@ proof fn starts_in_silence(distant: Distant) {
   unfold distant.is_at([], 0)
   prove every ahead in 0..distant.totals.size {
     sum_from(distant.taps.values, [], ahead * distant.spacing, (ahead + 1) * distant.spacing) == 0
-  } by {
-    model.silence_sums_to_nothing(
-      distant.taps.values,
-      ahead * distant.spacing,
-      (ahead + 1) * distant.spacing,
-    )
   }
 }
 
@@ -724,20 +587,4 @@ proof fn starts_in_silence(distant: Distant) {
 internal proof fn Distant.stays_at(self, signal: [i16], longer: [i16], now: Int) {
   require @is_at(signal, now), signal.is_prefix_of(longer), now - @spacing < signal.size
   claim @is_at(longer, now)
-
-  unfold @is_at(signal, now)
-  unfold @is_at(longer, now)
-  prove every ahead in 0..@totals.size {
-    sum_from(@taps.values, signal, now + ahead * @spacing, (ahead + 1) * @spacing)
-      == sum_from(@taps.values, longer, now + ahead * @spacing, (ahead + 1) * @spacing)
-  } by {
-    model.same_window(
-      @taps.values,
-      signal,
-      now + ahead * @spacing,
-      longer,
-      now + ahead * @spacing,
-      (ahead + 1) * @spacing,
-    )
-  }
 }

@@ -108,23 +108,7 @@ internal proof fn FloatAdjacent.stays_at(self, signal: [F64], longer: [F64], now
       oldest + taps > now
         or identical(sum_of(@plain, signal, oldest, taps), sum_of(@plain, longer, oldest, taps))
     }
-  } by {
-    float_model.same_sum(
-      @plain,
-      signal,
-      longer,
-      block.oldest(@plain, lanes * lane + row),
-      taps,
-      now,
-    )
   }
-}
-
-proof fn cells_are_apart(room: Int, plane: Int, other: Int) {
-  require room >= 0
-  claim if plane < other { plane * room + room <= other * room }
-  claim if other < plane { other * room + room <= plane * room }
-  claim if plane == other { plane * room == other * room }
 }
 
 proof fn one_is_dealt(
@@ -143,21 +127,6 @@ proof fn one_is_dealt(
   require identical(after, before.with_item_at(row * room + at, sample_at(next.signal, next.now)))
   require are_dealt(before, room, origin, next)
   claim are_dealt(after, room, origin, next.after(1))
-
-  prove every plane in 0..lanes {
-    every column in 0..room {
-      identical(
-        cell(after, room, plane, column),
-        if plane == row and column == at {
-          sample_at(next.signal, next.now)
-        } else {
-          cell(before, room, plane, column)
-        },
-      )
-    }
-  } by {
-    cells_are_apart(room, plane, row)
-  }
 }
 
 // True if the first `count` of a block's samples have been written, a plane at a time.
@@ -190,21 +159,6 @@ proof fn one_is_written(
   require identical(after, last.with_item_at(row * room + at, sample_at(samples, lanes * at + row)))
   require are_written(before, last, room, samples, row * lanes + at)
   claim are_written(before, after, room, samples, row * lanes + at + 1)
-
-  prove every plane in 0..lanes {
-    every column in 0..room {
-      identical(
-        cell(after, room, plane, column),
-        if plane == row and column == at {
-          sample_at(samples, lanes * at + row)
-        } else {
-          cell(last, room, plane, column)
-        },
-      )
-    }
-  } by {
-    cells_are_apart(room, plane, row)
-  }
 }
 
 proof fn block_is_dealt(
@@ -235,27 +189,12 @@ proof fn block_is_dealt(
       identical(cell(after, room, plane, column), cell(before, room, plane, column))
     }
   } by {
-    cells_are_apart(room, plane, lanes - 1)
     if plane > 0 {
-      mul_nonnegative(plane - 1, room)
       prove identical(
         cell(new_part, room, plane - 1, room + column - first),
         cell(old_part, room, plane - 1, room + column - first),
       )
     }
-  }
-
-  prove every plane in 0..lanes {
-    every column in first..first + lanes {
-      identical(cell(after, room, plane, column), samples[lanes * (column - first) + plane])
-    }
-  } by {
-    cells_are_apart(room, plane, lanes - 1)
-    mul_nonnegative(plane, room)
-    prove identical(
-      cell(new_part, room, plane, column - first),
-      samples[lanes * (column - first) + plane],
-    )
   }
 }
 
@@ -276,20 +215,6 @@ proof fn group_is_dealt(method: FloatAdjacent, block: Progress, planes: [F64], c
   require method.lends(block, planes, column)
 
   claim block.has_planes(planes[column..], method.room(), method.plain, tap)
-
-  room = method.room()
-  prove every plane in 0..lanes {
-    every lane in 0..lanes {
-      block.is_sample(cell(planes[column..], room, plane, lane), method.plain, tap + plane, lane)
-    }
-  } by {
-    cells_are_apart(room, plane, lanes - 1)
-    mul_nonnegative(plane, room)
-    prove identical(
-      cell(planes[column..], room, plane, lane),
-      cell(method.planes, room, plane, method.column + column + lane),
-    )
-  }
 }
 
 proof fn row_is_dealt(

@@ -106,12 +106,6 @@ proof fn rows_are_shared(rows: Int, count: Int, number: Int) {
   claim (number + 1) * rows / count - number * rows / count <= max_rows
   claim 0 <= number * rows / count < (number + 1) * rows / count <= rows
   claim count * rows / count == rows
-
-  mul_monotonic(number + 1, count, rows)
-  quotient_bound(count * rows, count, rows)
-  quotient_bound((number + 1) * rows, count, number * rows / count + max_rows + 1)
-  quotient_bound((number + 1) * rows, count, rows + 1)
-  quotient_bound((number + 1) * rows, count, number * rows / count + 1)
 }
 
 proof fn stages_are_laid_out(stages: [Stage], plan: Plan, rows: Int, under_way: Int) {
@@ -131,26 +125,11 @@ proof fn stages_are_laid_out(stages: [Stage], plan: Plan, rows: Int, under_way: 
 
   claim are_laid_out(stages, plan)
 
-  rows_are_shared(rows, count, count - 1)
-  prove size >= spacing or under_way == 1
-  prove age_after(stages, count) == under_way
   prove every number, stage in stages {
     stage.is_laid_out(plan) and stage.first_age == age_after(stages, number)
   } by {
     rows_are_shared(rows, count, number)
-    mul_monotonic(stage.first_age + stage.sums.size * lanes, under_way, spacing)
   }
-
-  unfold are_laid_out(stages, plan)
-}
-
-proof fn layout_is_kept(before: [Stage], after: [Stage], plan: Plan) {
-  require are_laid_out(before, plan), before.size == after.size
-  require every i, stage in after { stage.is_like(before[i]) }
-  claim are_laid_out(after, plan)
-
-  unfold are_laid_out(before, plan)
-  unfold are_laid_out(after, plan)
 }
 
 proof fn starts_in_silence(method: FloatSpaced) {
@@ -159,9 +138,7 @@ proof fn starts_in_silence(method: FloatSpaced) {
   claim method.is_at([], 0)
 
   plan = Plan { weights: method.weights, period: method.period }
-  unfold method.is_at([], 0)
   unfold are_laid_out(method.stages, plan)
-  model.kept_count_is_unique(0, method.period.size, 0)
   prove every stage in method.stages {
     plan.has_sums(stage.sums, stage.first_age, method.phase, Cursor { signal: [], now: 0 })
   } by {
@@ -176,7 +153,6 @@ proof fn starts_in_silence(method: FloatSpaced) {
       }
     } by {
       age = stage.first_age + row * lanes + lane
-      mul_monotonic(age + 1, stage.first_age + stage.sums.size * lanes, method.period.size)
       float_model.silence_sums_to_nothing(
         method.weights,
         -plan.count(age, method.phase),
@@ -192,8 +168,6 @@ internal proof fn FloatSpaced.stays_at(self, signal: [F64], longer: [F64], now: 
   claim @is_at(longer, now)
 
   plan = Plan { weights: @weights, period: @period }
-  unfold @is_at(signal, now)
-  unfold @is_at(longer, now)
   prove every stage in @stages {
     plan.has_sums(stage.sums, stage.first_age, @phase, Cursor { signal: longer, now })
   } by {
@@ -269,22 +243,7 @@ proof fn lane_goes_on(
   if more == 0 { return }
   lane_goes_on(plan, stage, phase, next, samples, row, lane, more - 1)
   (rows, last) = (stage.sums.size, phase + more - 1)
-  mul_nonnegative(phase - plan.period.first, rows)
-  mul_nonnegative(more - 1, rows)
   prove plan.has_phase(stage.weights, rows, stage.first_age, last)
-  weights = stage.weights_from(plan, phase)
-  prove identical(
-    weights[(more - 1) * rows + row],
-    stage.weights[(last - plan.period.first) * rows + row],
-  )
-  prove plan.has_row(weights[(more - 1) * rows + row], stage.first_age + row * lanes, last)
-  prove identical(weights[(more - 1) * rows + row][lane], sample_at(plan.weights, count + more - 1))
-}
-
-proof fn sign_of_count(plan: Plan, age: Int) {
-  claim if age >= 1 { age * plan.period.size >= plan.period.size }
-  claim if age <= -1 { age * plan.period.size <= -plan.period.size }
-  claim if age == 0 { age * plan.period.size == 0 }
 }
 
 proof fn early_is_added(
@@ -313,8 +272,6 @@ proof fn early_is_added(
     }
   } by {
     age = stage.first_age + row * lanes + lane
-    sign_of_count(plan, age)
-    prove plan.has_sum(before[row][lane], age, phase, next)
     if age >= 1 and samples.size > 0 {
       lane_goes_on(plan, stage, phase, next, samples, row, lane, samples.size)
     }
@@ -324,10 +281,6 @@ proof fn early_is_added(
 proof fn early_is_unused(plan: Plan, stage: Stage, phase: Int, next: Cursor, sums: [Row]) {
   require stage.is_laid_out(plan), plan.period.first > 0, sums.size == stage.sums.size
   claim if phase <= plan.period.start { plan.has_sums(sums, stage.first_age, phase, next) }
-
-  prove every age in stage.first_age..1 { plan.count(age, phase) <= phase - plan.period.start } by {
-    sign_of_count(plan, age)
-  }
 }
 
 proof fn late_is_added(
@@ -365,11 +318,7 @@ proof fn late_is_added(
     }
   } by {
     age = stage.first_age + row * lanes + lane
-    sign_of_count(plan, age)
     if age >= 0 {
-      count = plan.count(age, phase)
-      prove plan.has_sum(uncleared[row][lane], age, phase, next)
-      prove identical(before[row][lane], sum_of(plan.weights, next.signal, next.now - count, count))
       lane_goes_on(plan, stage, phase, next, samples, row, lane, samples.size)
     }
   }

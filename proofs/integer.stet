@@ -48,14 +48,5 @@ proof fn windows_are_the_signals(
   } by {
     number = i - before.size
     unfold rows.window_output(taps, samples, step, number)
-    mul_monotonic(number, count - 1, step)
-    model.same_window(
-      taps.values,
-      samples,
-      number * step + size - 1,
-      signal,
-      now + number * step,
-      0,
-    )
   }
 }

@@ -59,14 +59,10 @@ proof fn step_is_added(lane: Lane, steps: [Step], number: Int, near: [i16]) {
     == lane.sum(steps[..number])
       + pair_sum(step.halves[0][lane.lane], near, at)
       + pair_sum(step.halves[1][lane.lane], near, at + lane.shape.gap)
-
-  prove every i in 0..near.size {
-    sample_at(near, i) == sample_at(lane.samples, step.offset + i)
-  }
 }
 
 proof fn fraction_is_rest(sum: i32, bits: FractionBits) {
-  claim fraction_of(sum, bits) == sum - (Int(sum >> bits) << bits) by { cases bits }
+  claim fraction_of(sum, bits) == sum - (Int(sum >> bits) << bits)
   claim 0 <= fraction_of(sum, bits) < 1 << bits
   claim Int(sum >> bits) == Int(sum) >> bits
 }
@@ -74,9 +70,6 @@ proof fn fraction_is_rest(sum: i32, bits: FractionBits) {
 proof fn wider_fraction_fits(fraction: Int, bits: Int, wider: Int) {
   require 0 <= bits <= wider <= 30, 0 <= fraction < 1 << bits
   claim 0 <= fraction << (wider - bits) < 1 << wider
-
-  shift_of_sum(bits, wider - bits)
-  mul_monotonic(fraction, (1 << bits) - 1, 1 << (wider - bits))
 }
 
 proof fn carry_is_exact(
@@ -102,9 +95,7 @@ proof fn carry_is_exact(
   claim lane.before(runs, number).is_in(whole, sum) by { unfold lane.before(runs, number) }
   claim 0 <= sum < 1 << bits
 
-  fraction_is_rest(last_sum, last_bits)
   wider_fraction_fits(fraction, last_bits, bits)
-  prove sum == Int(fraction) << (bits - last_bits)
 }
 
 proof fn sum_is_within_load(lane: Lane, steps: [Step]) {
@@ -128,13 +119,9 @@ proof fn run_is_exact(lane: Lane, steps: Steps, number: Int, whole: i32, start: 
   require lane.before(steps.runs, number).is_in(whole, start), 0 <= start < 1 << run.fraction_bits
   require wraps_to(start + lane.sum(run.steps), sum)
 
-  claim lane.after(steps.runs, number).is_in(whole, sum) by {
-    unfold lane.after(steps.runs, number)
-  }
+  claim lane.after(steps.runs, number).is_in(whole, sum)
 
   sum_is_within_load(lane, run.steps)
-  prove weights.load_of(run.steps, lane.lane) <= weights.max_load(run.fraction_bits)
-  prove 32_768 * weights.max_load(run.fraction_bits) <= (1 << 31) - (1 << run.fraction_bits)
 }
 
 spec fn Tally.value(self, bits: Int) -> Int {
@@ -160,8 +147,6 @@ proof fn carry_keeps_value(last: Tally, next: Tally, last_bits: Int, bits: Int, 
   claim next.value(bits) << (final_bits - bits) == last.value(last_bits) << (final_bits - last_bits)
 
   shift_of_sum(last_bits, bits - last_bits)
-  shift_of_sum(bits - last_bits, final_bits - bits)
-  prove next.value(bits) == last.value(last_bits) << (bits - last_bits)
 }
 
 proof fn tally_is_total(lane: Lane, steps: Steps, number: Int, bits: Int) {
@@ -176,8 +161,6 @@ proof fn tally_is_total(lane: Lane, steps: Steps, number: Int, bits: Int) {
     == half + lane.total(steps.runs[..number + 1], bits)
 
   start = lane.before(steps.runs, number)
-  unfold lane.before(steps.runs, number)
-  unfold lane.after(steps.runs, number)
   if number == 0 {
     shift_of_sum(run_bits - 1, bits - run_bits)
   } else {
@@ -192,9 +175,6 @@ proof fn tally_is_total(lane: Lane, steps: Steps, number: Int, bits: Int) {
   }
 
   prove start.value(run_bits) << (bits - run_bits) == half + lane.total(steps.runs[..number], bits)
-  prove lane.total(steps.runs[..number + 1], bits)
-    == lane.total(steps.runs[..number], bits)
-      + (lane.sum(steps.runs[number].steps) << (bits - run_bits))
 }
 
 spec fn lane_of(shape: Shape, probe: Probe, number: Int) -> Lane {
@@ -258,10 +238,6 @@ proof fn joined_is_total(steps: Steps, bits: Int, shape: Shape, probe: Probe, co
   tally_is_total(lane_of(shape, probe, count - 1), steps, steps.runs.size - 1, bits)
 }
 
-proof fn whole_part(tally: Tally, bits: FractionBits) {
-  claim tally.value(bits) >> bits == tally.whole + (tally.sum >> bits) by { cases bits }
-}
-
 proof fn lanes_give_output(steps: Steps, taps: Taps, shape: Shape, probe: Probe) {
   require steps.are_for(taps, shape)
 
@@ -271,12 +247,9 @@ proof fn lanes_give_output(steps: Steps, taps: Taps, shape: Shape, probe: Probe)
   claim i32.min_value() <= exact <= i32.max_value()
 
   bits = taps.fraction_bits
-  unfold steps.are_for(taps, shape)
   joined_is_total(steps, bits, shape, probe, shape.share())
   prove runs_part(steps.runs, bits, shape, probe, shape.share())
     == weights.total(steps.runs, bits, shape, probe)
-  prove all.value(bits) == (1 << (bits - 1)) + probe.plain_sum(taps, shape)
-  whole_part(all, bits)
   weights.output_is_in_range(
     taps,
     probe.samples,
@@ -327,16 +300,12 @@ proof fn two_lanes_join(
     == window_output(method.taps, samples, 1, row * 8 + place)
 
   (bits, probe) = (method.taps.fraction_bits, Probe { samples, start: row * 8, output: place })
-  unfold window_output(method.taps, samples, 1, row * 8 + place)
   lanes_give_output(method.steps, method.taps, eights, probe)
-  unfold joined(method.steps.runs, eights, probe, 2) 3
-  prove joined(method.steps.runs, eights, probe, 2).sum == Int(a) + Int(b)
-  prove wraps_to(joined(method.steps.runs, eights, probe, 2).whole, two_of(wholes, place))
   halving_first(a, b, bits)
 }
 
 proof fn halving_first(a: i32, b: i32, bits: FractionBits) {
-  claim Int(mean(a, b) >> (bits - 1)) == (Int(a) + Int(b)) >> bits by { cases bits }
+  claim Int(mean(a, b) >> (bits - 1)) == (Int(a) + Int(b)) >> bits
 }
 
 proof fn four_lanes_join(
@@ -363,11 +332,9 @@ proof fn four_lanes_join(
 
   probe = Probe { samples, start: row * (4 * spacing), output: place }
   all = joined(method.steps.runs, fours(spacing), probe, 4)
-  unfold window_output(method.taps, samples, spacing, row * 4 + place)
   lanes_give_output(method.steps, method.taps, fours(spacing), probe)
   prove all.whole + (all.sum >> bits)
     == window_output(method.taps, samples, spacing, row * 4 + place)
-  unfold joined(method.steps.runs, fours(spacing), probe, 4) 5
   at = 4 * place
   (a, b, c, d) = (last_sums[at], last_sums[at + 1], last_sums[at + 2], last_sums[at + 3])
   prove all.sum == Int(a) + b + c + d
@@ -383,13 +350,11 @@ proof fn four_fractions(a: i32, b: i32, c: i32, d: i32, bits: FractionBits) {
   spec fractions =
     (fraction_of(a, bits) +% fraction_of(b, bits)) +% (fraction_of(c, bits) +% fraction_of(d, bits))
   claim (Int(a) + b + c + d) >> bits
-      == Int(a >> bits)
-        + (b >> bits)
-        + (c >> bits)
-        + (d >> bits)
-        + i32.wrap(u32.wrap(fractions) >> bits) by {
-    cases bits
-  }
+    == Int(a >> bits)
+      + (b >> bits)
+      + (c >> bits)
+      + (d >> bits)
+      + i32.wrap(u32.wrap(fractions) >> bits)
 
   fraction_is_rest(a, bits)
   fraction_is_rest(b, bits)
@@ -405,9 +370,6 @@ proof fn window_moves(taps: Taps, samples: [i16], spacing: Int, first: Int, numb
     == window_output(taps, samples, spacing, first + number)
 
   unfold window_output(taps, later, spacing, number)
-  unfold window_output(taps, samples, spacing, first + number)
-  now = number * spacing + taps.values.size - 1
-  model.same_window(taps.values, later, now, samples, first * spacing + now, 0)
 }
 
 proof fn outputs_join(

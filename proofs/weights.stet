@@ -55,11 +55,7 @@ proof fn layer_is_complete(layer: Layer, shape: Shape, probe: Probe, end: Int) {
 
 proof fn second_half_is_covered(layer: Layer, shape: Shape, probe: Probe, position: Int) {
   require position >= 0, 2 * shape.share() * position / shape.gap % 2 == 1
-  claim layer.covered(shape, probe, position + 1) == layer.covered(shape, probe, position) by {
-    unfold layer.covered(shape, probe, position)
-    unfold layer.covered(shape, probe, position + 1)
-    cases shape.across == 8, shape.across == 4
-  }
+  claim layer.covered(shape, probe, position + 1) == layer.covered(shape, probe, position)
 }
 
 proof fn all_is_covered(layer: Layer, shape: Shape, probe: Probe, position: Int) {
@@ -68,18 +64,10 @@ proof fn all_is_covered(layer: Layer, shape: Shape, probe: Probe, position: Int)
   claim layer.covered(shape, probe, position)
       == layer.sum_to(shape, probe, layer.first + layer.digits.size) by {
     unfold layer.covered(shape, probe, position)
-    cases shape.across == 8, shape.across == 4
   }
 
   last = layer.first + layer.digits.size
   nothing_before(layer, shape, probe, layer.first)
-  (origin, gap) = (layer.first - probe.lag(shape), shape.gap)
-  reached = 2 * shape.share() * position
-  block = reached / (2 * gap) * (2 * gap)
-  layer_is_complete(layer, shape, probe, origin + reached)
-  layer_is_complete(layer, shape, probe, origin + reached + gap)
-  layer_is_complete(layer, shape, probe, origin + block + 2 * gap)
-  if reached - block < gap { layer_is_complete(layer, shape, probe, origin + block + gap) }
 }
 
 // Each lane of an output takes the next two taps, in both halves.
@@ -96,29 +84,14 @@ proof fn lanes_cover(layer: Layer, shape: Shape, probe: Probe, step: Step, count
   if count == 0 { return }
   lanes_cover(layer, shape, probe, step, count - 1)
   lane = probe.place(shape) * shape.share() + count - 1
-  index_splits(probe.place(shape), count - 1, shape.share())
-  prove 0 <= lane < lanes by { cases shape.across == 8, shape.across == 4 }
   prove layer.gives_lane(shape, step, lane)
-  prove lane / shape.share() * shape.spacing == probe.lag(shape)
-  pair_covers(layer, shape, probe, step.halves[0][lane], from + 2 * (count - 1))
-  pair_covers(layer, shape, probe, step.halves[1][lane], from + shape.gap + 2 * (count - 1))
-}
-
-proof fn pair_covers(layer: Layer, shape: Shape, probe: Probe, weights: Pair, tap: Int) {
-  require low(weights) == layer.digit(tap), high(weights) == layer.digit(tap + 1)
-  claim pair_sum(weights, probe.samples, probe.start + probe.lag(shape) + tap)
-    == layer.sum_to(shape, probe, tap + 2) - layer.sum_to(shape, probe, tap)
 }
 
 proof fn step_covers(layer: Layer, shape: Shape, probe: Probe, position: Int, step: Step) {
   require position >= 0, 2 * shape.share() * position / shape.gap % 2 != 1
   require layer.gives(shape, step), step.offset == layer.first + 2 * shape.share() * position
   claim layer.covered(shape, probe, position + 1)
-      == layer.covered(shape, probe, position) + steps_total([step], shape, probe) by {
-    unfold layer.covered(shape, probe, position)
-    unfold layer.covered(shape, probe, position + 1)
-    cases shape.across == 8, shape.across == 4
-  }
+    == layer.covered(shape, probe, position) + steps_total([step], shape, probe)
 
   lanes_cover(layer, shape, probe, step, shape.share())
   nothing_before(layer, shape, probe, layer.first - probe.lag(shape))
@@ -140,8 +113,6 @@ proof fn one_step_fits(layer: Layer, bits: FractionBits, shape: Shape, step: Ste
     pair_load(step.halves[0][lane]) + pair_load(step.halves[1][lane])
       <= max_load(FractionBits(bits - layer.shift))
   }
-
-  prove max_load(bits) <= max_load(FractionBits(bits - layer.shift))
 }
 
 proof fn run_adds(runs: [Run], run: Run, bits: Int, shape: Shape, shift: Int) {
@@ -180,7 +151,6 @@ proof fn layers_give_taps(layers: [Layer], taps: Taps, shape: Shape, probe: Prob
   if count == 0 { return }
   layers_give_taps(layers, taps, shape, probe, count - 1)
   stack_grows(layers, shape, probe, count - 1)
-  taps.mirror(count - 1)
 }
 
 spec fn item_at(items: [Int], at: Int) -> Int {
@@ -190,15 +160,10 @@ spec fn item_at(items: [Int], at: Int) -> Int {
 proof fn shifts_add(whole: Int, low_part: Int, high_part: Int, width: Int, shift: Int) {
   require width >= 0, shift >= 0, whole == low_part + (high_part << width)
   claim whole << shift == (low_part << shift) + (high_part << (shift + width))
-
-  shift_of_sum(shift, width)
 }
 
 internal proof fn pair_sum_is_bounded(weights: Pair, samples: [i16], at: Int) {
   claim pair_sum(weights, samples, at).abs() <= 32_768 * pair_load(weights)
-
-  model.product_is_bounded(low(weights), sample_at(samples, at))
-  model.product_is_bounded(high(weights), sample_at(samples, at + 1))
 }
 
 internal proof fn output_is_in_range(taps: Taps, signal: [i16], now: Int) {
@@ -206,9 +171,4 @@ internal proof fn output_is_in_range(taps: Taps, signal: [i16], now: Int) {
   claim model.output(taps, signal, now).abs() <= 32_768 * 65_535
 
   model.sum_is_bounded(taps.values, signal, now, 0)
-  sum = sum_from(taps.values, signal, now, 0)
-  prove sum.abs() <= (32_768 * 65_535) << taps.fraction_bits
-  prove model.rounded(sum, taps.fraction_bits).abs() <= 32_768 * 65_535 by {
-    cases taps.fraction_bits
-  }
 }
