@@ -312,11 +312,12 @@ inline fn sum_rows<across, rows>(
       }
     }
 
-    spec (last_wholes, last_sums, last_bits) = (wholes, sums, bits)
-    if number > 0 { carry<rows>(bits, edit wholes, edit sums) }
-    spec carried = sums
-    if run.fraction_bits > bits {
-      widen<rows>(run.fraction_bits - bits, edit sums)
+    spec (last_wholes, last_sums) = (wholes, sums)
+    spec var carried = sums
+    if number > 0 {
+      carry<rows>(bits, edit wholes, edit sums)
+      spec carried = sums
+      if run.fraction_bits > bits { widen<rows>(run.fraction_bits - bits, edit sums) }
       bits = run.fraction_bits
     }
 
@@ -423,9 +424,7 @@ inline fn add_run<across, rows>(
   offsets = steps.offsets[run.first..run.end]
   for step, halves in steps.weights[run.first..run.end] {
     near = samples[offsets[step]..offsets[step] + (rows - 1) * stride + gap + 2 * (lanes / across)]
-    spec (last_sums, last_others) = (sums, others)
     add_half<across, rows>(halves[0], near, 0, stride, edit sums)
-    spec halfway = sums
     if is_narrow {
       add_half<across, rows>(halves[1], near, gap, stride, edit others)
     } else {
