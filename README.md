@@ -80,15 +80,32 @@ bench/logger.stet is a vibration logger's ten-minute run: eight channels at 25,6
 Starting a stream lays its weights out for the vectors, which takes about 20 microseconds and 25 KB for 1,000 taps. So keep a stream for as long as its signal lasts.
 
 ## What's proved, and what's tested
-**Checked on every call.** `design` measures each list before it accepts it. It's proved that a filter's `measured` is the measurement of its own taps, that those figures meet the request, and that it has no more than `max_taps` taps. When an integer stream starts, it checks that its taps are small enough that no sum can overflow.
+model.stet and float_model.stet say what the outputs have to be, and proved.stet states the rules about whole signals. The lemmas are in proofs/.
 
-**Proved.**
-- A filter's taps are symmetric around the position that `filter.delay()` reports, which is what gives every frequency that delay.
-- The buffer inside an integer stream offers the same windows of samples however the input was split, one for every nth sample, each as soon as it's complete.
+**Proved of streams,** for any filter, samples, pieces and `keep_every`, down to the vector code:
+- An integer output is the plain sum of taps times samples, rounded once. No input makes it wrap or clip.
+- A float output is the plain sum to the last bit, with its products added oldest first. So a sample, even one that isn't finite, affects only the outputs whose taps cover it.
+- The output is the same however the input is split, and each `push` appends just the outputs that its piece completes.
+- Keeping every nth sample gives exactly samples 0, n, 2n and so on of the full output.
+- `push` and `finish` always end, and never panic unless memory runs out.
+- The taps are symmetric around `filter.delay()`, which is what gives every frequency that delay, and a click's integer output is centered on it. A stream's `delay()` is that divided by `keep_every`.
+
+**Proved of designs:**
+- `design` always ends.
+- The bands that are measured pass exactly the frequencies that you asked for, and the quiet ones include every frequency that's at least `transition` away from those.
+- The measured figures are no better than the gain that's worked out at each edge of those bands.
+- A `BadRequest` names something that really is wrong with the request.
+- A `Shortfall` has the measurement of a list of the length that it states. That misses the request, by the decibels that it states.
+- A sound request is refused only if the longest list misses it too. That's the longest that `max_taps` allows, or the length that Kaiser's estimate gives for 200 dB if that's shorter.
+
+**Checked on every call.** `design` measures each list before it accepts it, and checks that its taps are too small to take an output beyond an i32. It's proved that no filter gets past those checks: its `measured` is the measurement of its own taps, those figures meet the request, and it has no more than `max_taps` taps. When a float stream that skips samples starts, it checks that silence times each weight adds up to +0, since the prover can't tell the sign of that zero.
 
 **Only tested.**
-- That the bands and the measurement are right. Designs are checked by a separate sum at a thousand frequencies, and the measurement by a far finer sweep.
-- That reachable requests are met, and that a refusal states the right shortfall.
-- That the outputs made from those windows match the plain version in plain.tests, for any taps, pieces and `keep_every`, including the loudest possible input. When a long filter keeps every 48th sample or fewer, a window holds only the samples since the last output, and the running totals that carry the rest are only tested too. The vector code has no proofs, and keeps its run-time bounds checks.
-- That float output is also identical however the input is split, and matches a plain sum to the last bit. Float streams don't use the proved buffer.
-- That tones and clicks come out late by the delay that the filter and the stream report.
+- That the measurement is right: the gain at a frequency, the decibels, the grid between the edges, and the tops of the ripples. The proofs can't follow cosines or logarithms. Designs are checked by a separate sum at a thousand frequencies, and the measurement against every grid point and a far finer sweep.
+- That the proposed lists are good enough for reachable requests to be met, and that no more is made quiet than you asked for.
+- That a `Shortfall` is about the closest list that was tried, and that its frequencies are where that list is worst.
+- That `design`, and starting a stream, don't panic, and that starting a stream ends.
+- That `taps.weights()`, which float streams use, are exactly the integer taps.
+- That tones come out late by the reported delay.
+
+Both kinds of stream are also tested against the plain versions in plain.tests, including with input that takes a lane's sum to its very limit in each integer method.
