@@ -69,6 +69,26 @@ test "a design is about as short as Kaiser's estimate of 363 taps" {
   expect filter.delay() == 182 and filter.delay_seconds() == 0.182
 }
 
+// Kaiser's estimate is 40,279 taps. All but the middle one are under half of a 14-bit step.
+test "an offset can be removed from sound, though the taps that do it are tiny" {
+  filter = design(Request {
+    sample_rate: 48_000.0,
+    pass: :above(1.0),
+    transition: 1.0,
+    attenuation_db: 20.0,
+    ripple_db: 1.0,
+  })
+
+  expect plain_gain_db(filter, 0.0) <= -20.0
+  for hertz in 1..=10 { expect plain_gain_db(filter, F64(hertz)).abs() <= 1.0 }
+}
+
+// Kaiser's estimate is 8,391 taps. A high-pass this near 0 needs 12,700 even with the finest taps.
+test "tiny taps don't make a filter much longer than it has to be" {
+  filter = design(Request { ..asking(:above(0.1), 20.0, 0.1), ripple_db: 1.0 })
+  expect filter.taps.values.size < 15_000
+}
+
 test "the figures that a filter reports are its real gains" {
   filter = design(asking(:between(100.0, 200.0)))
   measured = filter.measured
