@@ -5,11 +5,14 @@
 
 import math { pi, tau }
 import ./request { Band }
-import ./taps { FractionBits, Taps }
+import ./taps { FractionBits, Taps, finest_bits }
 
 // Kaiser found that the attenuation is about `base_db + db_per_cycle * transition * (taps - 1)`.
 const base_db = 7.95
 const db_per_cycle = 14.36
+
+// Finer taps are slower to apply, but fewer bits than this are no faster.
+internal const usual_bits = 14
 
 // The delay, or half the length, that should give this attenuation. It isn't rounded.
 internal fn delay_for(attenuation_db: F64, transition: F64) -> F64 {
@@ -23,13 +26,18 @@ internal fn extra_delay_for(extra_db: F64, transition: F64) -> F64 {
 
 // Proposes `2 * delay + 1` taps that keep the `ideal` bands, whose edges are in the middle of the
 // transitions. A longer list gets a steeper window and finer rounding, so that both errors shrink.
-internal fn propose(ideal: [Band], transition: F64, delay: Size) -> Taps {
-  claim result.delay == delay
+internal fn propose(
+  ideal: [Band],
+  transition: F64,
+  delay: Size,
+  least_bits: FractionBits = usual_bits,
+) -> Taps {
+  claim result.delay == delay and result.fraction_bits >= least_bits
 
   attenuation_db = base_db + 2.0 * db_per_cycle * transition * F64(delay)
   shape = window_shape(attenuation_db)
   window_peak = bessel_i0(shape)
-  bits = fraction_bits_for(attenuation_db, delay)
+  bits = max(fraction_bits_for(attenuation_db, delay), least_bits)
   half = List.filled_by(delay + 1, offset => {
     position = if offset == 0 { 0.0 } else { F64(offset) / F64(delay) }
     fade = bessel_i0(shape * (1.0 - position * position).sqrt()) / window_peak
@@ -53,10 +61,10 @@ fn window_shape(attenuation_db: F64) -> F64 {
 }
 
 // Rounding n taps moves the gain by up to about sqrt(n) steps, and this keeps that to half of the
-// window's own error. Finer taps are slower to apply, but fewer than 14 bits are no faster.
+// window's own error.
 fn fraction_bits_for(attenuation_db: F64, delay: Size) -> FractionBits {
   steps = 2.0 * F64(2 * delay + 1).sqrt() * (10.0).pow(attenuation_db / 20.0)
-  steps.log2().ceil().to_int_clamped(14, 30)
+  steps.log2().ceil().to_int_clamped(1, finest_bits)
 }
 
 // The modified Bessel function of order 0, by its power series. This many terms give full precision

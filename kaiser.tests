@@ -1,3 +1,6 @@
+import random
+import ./spectrum
+
 test "the Bessel function agrees with the published tables" {
   expect bessel_i0(0.0) == 1.0
   expect bessel_i0(1.0).is_near(1.266065877752, 1e-11)
@@ -22,4 +25,37 @@ test "a proposal keeps its ideal band, and has half the gain at its edges" {
 
 test "a proposal of one tap has the bands' share of all frequencies" {
   expect propose([Band { low: 0.0, high: 0.125 }], 0.05, 0).weights() == [0.25]
+}
+
+// Rounding errors add up when the weights change slowly, as they do for a narrow band, or nearly
+// repeat, as they do for an edge near a simple fraction of the sample rate.
+fn any_band(edit rng: random.Rng, transition: F64) -> Band {
+  center = if rng.chance(0.25) { 0.5 * rng.float() } else { F64(rng.between(0, 10)) / 20.0 }
+  reach = transition * (0.5 + 3.0 * rng.float())
+  (low, high) = (max(center - reach, 0.0), min(center + reach, 0.5))
+  match rng.below(3) {
+    0 => Band { low: 0.0, high }
+    1 => Band { low, high: 0.5 }
+    else => Band { low, high }
+  }
+}
+
+test "coarse taps add no more error than the window leaves, at any length" (seed: u32) {
+  var rng = random.new(seed)
+  delay = 1 + rng.below(if rng.chance(0.25) { 500 } else { 16_000 })
+  attenuation_db = 10.0 + 100.0 * rng.float()
+  transition = (attenuation_db - 7.95) / (28.72 * F64(delay))
+  ideal = [any_band(edit rng, transition)]
+  taps = propose(ideal, transition, delay)
+  finest = propose(ideal, transition, delay, finest_bits)
+  difference = List.filled_by(delay + 1, i => {
+    finest.values[delay + i] - (taps.values[delay + i] << (finest_bits - taps.fraction_bits))
+  })
+
+  // The extra tenth is for the tops of ripples, which may be between the points that a design
+  // tries.
+  limit = 1.1 * (10.0).pow(-attenuation_db / 20.0)
+  _ = spectrum.scan(Taps.mirrored(difference, finest_bits), comb => {
+    for gain in comb.gains { expect gain.abs() <= limit }
+  })
 }

@@ -3,7 +3,7 @@
 import ./kaiser
 import ./request { Band, BadRequest, Request, TapLimit, Zones }
 import ./response { Response, measure }
-import ./taps { Taps }
+import ./taps { Taps, finest_bits }
 import ./weights { is_in_range, keeps_outputs_in_range }
 
 // A list that's long enough for this is limited by the rounding of its taps, which leaves an error
@@ -129,12 +129,14 @@ fn longest_delay(request: Request) -> Int {
   kaiser.delay_for(precision_limit_db, transition).ceil().to_int_clamped(0, allowed)
 }
 
-// True if the request is sound, and the longest list that's proposed for it doesn't meet it.
+// True if the request is sound, and the longest list that's proposed for it doesn't meet it even
+// with the finest taps.
 internal spec fn longest_misses(request: Request) -> Bool {
   zones = request.zones() catch _ { return false }
   transition = request.transition / request.sample_rate
-  taps = kaiser.propose(ideal_bands(request, zones), transition, longest_delay(request))
-  not is_met(request, measure(taps, zones, request.sample_rate))
+  taps =
+    kaiser.propose(ideal_bands(request, zones), transition, longest_delay(request), finest_bits)
+  taps.fraction_bits == 30 and not is_met(request, measure(taps, zones, request.sample_rate))
 }
 
 // True if the measurement is that of a list with the stated number of taps.

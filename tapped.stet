@@ -52,7 +52,8 @@ pub fn design(request: Request) -> Filter fails BadRequest | Shortfall {
     shortfall.is_true_of(request) and shortfall.was_measured(request)
   }
 
-  // A sound request is refused only if the longest list that may be tried misses it too.
+  // A sound request is refused only if the longest list that may be tried misses it too, with
+  // the finest taps. So coarse rounding is never the reason.
   claim if fails Shortfall(_) { search.longest_misses(request) }
 
   found = search.find(request)

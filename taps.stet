@@ -3,7 +3,9 @@
 import math { tau }
 
 // At 30, a weight of 1 still fits in an i32.
-pub type FractionBits = Int where 1 <= it <= 30
+internal const finest_bits = 30
+
+pub type FractionBits = Int where 1 <= it <= finest_bits
 
 // A tap's weight is its value divided by 2 to the power of `fraction_bits`.
 pub type Taps {
