@@ -43,7 +43,7 @@ The checked frequencies are both edges of every band, an even grid of at least 8
 
 `design` fails with a `BadRequest` if the request makes no sense, and with a `Shortfall` if no list met it. That has the missing decibels and the frequencies as fields, and prints like this:
 
-    the closest design, of 101 taps (max_taps is 101), is 38.58 dB too loud at 55.08 and has 0.5798 dB too much ripple at 40
+    the closest design, of 101 taps (max_taps is 101), is 38.56 dB too loud at 55.08 and has 0.5815 dB too much ripple at 40
 
 Taps have at most 30 fraction bits. That limits attenuation to about 160 dB for short filters and 130 dB for the longest, whatever `max_taps` is.
 

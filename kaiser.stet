@@ -5,6 +5,7 @@
 
 import math { pi, tau }
 import ./request { Band }
+import ./spectrum
 import ./taps { FractionBits, Taps, finest_bits }
 
 // Kaiser found that the attenuation is about `base_db + db_per_cycle * transition * (taps - 1)`.
@@ -37,15 +38,14 @@ internal fn propose(
   attenuation_db = base_db + 2.0 * db_per_cycle * transition * F64(delay)
   shape = window_shape(attenuation_db)
   window_peak = bessel_i0(shape)
-  bits = max(fraction_bits_for(attenuation_db, delay), least_bits)
   half = List.filled_by(delay + 1, offset => {
     position = if offset == 0 { 0.0 } else { F64(offset) / F64(delay) }
     fade = bessel_i0(shape * (1.0 - position * position).sqrt()) / window_peak
-    weight = fade * ideal.sum(band => low_pass(band.high, offset) - low_pass(band.low, offset))
-    i32(weight.ldexp(bits).round().to_int() else panic("a weight is between -1 and 1"))
+    fade * ideal.sum(band => low_pass(band.high, offset) - low_pass(band.low, offset))
   })
 
-  Taps.mirrored(half, bits)
+  bits = fraction_bits_for(half, attenuation_db, least_bits)
+  Taps.mirrored(half.map(weight => rounded(weight, bits)), bits)
 }
 
 // The weight of an ideal low-pass filter, at an offset from its middle.
@@ -60,11 +60,38 @@ fn window_shape(attenuation_db: F64) -> F64 {
   0.5842 * (attenuation_db - 21.0).pow(0.4) + 0.07886 * (attenuation_db - 21.0)
 }
 
-// Rounding n taps moves the gain by up to about sqrt(n) steps, and this keeps that to half of the
-// window's own error.
-fn fraction_bits_for(attenuation_db: F64, delay: Size) -> FractionBits {
-  steps = 2.0 * F64(2 * delay + 1).sqrt() * (10.0).pow(attenuation_db / 20.0)
-  steps.log2().ceil().to_int_clamped(1, finest_bits)
+// Enough bits, if there can be, that rounding adds no more error than the window leaves.
+fn fraction_bits_for(half: [F64], attenuation_db: F64, least_bits: FractionBits) -> FractionBits {
+  require half.size >= 1
+  claim result >= least_bits
+
+  // If the errors of n taps are unrelated, they move the gain by up to about sqrt(n) steps, and
+  // this keeps that to half of the window's own error.
+  window_error = (10.0).pow(-attenuation_db / 20.0)
+  steps = 2.0 * F64(2 * half.size - 1).sqrt() / window_error
+  likely = steps.log2().ceil().to_int_clamped(least_bits, finest_bits)
+
+  // But they add up to as much as n / 2 steps if the weights are tiny, or nearly repeat.
+  for bits in likely..finest_bits {
+    if rounding_error(half, bits) <= window_error { return bits }
+  }
+
+  finest_bits
+}
+
+// About the most that rounding to these bits, and not the finest, moves the gain at any frequency.
+fn rounding_error(half: [F64], bits: FractionBits) -> F64 {
+  require half.size >= 1
+
+  lost = half.map(weight => {
+    rounded(weight, finest_bits) - (rounded(weight, bits) << (finest_bits - bits))
+  })
+
+  spectrum.rough_peak(Taps.mirrored(lost, finest_bits))
+}
+
+fn rounded(weight: F64, bits: FractionBits) -> i32 {
+  i32(weight.ldexp(bits).round().to_int() else panic("a weight is between -1 and 1"))
 }
 
 // The modified Bessel function of order 0, by its power series. This many terms give full precision

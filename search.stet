@@ -3,7 +3,7 @@
 import ./kaiser
 import ./request { Band, BadRequest, Request, TapLimit, Zones }
 import ./response { Response, measure }
-import ./taps { Taps, finest_bits }
+import ./taps { FractionBits, Taps, finest_bits }
 import ./weights { is_in_range, keeps_outputs_in_range }
 
 // A list that's long enough for this is limited by the rounding of its taps, which leaves an error
@@ -73,6 +73,7 @@ internal fn find(request: Request) -> Attempt fails BadRequest | Shortfall {
   // A window leaves the same error in every band, so the stricter demand sets the length.
   needed_db = max(request.attenuation_db, flatness_db(request.ripple_db))
   var delay = kaiser.delay_for(needed_db - head_start_db, transition).to_int_clamped(0, longest)
+  var least_bits: FractionBits = kaiser.usual_bits
   var closest: Attempt? = none
   loop {
     invariant 0 <= delay <= longest
@@ -82,9 +83,9 @@ internal fn find(request: Request) -> Attempt fails BadRequest | Shortfall {
         and earlier.taps.values.size <= request.max_taps
     }
 
-    decreases longest - delay
+    decreases longest - delay + finest_bits - least_bits
 
-    taps = kaiser.propose(ideal, transition, delay)
+    taps = kaiser.propose(ideal, transition, delay, least_bits)
     measured = measure(taps, zones, request.sample_rate)
     attempt = Attempt { taps, measured }
     if measured.attenuation_db >= request.attenuation_db
@@ -100,7 +101,7 @@ internal fn find(request: Request) -> Attempt fails BadRequest | Shortfall {
       attempt
     }
 
-    if delay == longest {
+    if delay == longest and least_bits == finest_bits {
       fail Shortfall {
         missing_attenuation_db: max(request.attenuation_db - best.measured.attenuation_db, 0.0),
         excess_ripple_db: max(best.measured.ripple_db - request.ripple_db, 0.0),
@@ -111,6 +112,12 @@ internal fn find(request: Request) -> Attempt fails BadRequest | Shortfall {
     }
 
     closest = best
+
+    // Coarse taps are quicker to apply, but that's no reason to refuse a request.
+    if delay == longest {
+      least_bits = finest_bits
+      continue
+    }
 
     // Going half of the estimated way seldom overshoots, and the least step keeps the search short.
     step = max(kaiser.extra_delay_for(miss / 2.0, transition), F64(delay) / 200.0)

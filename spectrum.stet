@@ -65,6 +65,16 @@ internal fn scan(taps: Taps, visit: fn(Comb)) -> List<Turn> {
   turns
 }
 
+// The size of the largest gain, from a quarter of the grid. The true one is at most 9% more.
+internal fn rough_peak(taps: Taps) -> F64 {
+  var transform = Transform.new(taps), peak = 0.0
+  for first in 0..transform.spacing by 4 {
+    for gain in transform.gains(taps, first) { peak = max(peak, gain.abs()) }
+  }
+
+  peak
+}
+
 fn is_turning(before: F64, middle: F64, after: F64) -> Bool {
   (middle > before and middle >= after) or (middle < before and middle <= after)
 }

@@ -19,6 +19,12 @@ test "the fast transform agrees with the gain at each frequency" (middle: i16, r
   }
 }
 
+test "the rough peak is close below the whole grid's" (middle: i16, rest: Tail) {
+  taps = Taps.mirrored(([middle] + rest).map(value => i32(value)), 15)
+  peak = gains(taps).map(gain => gain.abs()).max() else panic("a grid has points")
+  expect rough_peak(taps) <= peak <= 1.09 * rough_peak(taps)
+}
+
 data Complex { re: F64, im: F64 }
 
 // The textbook transform, of all the points at once and with nothing left out.

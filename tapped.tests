@@ -105,7 +105,7 @@ test "a request that needs more taps than it allows is refused, with the shortfa
   shortfall = shortfall_of(request)
   expect "{shortfall}"
     == "the closest design, of 101 taps (max_taps is {request.max_taps}), "
-      + "is 38.58 dB too loud at 55.08 and has 0.5798 dB too much ripple at 40"
+      + "is 38.56 dB too loud at 55.08 and has 0.5815 dB too much ripple at 40"
 
   // Asking for that much less is enough, and no less will do.
   eased = Request {
