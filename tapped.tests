@@ -128,6 +128,12 @@ test "a figure that was met isn't reported as missed" {
   expect not "{rippled}".contains("loud")
 }
 
+test "a narrow low-pass that's far too short is refused with a finite shortfall" {
+  request = Request { ..asking(:below(0.01), 100.0, 0.01), max_taps: 101 }
+  shortfall = shortfall_of(request)
+  expect shortfall.excess_ripple_db.is_finite()
+}
+
 test "a request beyond the precision of the taps is refused without trying every length" {
   shortfall = shortfall_of(asking(:below(100.0), 300.0))
   expect 140.0 < shortfall.missing_attenuation_db < 150.0 and shortfall.excess_ripple_db == 0.0
