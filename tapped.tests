@@ -134,6 +134,21 @@ test "a narrow low-pass that's far too short is refused with a finite shortfall"
   expect shortfall.excess_ripple_db.is_finite()
 }
 
+test "a refusal of one narrow band states finite figures, however far off it is" (seed: u32) {
+  var rng = random.new(seed)
+  transition = (10.0).pow(-3.0 * rng.float())
+  edge = transition * (1.0 + rng.float())
+  pass: Pass = match rng.below(3) {
+    0 => :below(edge)
+    1 => :above(500.0 - edge)
+    else => :between(100.0, 100.0 + edge)
+  }
+
+  request = asking(pass, 20.0 + 120.0 * rng.float(), transition)
+  shortfall = shortfall_of(Request { ..request, max_taps: rng.between(1, 100) })
+  expect shortfall.missing_attenuation_db.is_finite() and shortfall.excess_ripple_db.is_finite()
+}
+
 test "a request beyond the precision of the taps is refused without trying every length" {
   shortfall = shortfall_of(asking(:below(100.0), 300.0))
   expect 140.0 < shortfall.missing_attenuation_db < 150.0 and shortfall.excess_ripple_db == 0.0
