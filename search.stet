@@ -94,8 +94,7 @@ internal fn find(request: Request) -> Attempt fails BadRequest | Shortfall {
       return attempt
     }
 
-    miss = miss_db(request, measured)
-    best = if closest is some(earlier) and miss_db(request, earlier.measured) <= miss {
+    best = if closest is some(earlier) and not is_closer(request, measured, earlier.measured) {
       earlier
     } else {
       attempt
@@ -120,6 +119,7 @@ internal fn find(request: Request) -> Attempt fails BadRequest | Shortfall {
     }
 
     // Going half of the estimated way seldom overshoots, and the least step keeps the search short.
+    miss = miss_db(request, measured)
     step = max(kaiser.extra_delay_for(miss / 2.0, transition), F64(delay) / 200.0)
     delay += step.to_int_clamped(1, longest - delay)
   }
@@ -180,6 +180,13 @@ fn ideal_bands(request: Request, zones: Zones) -> List<Band> {
     low: max((band.low - margin) / request.sample_rate, 0.0),
     high: min((band.high + margin) / request.sample_rate, 0.5),
   })
+}
+
+// A list that passes nothing is perfectly quiet, but an infinite ripple tells the caller nothing.
+// So any list with a finite one is closer.
+fn is_closer(request: Request, a: Response, b: Response) -> Bool {
+  if a.ripple_db.is_finite() != b.ripple_db.is_finite() { return a.ripple_db.is_finite() }
+  miss_db(request, a) < miss_db(request, b)
 }
 
 // How many decibels smaller the error has to become. It's not above 0 if the request is met.
