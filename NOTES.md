@@ -3,6 +3,7 @@
 ## Open questions
 - **What is "the rest" of the frequencies?** No list of taps can go from passing to quiet at once, so a request also gives a transition width. Everything at least that far from every pass band must be quiet, and nothing is asked of what's nearer.
 - **Should keeping every nth sample be refused when it would alias?** It isn't. The spec gives no such limit, and folding a narrow band down on purpose is a known technique.
+- **Should every length be tried before a request is refused?** It isn't, since that would take minutes for a long filter. But a longer list is now and then a little worse, so a request can be refused by a fraction of a decibel at one `max_taps`, and met at a slightly smaller one.
 
 ## Rules that must always hold
 1. A filter that I'm given meets my request at every checked frequency, with the very taps that it runs.
@@ -17,5 +18,6 @@
 - A request in which nothing passes, or everything does, is refused.
 - Listed pass bands may be in any order, and are joined where they touch or overlap.
 - A filter always has an odd number of taps, so that its delay is a whole number of samples. An even `max_taps` allows one fewer.
+- A refusal states an infinite ripple only if every list that was tried has one.
 - A constant input is only as accurate as the rest of its band: within the ripple if it passes, and the attenuation if it doesn't.
 - A float sample that isn't finite spoils only the outputs whose taps cover it.

@@ -37,7 +37,7 @@ demo/main.stet recovers a sensor's signal from under mains hum. Build it with `s
 | `ripple_db` | How far the gain in a pass band may be from 0 dB, either way. The default is 0.1. |
 | `max_taps` | The most taps to try. The default is 65,535. |
 
-`design` proposes taps with a Kaiser window, rounds them to integers, measures the rounded taps, and lengthens the list until it meets the request. That takes about a millisecond for 1,000 taps, and about a tenth of a second for 65,000. Other methods can find a shorter list.
+`design` proposes taps with a Kaiser window, rounds them to integers, measures the rounded taps, and lengthens the list until it meets the request. That takes about a millisecond for 1,000 taps, and a few tenths of a second for 65,000. Each band adds to that, so hundreds of notches in 50,000 taps take 10 to 20 seconds. Other methods can find a shorter list.
 
 The checked frequencies are both edges of every band, an even grid of at least 8 points for each tap, and the tops of the tallest ripples between those points.
 
@@ -45,7 +45,7 @@ The checked frequencies are both edges of every band, an even grid of at least 8
 
     the closest design, of 101 taps (max_taps is 101), is 38.56 dB too loud at 55.08 and has 0.5815 dB too much ripple at 40
 
-Taps have at most 30 fraction bits. That limits attenuation to about 160 dB for short filters and 130 dB for the longest, whatever `max_taps` is.
+Taps get as many fraction bits as the request needs, from 14 to 30, and finer ones are slower to apply. Having at most 30 limits attenuation to about 160 dB for short filters and 130 dB for the longest, whatever `max_taps` is.
 
 A `Filter` has `taps.values` and `taps.fraction_bits`, `taps.weights()`, `measured` (its worst attenuation and ripple, and where), `gain_db(frequency)`, `delay()` in input samples, and `delay_seconds()`.
 
@@ -84,7 +84,7 @@ model.stet and float_model.stet say what the outputs have to be, and proved.stet
 
 **Proved of streams,** for any filter, samples, pieces and `keep_every`, down to the vector code:
 - An integer output is the plain sum of taps times samples, rounded once. No input makes it wrap or clip.
-- A float output is the plain sum to the last bit, with its products added oldest first. So a sample, even one that isn't finite, affects only the outputs whose taps cover it.
+- A float output is the plain sum to the last bit, with its products added oldest first by `mul_add`, so a loop of `*` and `+` may round differently. And a sample, even one that isn't finite, affects only the outputs whose taps cover it.
 - The output is the same however the input is split, and each `push` appends just the outputs that its piece completes.
 - Keeping every nth sample gives exactly samples 0, n, 2n and so on of the full output.
 - `push` and `finish` always end, and never panic unless memory runs out.
@@ -96,13 +96,13 @@ model.stet and float_model.stet say what the outputs have to be, and proved.stet
 - The measured figures are no better than the gain that's worked out at each edge of those bands.
 - A `BadRequest` names something that really is wrong with the request.
 - A `Shortfall` has the measurement of a list of the length that it states. That misses the request, by the decibels that it states.
-- A sound request is refused only if the longest list misses it too. That's the longest that `max_taps` allows, or the length that Kaiser's estimate gives for 200 dB if that's shorter.
+- A sound request is refused only if the longest list misses it too, even with 30-bit taps. That's the longest that `max_taps` allows, or the length that Kaiser's estimate gives for 200 dB if that's shorter. Not every shorter length is tried, and after a near miss one of them may meet the request.
 
 **Checked on every call.** `design` measures each list before it accepts it, and checks that its taps are too small to take an output beyond an i32. It's proved that no filter gets past those checks: its `measured` is the measurement of its own taps, those figures meet the request, and it has no more than `max_taps` taps. When a float stream that skips samples starts, it checks that silence times each weight adds up to +0, since the prover can't tell the sign of that zero.
 
 **Only tested.**
 - That the measurement is right: the gain at a frequency, the decibels, the grid between the edges, and the tops of the ripples. The proofs can't follow cosines or logarithms. Designs are checked by a separate sum at a thousand frequencies, and the measurement against every grid point and a far finer sweep.
-- That the proposed lists are good enough for reachable requests to be met, and that no more is made quiet than you asked for.
+- That the proposed lists are good enough for reachable requests to be met, that rounding the taps adds no more error than the window leaves, and that no more is made quiet than you asked for.
 - That a `Shortfall` is about the closest list that was tried, and that its frequencies are where that list is worst.
 - That `design`, and starting a stream, don't panic, and that starting a stream ends.
 - That `taps.weights()`, which float streams use, are exactly the integer taps.
