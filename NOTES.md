@@ -1,9 +1,7 @@
 # Notes
 
 ## Open questions
-- **What is "the rest" of the frequencies?** No list of taps can go from passing to quiet at once, so a request also gives a transition width. Everything at least that far from every pass band must be quiet, and nothing is asked of what's nearer.
-- **Should keeping every nth sample be refused when it would alias?** It isn't. The spec gives no such limit, and folding a narrow band down on purpose is a known technique.
-- **Should every length be tried before a request is refused?** It isn't, since that would take minutes for a long filter. But a longer list is now and then a little worse, so a request can be refused by a fraction of a decibel at one `max_taps`, and met at a slightly smaller one.
+- **Do two false tones that land on the same frequency count as one?** They don't, since a rate change's taps are to be measured as a filter's are. Each is as quiet as was asked, but a tone at a multiple of `sample_rate / (2 * down)`, which includes a constant, makes them in pairs that can add up to 6 dB more. Asking for 6 dB more covers that.
 
 ## Rules that must always hold
 1. A filter that I'm given meets my request at every checked frequency, with the very taps that it runs.
@@ -12,8 +10,14 @@
 4. My integer output is what the plain sum of taps times samples gives, rounded once. No input makes it wrap or clip.
 5. Keeping every nth sample gives me exactly samples 0, n, 2n and so on of the full output.
 6. The delay that I'm told is the delay that my signal gets, at every frequency that passes.
+7. At every checked frequency, each false tone that a rate change makes, folded or image, is quieter than its source by the attenuation that I asked for.
+8. Every output of a rate change is on its exact moment, with no drift however long the stream runs.
+9. My integer output from a rate change is the plain sum rounded once, however I split the input, and never wraps or clips.
 
 ## Other rules
+- "The rest" of the frequencies, which a filter has to make quiet, is everything at least a transition from every pass band. Nothing is asked of what's nearer.
+- Keeping every nth sample isn't refused for aliasing.
+- Not every length is tried before a refusal. So a request can be refused by a fraction of a decibel at one `max_taps`, and met at a slightly smaller one.
 - A gap beside or between pass bands is refused if the transitions leave none of it to be quiet. A gap with one quiet frequency is enough, as in a notch, or a high-pass that only removes a constant offset.
 - A request in which nothing passes, or everything does, is refused.
 - Listed pass bands may be in any order, and are joined where they touch or overlap.
@@ -21,3 +25,13 @@
 - A refusal states an infinite ripple only if every list that was tried has one.
 - A constant input is only as accurate as the rest of its band: within the ripple if it passes, and the attenuation if it doesn't.
 - A float sample that isn't finite spoils only the outputs whose taps cover it.
+
+## Other rules for a rate change
+- The ratio is put in lowest terms, and one for one is designed like any other.
+- Everything from 0 to the kept frequency passes within the ripple, and everything from half of the lower rate upward is quiet. The taps lie `up` to each input step, and are measured as a filter's are.
+- A kept frequency that's negative, or not below half of the lower rate, is a bad request. So is a setting that would be bad for a filter, and a sample rate so large that `up` times it isn't finite. A miss is refused with its shortfall, in the caller's unit.
+- Output n is the signal at the moment of reading n × `down` / `up`: the plain sum of taps times readings, with the middle tap on that moment, scaled so that the kept band keeps its level. An integer's halves go up.
+- A push appends just the outputs whose taps cover no reading still to come. Finishing appends the rest, so that N readings give N × `up` / `down` outputs, rounded up.
+- Beyond both ends is silence. With held ends, the signal stood at its first reading before it began, and stays at its last.
+- Float output is the same however the input is split.
+- An output costs only the taps that fall on readings, and memory doesn't grow with the signal.
