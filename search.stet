@@ -1,7 +1,7 @@
 // Lengthens a list of taps until its measured response meets a request.
 
 import ./kaiser
-import ./request { Band, BadRequest, Request, TapLimit, Zones }
+import ./request { Band, Request, TapLimit, Zones }
 import ./response { Response, measure }
 import ./taps { FractionBits, Taps, finest_bits }
 import ./weights { is_in_range, keeps_outputs_in_range }
@@ -48,24 +48,23 @@ fn figure(value: F64) -> F64 {
 
 internal data Attempt { taps: Taps, measured: Response }
 
-// Returns the first list that meets the request.
-internal fn find(request: Request) -> Attempt fails BadRequest | Shortfall {
+// Returns the first list that meets the request in these zones.
+internal fn find(request: Request, zones: Zones) -> Attempt fails Shortfall {
+  proved require request.attenuation_db.is_finite() and request.ripple_db.is_finite()
   claim if succeeds {
-    identical(result.measured, measure(result.taps, request.zones(), request.sample_rate))
+    identical(result.measured, measure(result.taps, zones, request.sample_rate))
   }
 
   claim if succeeds { result.measured.attenuation_db >= request.attenuation_db }
   claim if succeeds { result.measured.ripple_db <= request.ripple_db }
   claim if succeeds { result.taps.values.size <= request.max_taps }
   claim if succeeds { is_in_range(result.taps) }
-  claim if fails BadRequest(problem) { request.has_problem(problem) }
-  claim if fails Shortfall(shortfall) {
-    shortfall.is_true_of(request) and shortfall.was_measured(request)
+  claim if fails shortfall {
+    shortfall.is_true_of(request) and shortfall.was_measured(request, zones)
   }
 
-  claim if fails Shortfall(_) { longest_misses(request) }
+  claim if fails { longest_misses(request, zones) }
 
-  zones = request.zones()
   ideal = ideal_bands(request, zones)
   transition = request.transition / request.sample_rate
   longest = longest_delay(request)
@@ -136,10 +135,9 @@ fn longest_delay(request: Request) -> Int {
   kaiser.delay_for(precision_limit_db, transition).ceil().to_int_clamped(0, allowed)
 }
 
-// True if the request is sound, and the longest list that's proposed for it doesn't meet it even
-// with the finest taps.
-internal spec fn longest_misses(request: Request) -> Bool {
-  zones = request.zones() catch _ { return false }
+// True if the longest list that's proposed for a request doesn't meet it, even with the finest
+// taps.
+internal spec fn longest_misses(request: Request, zones: Zones) -> Bool {
   transition = request.transition / request.sample_rate
   taps =
     kaiser.propose(ideal_bands(request, zones), transition, longest_delay(request), finest_bits)
@@ -147,8 +145,7 @@ internal spec fn longest_misses(request: Request) -> Bool {
 }
 
 // True if the measurement is that of a list with the stated number of taps.
-internal spec fn Shortfall.was_measured(self, request: Request) -> Bool {
-  zones = request.zones() catch _ { return false }
+internal spec fn Shortfall.was_measured(self, request: Request, zones: Zones) -> Bool {
   any taps: Taps {
     taps.values.size == @tap_count
       and identical(@measured, measure(taps, zones, request.sample_rate))

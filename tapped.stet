@@ -49,14 +49,14 @@ pub fn design(request: Request) -> Filter fails BadRequest | Shortfall {
   // A refusal says what's really wrong.
   claim if fails BadRequest(problem) { request.has_problem(problem) }
   claim if fails Shortfall(shortfall) {
-    shortfall.is_true_of(request) and shortfall.was_measured(request)
+    shortfall.is_true_of(request) and shortfall.was_measured(request, request.zones())
   }
 
   // A sound request is refused only if the longest list that may be tried misses it too, with
   // the finest taps. So coarse rounding is never the reason.
-  claim if fails Shortfall(_) { search.longest_misses(request) }
+  claim if fails Shortfall(_) { search.longest_misses(request, request.zones()) }
 
-  found = search.find(request)
+  found = search.find(request, request.zones())
   Filter { request, taps: found.taps, measured: found.measured }
 }
 
