@@ -1,5 +1,6 @@
 // The plain version of filtering, which shares no code with the fast one, and inputs for it.
 
+import math { tau }
 import random
 import ./taps { Taps }
 
@@ -63,4 +64,17 @@ pub fn convolve_floats(weights: [F64], signal: [F64], n: Int) -> List<F64> {
 
     total
   })
+}
+
+// The size of the response at a frequency in cycles per tap, summed over every tap. It doesn't
+// assume that they're symmetric.
+pub fn gain_db(taps: Taps, frequency: F64) -> F64 {
+  var re = 0.0, im = 0.0
+  for age, value in taps.values {
+    angle = tau * frequency * F64(age)
+    re += F64(value) * angle.cos()
+    im += F64(value) * angle.sin()
+  }
+
+  20.0 * (re.hypot(im) / F64(1 << taps.fraction_bits)).log10()
 }

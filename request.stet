@@ -10,6 +10,9 @@ pub type Pass = below(F64) | above(F64) | between(F64, F64) | outside(F64, F64) 
 
 pub type TapLimit = Int where 1 <= it
 
+internal const default_ripple_db = 0.1
+internal const default_max_taps = 65_535
+
 // All frequencies are in the unit of the sample rate, which is usually hertz.
 pub data Request {
   sample_rate: F64,
@@ -19,8 +22,8 @@ pub data Request {
   // How much weaker the quiet frequencies have to become. 60 dB leaves a thousandth.
   attenuation_db: F64,
   // How far the gain in a pass band may be from 0 dB, in either direction.
-  ripple_db: F64 = 0.1,
-  max_taps: TapLimit = 65_535,
+  ripple_db: F64 = default_ripple_db,
+  max_taps: TapLimit = default_max_taps,
 }
 
 pub type Setting = sample_rate | transition | attenuation_db | ripple_db
@@ -31,6 +34,9 @@ pub type BadRequest =
   | nothing_passes
   | everything_passes
   | narrow_gap(Band)
+  // These two are only for a rate change. The first has half of the lower rate.
+  | bad_highest_kept(F64)
+  | rate_overflows
 
 BadRequest is Shown {
   fn text(self) -> Text {
@@ -42,6 +48,9 @@ BadRequest is Shown {
       :everything_passes => "the pass bands leave nothing to quiet"
       :narrow_gap(gap) =>
         "the transition is too wide to quiet anything between {gap.low} and {gap.high}"
+      :bad_highest_kept(limit) =>
+        "highest_kept must be at least 0, and below {limit}, which is half of the lower rate"
+      :rate_overflows => "sample_rate times up must be a finite number"
     }
   }
 }
@@ -111,7 +120,7 @@ internal fn Request.zones(self) -> Zones fails BadRequest {
   Zones { pass, quiet }
 }
 
-fn check_positive(setting: Setting, value: F64) fails BadRequest {
+internal fn check_positive(setting: Setting, value: F64) fails BadRequest {
   // A subnormal number counts as 0, since it can't even be halved accurately.
   if not (value.is_finite() and value >= F64.smallest_normal()) { fail :not_positive(setting) }
 }
@@ -187,7 +196,9 @@ internal spec fn has(bands: [Band], f: F64) -> Bool {
 
 spec fn Band.is_within(self, top: F64) -> Bool { 0.0 <= @low <= @high <= top }
 
-spec fn is_positive(value: F64) -> Bool { value.is_finite() and value >= F64.smallest_normal() }
+internal spec fn is_positive(value: F64) -> Bool {
+  value.is_finite() and value >= F64.smallest_normal()
+}
 
 spec fn Request.has_good_settings(self) -> Bool {
   is_positive(@sample_rate)
@@ -246,6 +257,7 @@ internal spec fn Request.has_problem(self, problem: BadRequest) -> Bool {
           not @must_quiet(f) and (f == gap.low or f == gap.high or not @passes(f))
         }
       }
+    :bad_highest_kept(_) | :rate_overflows => false
   }
 }
 

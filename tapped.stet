@@ -1,10 +1,13 @@
 // Designs low-pass, high-pass and band filters from stated needs, and applies them to a stream that
-// arrives in pieces of any size.
+// arrives in pieces of any size. It also changes a signal's rate by any ratio.
 
 pub module
 
+part rate_change
+
 import ./float
 import ./integer
+import ./rate_request
 import ./request as requests
 import ./response
 import ./search
@@ -25,6 +28,8 @@ pub type FractionBits = tap_lists.FractionBits
 pub type Stream = integer.Stream
 pub type FloatStream = float.FloatStream
 pub type Count = window.Count
+pub type RateRequest = rate_request.RateRequest
+pub type Ratio = rate_request.Ratio
 
 // A list of taps that was measured, and met its request. Only `design` makes one.
 pub type Filter {

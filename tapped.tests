@@ -6,16 +6,8 @@ fn asking(take pass: Pass, attenuation_db: F64 = 60.0, transition: F64 = 40.0) -
   Request { sample_rate: 1000.0, pass, transition, attenuation_db }
 }
 
-// The size of the response, summed over every tap. It doesn't assume that they're symmetric.
 fn plain_gain_db(filter: Filter, frequency: F64) -> F64 {
-  var re = 0.0, im = 0.0
-  for age, value in filter.taps.values {
-    angle = tau * frequency / filter.request.sample_rate * F64(age)
-    re += F64(value) * angle.cos()
-    im += F64(value) * angle.sin()
-  }
-
-  20.0 * (re.hypot(im) / F64(1 << filter.taps.fraction_bits)).log10()
+  plain.gain_db(filter.taps, frequency / filter.request.sample_rate)
 }
 
 // Checks a filter against the words of its request, at each half of a hertz.

@@ -1,0 +1,54 @@
+// Designs a change of rate by any ratio.
+
+part of tapped
+
+// A list of taps that was measured, and met its request. Only `design_rate_change` makes one.
+pub type RateChange {
+  pub readonly request: RateRequest,
+  // The request's ratio, in lowest terms.
+  pub readonly ratio: Ratio,
+  // They lie `ratio.up` to each input step.
+  pub readonly taps: Taps,
+  pub readonly measured: Response,
+}
+  claim @ratio == @request.ratio()
+  claim @measured.attenuation_db >= @request.attenuation_db
+  claim @measured.ripple_db <= @request.ripple_db
+  claim @taps.values.size <= @request.max_taps
+
+// Designs a rate change, or says what's wrong with the request or how far the closest design fell
+// short.
+pub fn design_rate_change(request: RateRequest) -> RateChange fails BadRequest | Shortfall {
+  claim terminates
+  claim if succeeds {
+    identical(result.request, request) and request.has_zones(request.zones())
+  }
+
+  claim if succeeds {
+    identical(result.measured, response.measure(result.taps, request.zones(), request.tap_rate()))
+  }
+
+  // A refusal says what's really wrong, and comes only after the longest list, as a filter's does.
+  claim if fails BadRequest(problem) { request.has_problem(problem) }
+  claim if fails Shortfall(shortfall) {
+    shortfall.is_true_of(request.low_pass())
+      and shortfall.was_measured(request.low_pass(), request.zones())
+      and search.longest_misses(request.low_pass(), request.zones())
+  }
+
+  found = search.find(request.low_pass(), request.zones())
+  RateChange { request, ratio: request.ratio(), taps: found.taps, measured: found.measured }
+}
+
+// Outputs a second, if the sample rate is in hertz.
+pub fn RateChange.output_rate(self) -> F64 { @request.output_rate() }
+
+// What a sum of `taps.values` times readings is multiplied by. Only one tap in `ratio.up` falls on
+// a reading, so it's that many times a filter's scale. It's exact.
+pub fn RateChange.scale(self) -> F64 { F64(@ratio.up).ldexp(-@taps.fraction_bits) }
+
+// How many readings the taps reach past an output's moment. It may be a fraction.
+pub fn RateChange.wait(self) -> F64 { F64(@taps.delay) / F64(@ratio.up) }
+
+// The wait in seconds, if the sample rate is in hertz.
+pub fn RateChange.wait_seconds(self) -> F64 { @wait() / @request.sample_rate }
