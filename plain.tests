@@ -2,6 +2,7 @@
 
 import math { tau }
 import random
+import ./feed { Ends }
 import ./taps { Taps }
 
 // The whole convolution, including its tail.
@@ -77,4 +78,9 @@ pub fn gain_db(taps: Taps, frequency: F64) -> F64 {
   }
 
   20.0 * (re.hypot(im) / F64(1 << taps.fraction_bits)).log10()
+}
+
+// Reading number `k`, which may be beyond the signal's ends.
+pub fn reading<T: Plain>(signal: [T], ends: Ends, k: Int, silence: T) -> T {
+  if ends is :held { signal[k.clamp(0, signal.size - 1)] } else { signal.get(k) else silence }
 }

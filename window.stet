@@ -5,7 +5,7 @@ pub type Count = Size where it >= 1
 internal spec data Total { value: Int }
 
 // Any piece up to this size fits in the buffer that a stream starts with.
-const usual_piece = 1024
+internal const usual_piece = 1024
 
 // Window number n is the `size` samples from position `n * step` of the stream. The stream begins
 // with enough silence that the first window ends at the first real sample.
@@ -27,7 +27,14 @@ internal type Windows<T: Plain> {
   claim @end <= @stream.size and identical(@buffer[..@end], @stream[@stream.size - @end..])
   claim @start >= 0 and @stream.size - @end + @start == @used.value * @step
 
-internal fn Windows.new(size: Count, step: Count, silence: T, overrun: Size = 0) -> Windows<T> {
+// There's `room` for that many samples before the latest window has to be moved.
+internal fn Windows.new(
+  size: Count,
+  step: Count,
+  silence: T,
+  overrun: Size = 0,
+  room: Size = usual_piece,
+) -> Windows<T> {
   claim result.size == size
     and result.step == step
     and result.used.value == 0
@@ -37,7 +44,7 @@ internal fn Windows.new(size: Count, step: Count, silence: T, overrun: Size = 0)
   Windows {
     size,
     step,
-    buffer: List.filled(size - 1 + usual_piece + overrun, silence),
+    buffer: List.filled(size - 1 + room + overrun, silence),
     end: size - 1,
     overrun,
     silence,
