@@ -12,9 +12,6 @@ pub type Ends = silent | held
 // Where outputs and their taps lie among the readings. The taps reach this far to either side.
 internal data Timing { up: Count, down: Count, reach: Size }
 
-// The most readings that one output's taps cover.
-internal fn Timing.most_covered(self) -> Count { 2 * @reach / @up + 1 }
-
 internal type Feed<T: Plain> {
   timing: Timing,
   ends: Ends,

@@ -3,6 +3,7 @@
 import math { tau }
 import random
 import ./feed { Ends }
+import ./rate_request { Ratio }
 import ./taps { Taps }
 
 // The whole convolution, including its tail.
@@ -83,4 +84,29 @@ pub fn gain_db(taps: Taps, frequency: F64) -> F64 {
 // Reading number `k`, which may be beyond the signal's ends.
 pub fn reading<T: Plain>(signal: [T], ends: Ends, k: Int, silence: T) -> T {
   if ends is :held { signal[k.clamp(0, signal.size - 1)] } else { signal.get(k) else silence }
+}
+
+// The readings that the taps cover when the middle one is on output `n`, each with its tap.
+fn covered(taps: Taps, ratio: Ratio, n: Int) -> List<(Int, Int)> {
+  first = n * ratio.down - taps.values.size / 2
+  var pairs = List<(Int, Int)>()
+  for step in first.round_up(ratio.up)..first + taps.values.size by ratio.up {
+    pairs.push((step / ratio.up, taps.values[step - first]))
+  }
+
+  pairs
+}
+
+// Every output of a rate change.
+pub fn change_rate(taps: Taps, ratio: Ratio, ends: Ends, signal: [i16]) -> List<Int> {
+  one = 1 << taps.fraction_bits
+  List.filled_by((signal.size * ratio.up).ceil_div(ratio.down), n => {
+    total = covered(taps, ratio, n).sum(((k, tap)) => tap * Int(reading(signal, ends, k, 0)))
+    (total * ratio.up + one / 2).floor_div(one)
+  })
+}
+
+// It may have more phases than there are taps, or skip more readings than they cover.
+pub fn any_ratio(edit rng: random.Rng) -> Ratio {
+  Ratio { up: 1 + rng.below(1 << rng.below(7)), down: 1 + rng.below(1 << rng.below(7)) }
 }

@@ -37,7 +37,9 @@ pub fn design_rate_change(request: RateRequest) -> RateChange fails BadRequest |
   }
 
   found = search.find(request.low_pass(), request.zones())
-  RateChange { request, ratio: request.ratio(), taps: found.taps, measured: found.measured }
+  ratio = request.ratio()
+  if not phases.keeps_outputs_in_range(found.taps, ratio.up) { panic("no low-pass is that loud") }
+  RateChange { request, ratio, taps: found.taps, measured: found.measured }
 }
 
 // Outputs a second, if the sample rate is in hertz.
@@ -52,3 +54,9 @@ pub fn RateChange.wait(self) -> F64 { F64(@taps.delay) / F64(@ratio.up) }
 
 // The wait in seconds, if the sample rate is in hertz.
 pub fn RateChange.wait_seconds(self) -> F64 { @wait() / @request.sample_rate }
+
+// Starts a signal of 16-bit readings. Output n is the signal at the moment of reading
+// `n * down / up`.
+pub fn RateChange.stream(self, ends: Ends = :silent) -> RateStream {
+  RateStream.new(@taps, @ratio, ends)
+}

@@ -5,8 +5,11 @@ pub module
 
 part rate_change
 
+import ./feed
 import ./float
 import ./integer
+import ./phases
+import ./rate_integer
 import ./rate_request
 import ./request as requests
 import ./response
@@ -30,6 +33,8 @@ pub type FloatStream = float.FloatStream
 pub type Count = window.Count
 pub type RateRequest = rate_request.RateRequest
 pub type Ratio = rate_request.Ratio
+pub type Ends = feed.Ends
+pub type RateStream = rate_integer.RateStream
 
 // A list of taps that was measured, and met its request. Only `design` makes one.
 pub type Filter {

@@ -1,6 +1,7 @@
 // A symmetric list of integer taps, and the gain that it has at a frequency.
 
 import math { tau }
+import ./window { Count }
 
 // At 30, a weight of 1 still fits in an i32.
 internal const finest_bits = 30
@@ -38,6 +39,15 @@ pub fn Taps.weights(self) -> List<F64> {
   claim every tap, weight in result { identical(weight, result[result.size - 1 - tap]) }
 
   @values.map(value => F64(value).ldexp(-@fraction_bits))
+}
+
+// Tap number `phase` and every `up`th one after it, last first. In a rate change, those are the
+// taps that fall on an output's readings, oldest first.
+internal fn Taps.of_phase(self, phase: Size, up: Count) -> List<i32> {
+  require phase < @values.size
+
+  count = (@values.size - phase).ceil_div(up)
+  List.filled_by(count, i => @values[phase + (count - 1 - i) * up])
 }
 
 // What a wave's size is multiplied by, for a frequency in cycles per sample. It's negative where
