@@ -106,6 +106,14 @@ pub fn change_rate(taps: Taps, ratio: Ratio, ends: Ends, signal: [i16]) -> List<
   })
 }
 
+pub fn change_float_rate(taps: Taps, ratio: Ratio, ends: Ends, signal: [F64]) -> List<F64> {
+  List.filled_by((signal.size * ratio.up).ceil_div(ratio.down), n => {
+    var total = 0.0
+    for (k, tap) in covered(taps, ratio, n) { total += F64(tap) * reading(signal, ends, k, 0.0) }
+    total * F64(ratio.up) / F64(1 << taps.fraction_bits)
+  })
+}
+
 // It may have more phases than there are taps, or skip more readings than they cover.
 pub fn any_ratio(edit rng: random.Rng) -> Ratio {
   Ratio { up: 1 + rng.below(1 << rng.below(7)), down: 1 + rng.below(1 << rng.below(7)) }

@@ -47,7 +47,7 @@ pub fn RateChange.output_rate(self) -> F64 { @request.output_rate() }
 
 // What a sum of `taps.values` times readings is multiplied by. Only one tap in `ratio.up` falls on
 // a reading, so it's that many times a filter's scale. It's exact.
-pub fn RateChange.scale(self) -> F64 { F64(@ratio.up).ldexp(-@taps.fraction_bits) }
+pub fn RateChange.scale(self) -> F64 { @taps.scale(@ratio.up) }
 
 // How many readings the taps reach past an output's moment. It may be a fraction.
 pub fn RateChange.wait(self) -> F64 { F64(@taps.delay) / F64(@ratio.up) }
@@ -59,4 +59,9 @@ pub fn RateChange.wait_seconds(self) -> F64 { @wait() / @request.sample_rate }
 // `n * down / up`.
 pub fn RateChange.stream(self, ends: Ends = :silent) -> RateStream {
   RateStream.new(@taps, @ratio, ends)
+}
+
+// Like `stream`, for readings that are floats or have more than 16 bits. It uses the same taps.
+pub fn RateChange.float_stream(self, ends: Ends = :silent) -> FloatRateStream {
+  FloatRateStream.new(@taps, @ratio, ends)
 }

@@ -1,3 +1,4 @@
+import math { tau }
 import random
 import ./plain
 
@@ -144,11 +145,19 @@ fn changed(change: RateChange, ends: Ends, pieces: [List<i16>]) -> List<i32> {
   out
 }
 
+fn floats_changed(change: RateChange, signal: [F64], ends: Ends = :silent) -> List<F64> {
+  var stream = change.float_stream(ends), out = List<F64>()
+  stream.push(signal, edit out)
+  stream.finish(edit out)
+  out
+}
+
 test "N readings give N times the ratio, rounded up" {
   change = design_rate_change(logger())
   ends = each(Ends.all)
   for (readings, outputs) in [(25_600, 1000), (25_601, 1001), (1, 1), (0, 0)] {
     expect changed(change, ends, [List.filled(readings, i16(1))]).size == outputs
+    expect floats_changed(change, List.filled(readings, 1.0), ends).size == outputs
   }
 }
 
@@ -189,4 +198,66 @@ test "an offset doesn't ring at held ends" {
   (held, silent) = (changed(change, :held, [signal]), changed(change, :silent, [signal]))
   expect held.size == 1000 and held.all(value => (value - 20_000).abs() <= 250)
   expect 9500 <= silent[0] <= 11_000 and silent[100..900] == held[100..900]
+}
+
+fn sine(frequency: F64, rate: F64, size: Size) -> List<F64> {
+  List.filled_by(size, k => 1000.0 * (tau * frequency * F64(k) / rate).sin())
+}
+
+// The samples have to hold a whole number of the frequency's cycles.
+fn amplitude(samples: [F64], frequency: F64, rate: F64) -> F64 {
+  var re = 0.0, im = 0.0
+  for k, sample in samples {
+    re += sample * (tau * frequency * F64(k) / rate).cos()
+    im += sample * (tau * frequency * F64(k) / rate).sin()
+  }
+
+  2.0 * re.hypot(im) / F64(samples.size)
+}
+
+test "a kept tone comes out on time, and one that would fold onto it doesn't come out" {
+  change = design_rate_change(logger())
+  kept = floats_changed(change, sine(300.0, 25_600.0, 25_600))
+  folded = floats_changed(change, sine(700.0, 25_600.0, 25_600))
+  expected = sine(300.0, 1000.0, 1000)
+  for n in 100..=899 {
+    expect kept[n].is_near(expected[n], 12.0) and folded[n].abs() <= 0.5
+  }
+}
+
+test "raising the rate shows no images" {
+  out = floats_changed(
+    design_rate_change(changing(100.0, 4, 1, 40.0, 60.0)),
+    sine(30.0, 100.0, 1000),
+  )
+  expect out.size == 4000
+  expect amplitude(out[1000..3000], 30.0, 400.0).is_near(1000.0, 12.0)
+  for image in [70.0, 130.0, 170.0] { expect amplitude(out[1000..3000], image, 400.0) <= 1.0 }
+}
+
+// This looks only at what comes out. An odd tone keeps two false ones from landing together.
+test "any tone makes no false one that's louder than was asked" (seed: u32) {
+  var rng = random.new(seed)
+  (up, down) = (rng.between(1, 6), rng.between(1, 6))
+  rate = 240 * up / down
+  db = 20.0 + 100.0 * rng.float()
+  change = design_rate_change(changing(240.0, up, down, 0.3 * F64(min(240, rate)), db))
+  frequency = 1 + 2 * rng.below(60)
+  out = floats_changed(change, sine(F64(frequency), 240.0, 3 * 240))
+  expect change.wait_seconds() < 1.0
+  for other in 1..rate / 2 {
+    if other == frequency { continue }
+    expect amplitude(out[rate..2 * rate], F64(other), F64(rate)) <= 1000.0 * (10.0).pow(-db / 20.0)
+  }
+}
+
+test "a reading that's not a number reaches no further than the wait" {
+  change = design_rate_change(logger())
+  var signal = List.filled(25_600, 0.0)
+  signal[12_800] = F64.nan()
+  out = floats_changed(change, signal)
+  expect out[500].is_nan()
+  for n, value in out {
+    if (F64(n) * 25.6 - 12_800.0).abs() > change.wait() { expect value == 0.0 }
+  }
 }

@@ -9,6 +9,7 @@ import ./feed
 import ./float
 import ./integer
 import ./phases
+import ./rate_float
 import ./rate_integer
 import ./rate_request
 import ./request as requests
@@ -35,6 +36,7 @@ pub type RateRequest = rate_request.RateRequest
 pub type Ratio = rate_request.Ratio
 pub type Ends = feed.Ends
 pub type RateStream = rate_integer.RateStream
+pub type FloatRateStream = rate_float.FloatRateStream
 
 // A list of taps that was measured, and met its request. Only `design` makes one.
 pub type Filter {

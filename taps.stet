@@ -41,6 +41,9 @@ pub fn Taps.weights(self) -> List<F64> {
   @values.map(value => F64(value).ldexp(-@fraction_bits))
 }
 
+// What a sum of values times readings is multiplied by, if one tap in `up` falls on a reading.
+internal fn Taps.scale(self, up: Count) -> F64 { F64(up).ldexp(-@fraction_bits) }
+
 // Tap number `phase` and every `up`th one after it, last first. In a rate change, those are the
 // taps that fall on an output's readings, oldest first.
 internal fn Taps.of_phase(self, phase: Size, up: Count) -> List<i32> {
