@@ -12,7 +12,7 @@ const lanes = 16
 
 type Row = [F64; lanes]
 
-// Weights for a window's newest readings, oldest first. The first row begins with `unused` spares.
+// Weights for a window's readings, oldest first. The first row begins with `unused` spare ones.
 data Phase { rows: List<Row>, unused: Size }
 
 internal type FloatPhases {
@@ -22,27 +22,25 @@ internal type FloatPhases {
 }
 
 internal fn FloatPhases.new(taps: Taps, up: Count) -> FloatPhases {
-  FloatPhases {
-    phases: List.filled_by(min(up, taps.values.size), number => Phase.new(taps, number, up)),
-    window_size: taps.values.size.ceil_div(up).round_up(lanes),
-  }
+  window_size = taps.values.size.ceil_div(up).round_up(lanes)
+  phases =
+    List.filled_by(min(up, taps.values.size), number => Phase.new(taps, number, up, window_size))
+  FloatPhases { phases, window_size }
 }
 
-fn Phase.new(taps: Taps, number: Size, up: Count) -> Phase {
-  values = taps.of_phase(number, up)
+fn Phase.new(taps: Taps, number: Size, up: Count, window_size: Count) -> Phase {
   scale = taps.scale(up)
-  var rows = List.filled(values.size.ceil_div(lanes), [0.0; lanes])
-  unused = rows.size * lanes - values.size
-  for i, value in values {
-    rows[(unused + i) / lanes][(unused + i) % lanes] = F64(value) * scale
+  var rows = List.filled(window_size / lanes, [0.0; lanes])
+  for i, value in taps.of_phase(number, up, window_size) {
+    rows[i / lanes][i % lanes] = F64(value) * scale
   }
 
-  Phase { rows, unused }
+  Phase { rows, unused: window_size - (taps.values.size - number).ceil_div(up) }
 }
 
 internal inline fn FloatPhases.output(self, number: Size, window: [F64]) -> F64 {
   phase = @phases.get(number) else return 0.0
-  readings = window[window.size - phase.rows.size * lanes..]
+  readings = window[..phase.rows.size * lanes]
 
   // The spares are skipped, since 0 times a reading that isn't finite would spoil the sum.
   var sums = [0.0; lanes]

@@ -44,13 +44,10 @@ pub fn Taps.weights(self) -> List<F64> {
 // What a sum of values times readings is multiplied by, if one tap in `up` falls on a reading.
 internal fn Taps.scale(self, up: Count) -> F64 { F64(up).ldexp(-@fraction_bits) }
 
-// Tap number `phase` and every `up`th one after it, last first. In a rate change, those are the
-// taps that fall on an output's readings, oldest first.
-internal fn Taps.of_phase(self, phase: Size, up: Count) -> List<i32> {
-  require phase < @values.size
-
-  count = (@values.size - phase).ceil_div(up)
-  List.filled_by(count, i => @values[phase + (count - 1 - i) * up])
+// The taps that fall on a rate change's latest `size` readings, oldest first, if tap number `phase`
+// is on the newest. A reading that's too old to be covered gets 0.
+internal fn Taps.of_phase(self, phase: Size, up: Count, size: Size) -> List<i32> {
+  List.filled_by(size, i => @values.get(phase + (size - 1 - i) * up) else 0)
 }
 
 // What a wave's size is multiplied by, for a frequency in cycles per sample. It's negative where

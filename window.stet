@@ -85,7 +85,7 @@ internal fn Windows.ready(self) -> Size {
 
 // The samples from the start of the next window on, and then the stale ones.
 internal fn Windows.upcoming(self) -> [T] {
-  require @ready() > 0
+  proved require @ready() > 0
   spec known = @stream[@used.value * @step..]
   claim result.size >= known.size + @overrun and identical(result[..known.size], known)
 
