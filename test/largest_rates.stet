@@ -1,0 +1,58 @@
+// Designs rate changes near the default limit of 65,535 taps, and runs long signals through them.
+
+import random
+import tapped { Count, RateChange, RateRequest }
+
+// Output n of a signal with held ends, before it's rounded.
+fn plain_sum(change: RateChange, signal: [i16], n: Int) -> F64 {
+  first = n * change.ratio.down - change.taps.delay
+  var total = 0
+  for i, tap in change.taps.values {
+    if (first + i) % change.ratio.up == 0 {
+      total += Int(tap) * Int(signal[((first + i) / change.ratio.up).clamp(0, signal.size - 1)])
+    }
+  }
+
+  F64(total) * change.scale()
+}
+
+fn check_rate_change(up: Count, down: Count, kept_share: F64, signal: [i16]) {
+  change = tapped.design_rate_change(RateRequest {
+    sample_rate: F64(down),
+    up,
+    down,
+    highest_kept: kept_share * F64(min(up, down)) / 2.0,
+    attenuation_db: 100.0,
+  })
+
+  if change.taps.values.size < 60_000 { panic("the taps are fewer than this test meant") }
+
+  var integers = change.stream(:held), floats = change.float_stream(:held)
+  var out = List<i32>(), float_out = List<F64>(), rng = random.new(up)
+  integers.push(signal, edit out)
+  integers.finish(edit out)
+  for piece in signal.chunks(777) {
+    floats.push(piece.map(sample => F64(sample)), edit float_out)
+  }
+
+  floats.finish(edit float_out)
+
+  if out.size != (signal.size * up).ceil_div(down) { panic("the number of outputs is wrong") }
+  if float_out.map(x => x.round_half_ceiling()) != out.map(x => F64(x)) {
+    panic("the floats and the integers disagree")
+  }
+
+  for n in List.filled_by(100, _ => rng.below(out.size)) + [0, out.size - 1] {
+    if float_out[n] != plain_sum(change, signal, n) { panic("a changed output is wrong") }
+  }
+}
+
+fn main() {
+  var rng = random.new(0)
+  signal = List.filled_by(1_000_000, _ => i16.wrap(rng.next()))
+  check_rate_change(1, 1, 0.99978, signal[..20_000])
+  check_rate_change(1, 2500, 0.49, signal)
+  check_rate_change(2500, 1, 0.49, signal[..400])
+  check_rate_change(1000, 999, 0.795, signal)
+  Console.print("four rate changes gave the plain output")
+}
