@@ -5,8 +5,12 @@
 // and 32-bit sums, the list is cut into stretches, and one that's too heavy is split into layers of
 // digits.
 
+part proofs/phases
+
+import ./model { sample_at }
+import ./rate_model { sum_from }
 import ./taps { FractionBits, Taps }
-import ./weights { Shift, lanes }
+import ./weights { Pair, Shift, add_products, high, lanes, low, pair, pair_sum, wraps_to }
 import ./window { Count }
 
 // Each lane takes two readings at a time.
@@ -18,89 +22,223 @@ const max_load = 65_535
 // This many 8-bit digits are never too heavy.
 const max_stretch = 15 * row_size
 
-type Row = [i16; row_size]
-
 // Digits for the readings from `first` in a window. They count `1 << shift` times.
-data Layer { first: Size, rows: List<Row>, shift: Shift }
+type Layer { first: Size, rows: List<[Pair; lanes]>, shift: Shift, digits: ProofOnly<List<Int>> }
+  claim @digits.size == @rows.size * row_size and load_of(@digits) <= max_load
+  claim every row in 0..@rows.size {
+    every lane in 0..lanes {
+      low(@rows[row][lane]) == @digits[row * row_size + 2 * lane]
+        and high(@rows[row][lane]) == @digits[row * row_size + 2 * lane + 1]
+    }
+  }
 
 internal type Phases {
   // Each phase's layers. A phase that's beyond the last tap isn't listed.
   layers: List<List<Layer>>,
   pub readonly window_size: Count,
-  up: Count,
+  pub readonly up: Count,
   fraction_bits: FractionBits,
+  pub readonly taps: ProofOnly<Taps>,
 }
+  claim @fraction_bits == @taps.fraction_bits and is_in_range(@taps, @up)
+  claim @layers.size == min(@up, @taps.values.size) and @window_size * @up >= @taps.values.size
+  claim every phase, layers in @layers { are_for(layers, @taps.values, @up, phase, @window_size) }
 
 // True if no input can take an output beyond an i32. A phase's scaled weights add up to about the
 // logarithm of their number.
 internal fn keeps_outputs_in_range(taps: Taps, up: Count) -> Bool {
+  claim result == is_in_range(taps, up)
+
   for phase in 0..min(up, taps.values.size) {
-    var load = 0
-    for tap in phase..taps.values.size by up { load += Int(taps.values[tap]).abs() }
-    if load > (65_535 << taps.fraction_bits) / up { return false }
+    invariant every done in 0..phase {
+      load_from(taps.values, up, done) * up <= 65_535 << taps.fraction_bits
+    }
+
+    var load = 0, tap = phase
+    while tap < taps.values.size {
+      invariant tap >= 0
+        and load + load_from(taps.values, up, tap) == load_from(taps.values, up, phase)
+
+      load += Int(taps.values[tap]).abs()
+      tap += up
+    }
+
+    if i128(load) * up > 65_535 << taps.fraction_bits { return false }
   }
 
   true
 }
 
-internal fn Phases.new(taps: Taps, up: Count) -> Phases {
-  window_size = taps.values.size.ceil_div(up).round_up(row_size)
-  layers = List.filled_by(min(up, taps.values.size), phase => {
-    layers_of(taps.of_phase(phase, up, window_size))
-  })
-
-  Phases { layers, window_size, up, fraction_bits: taps.fraction_bits }
+internal spec fn is_in_range(taps: Taps, up: Count) -> Bool {
+  every phase in 0..min(up, taps.values.size) {
+    load_from(taps.values, up, phase) * up <= 65_535 << taps.fraction_bits
+  }
 }
 
-fn layers_of(values: [i32]) -> List<Layer> {
-  var layers = List<Layer>()
-  for first in 0..values.size by max_stretch {
-    var rest = values[first..].first_items(max_stretch).map(value => Int(value)), shift: Shift = 0
-    while not is_light(rest) {
-      layers.push(Layer.new(first, rest.map(value => value - (higher(value) << 8)), shift))
-      (rest, shift) = (rest.map(value => higher(value)), shift + 8)
+internal fn Phases.new(taps: Taps, up: Count) -> Phases {
+  proved require is_in_range(taps, up)
+  claim result.taps == taps and result.up == up
+
+  window_size = taps.values.size.ceil_div(up).round_up(row_size)
+  layers =
+    List.filled_by(min(up, taps.values.size), phase => { layers_for(taps, up, phase, window_size) })
+
+  Phases { layers, window_size, up, fraction_bits: taps.fraction_bits, taps: proof_only(taps) }
+}
+
+fn layers_for(taps: Taps, up: Count, phase: Size, window_size: Size) -> List<Layer> {
+  proved require window_size % row_size == 0 and window_size * up >= taps.values.size
+  claim are_for(result, taps.values, up, phase, window_size)
+
+  values = taps.of_phase(phase, up, window_size).map(value => Int(value))
+  var layers = List<Layer>(), first: Size = 0
+  while first < window_size {
+    invariant first <= window_size and first % row_size == 0 and fit(layers, window_size)
+    invariant every probe: Probe {
+      total_of(layers, probe.readings) == dot(values, probe.readings, 0, first)
     }
 
-    layers.push(Layer.new(first, rest, shift))
+    stretch = values[first..].first_items(max_stretch)
+    layers.append(layers_of(stretch, first))
+    prove every probe: Probe {
+      total_of(layers, probe.readings) == dot(values, probe.readings, 0, first + stretch.size)
+    } by {
+      stretch_adds(values, stretch, probe.readings, first, stretch.size)
+    }
+
+    first += stretch.size
+  }
+
+  prove every probe: Probe {
+    total_of(layers, probe.readings)
+      == sum_from(taps.values, up, probe.readings, :silent, phase, window_size - 1)
+  } by {
+    dot_is_plain_sum(values, taps.values, up, phase, probe.readings, window_size)
   }
 
   layers
 }
 
-fn Layer.new(first: Size, digits: [Int], shift: Shift) -> Layer {
-  var rows = List.filled(digits.size / row_size, [i16(0); row_size])
-  for i, digit in digits { rows[i / row_size][i % row_size] = i16(digit) }
-  Layer { first, rows, shift }
+// Splits 8-bit digits off a stretch until what's left is light enough.
+fn layers_of(stretch: [Int], first: Size) -> List<Layer> {
+  proved require stretch.size % row_size == 0 and stretch.size <= max_stretch
+  claim fit(result, first + stretch.size)
+  claim every probe: Probe {
+    total_of(result, probe.readings) == dot(stretch, probe.readings, first, stretch.size)
+  }
+
+  var layers = List<Layer>(), rest = copy stretch, shift: Shift = 0
+  while not is_light(rest) {
+    invariant rest.size == stretch.size and fit(layers, first + stretch.size)
+    invariant every probe: Probe {
+      total_of(layers, probe.readings) + (dot(rest, probe.readings, first, rest.size) << shift)
+        == dot(stretch, probe.readings, first, stretch.size)
+    }
+
+    higher = rest.map(value => (value + 128) >> 8)
+    digits = List.filled_by(rest.size, i => rest[i] - (higher[i] << 8))
+    proof small_digits_are_light(digits)
+    layers.push(Layer.new(first, digits, shift))
+    prove every probe: Probe {
+      total_of(layers, probe.readings)
+          + (dot(higher, probe.readings, first, rest.size) << (shift + 8))
+        == dot(stretch, probe.readings, first, stretch.size)
+    } by {
+      digits_add(rest, digits, higher, probe.readings, first, rest.size)
+    }
+
+    (rest, shift) = (higher, shift + 8)
+  }
+
+  layers.push(Layer.new(first, rest, shift))
+  layers
 }
 
-fn higher(value: Int) -> Int { (value + 128) >> 8 }
-
 fn is_light(values: [Int]) -> Bool {
+  claim if result { load_of(values) <= max_load }
+
   values.sum(value => value.abs()) <= max_load and values.all(value => i16.of(value) is not none)
 }
 
-internal inline fn Phases.output(self, phase: Size, window: [i16]) -> i32 {
-  layers = @layers.get(phase) else return 0
-  var total = 0
-  for layer in layers { total = total +% (Int(layer.weigh(window)) <<% layer.shift) }
+fn Layer.new(first: Size, digits: [Int], shift: Shift) -> Layer {
+  proved require digits.size % row_size == 0 and load_of(digits) <= max_load
+  claim result.first == first and result.digits == digits and result.shift == shift
 
+  rows = List.filled_by(digits.size / row_size, row => row_of(digits.chunk(row, row_size)))
+  Layer { first, rows, shift, digits: proof_only(digits) }
+}
+
+fn row_of(digits: [Int]) -> [Pair; lanes] {
+  require digits.size == row_size
+  claim every lane in 0..lanes {
+    low(result[lane]) == digits[2 * lane] and high(result[lane]) == digits[2 * lane + 1]
+  }
+
+  var row = [Pair(0); lanes]
+  for lane in 0..lanes {
+    row[lane] = pair(i16(digits[2 * lane]), i16(digits[2 * lane + 1]))
+  }
+
+  row
+}
+
+internal inline fn Phases.output(self, phase: Size, window: [i16]) -> i32 {
+  proved require phase < @up and window.size == @window_size
+  spec sum = sum_from(@taps.values, @up, window, :silent, phase, window.size - 1)
+  claim result == model.rounded(sum * @up, @fraction_bits)
+
+  layers = @layers.get(phase) else return 0
+
+  // The limit on the taps keeps the sum within an Int, so if the total wraps, it wraps back.
+  var total = 0
+  for done, layer in layers {
+    invariant (total_of(layers[..done], window) - total).floor_mod(1 << 64) == 0
+
+    total = total +% (Int(layer.weigh(window)) <<% layer.shift)
+  }
+
+  spec probe = Probe { readings: window }
+  prove total_of(layers, probe.readings) == sum
+  proof output_is_in_range(@taps, @up, window, phase, window.size - 1)
+  prove total == sum
   i32((total * @up + (1 << (@fraction_bits - 1))) >> @fraction_bits)
 }
 
 inline fn Layer.weigh(self, window: [i16]) -> i32 {
+  proved require @first + @digits.size <= window.size
+  claim result == @sum(window)
+
   readings = window[@first..][..@rows.size * row_size]
   var sums = [i32(0); lanes]
-  for row, digits in @rows {
-    near = readings.chunk(row, row_size)
-    for lane in 0..lanes {
-      sums[lane] = sums[lane] +% (
-        i32(near[2 * lane]) * i32(digits[2 * lane])
-          +% i32(near[2 * lane + 1]) * i32(digits[2 * lane + 1])
-      )
-    }
+  proof unfold sum_of(sums, lanes) 17
+  for row, pairs in @rows {
+    invariant (dot(@digits, window, @first, row * row_size) - sum_of(sums, lanes)).floor_mod(
+      1 << 32
+    ) == 0
+
+    spec before = sums
+    add_row(pairs, readings.chunk(row, row_size), edit sums)
+    proof row_adds(self, window, row, before, sums, lanes)
   }
 
   var sum: i32 = 0
-  for lane in 0..lanes { sum = sum +% sums[lane] }
+  for lane in 0..lanes {
+    invariant wraps_to(sum_of(sums, lane), sum)
+
+    sum = sum +% sums[lane]
+  }
+
+  proof dot_is_bounded(@digits, window, @first, @digits.size)
   sum
+}
+
+inline fn add_row(pairs: [Pair; lanes], readings: [i16], edit sums: [i32; lanes]) {
+  require readings.size == row_size
+  claim every lane in 0..lanes {
+    wraps_to((old sums)[lane] + pair_sum(pairs[lane], readings, 2 * lane), sums[lane])
+  }
+
+  for lane in 0..lanes {
+    sums[lane] = add_products(sums[lane], pairs[lane], readings[2 * lane], readings[2 * lane + 1])
+  }
 }

@@ -1,14 +1,17 @@
-fn shifts(values: [i32]) -> List<Int> {
-  padded = List.filled(values.size.round_up(row_size) - values.size, i32(0)) + values
-  layers_of(padded).map(layer => Int(layer.shift))
+fn shifts(values: [Int]) -> List<Int> {
+  padded = List.filled(row_size - values.size, 0) + values
+  layers_of(padded, 0).map(layer => Int(layer.shift))
 }
 
 test "a stretch is split only as far as it has to be" {
   expect shifts([32_767, -32_768]) == [0]
   expect shifts([32_767, -32_768, 1]) == [0, 8]
   expect shifts([32_768]) == [0, 8]
-  expect shifts([i32.max_value(), i32.min_value()]) == [0, 8, 16, 24]
-  expect shifts(List.filled(max_stretch, i32(1000)) + List.filled(row_size, i32(1))) == [0, 8, 0]
+  expect shifts([(1 << 31) - 1, -(1 << 31)]) == [0, 8, 16, 24]
+
+  // Only the middle one of these three stretches is heavy.
+  taps = Taps.mirrored(List.filled(100, i32(1000)) + List.filled(600, i32(1)), 20)
+  expect Phases.new(taps, 1).layers[0].map(layer => Int(layer.shift)) == [0, 0, 8, 0]
 }
 
 test "a layer's sum can reach the edge of an i32, and a heavier one doesn't wrap" {

@@ -15,6 +15,8 @@ pub type RateChange {
   claim @measured.attenuation_db >= @request.attenuation_db
   claim @measured.ripple_db <= @request.ripple_db
   claim @taps.values.size <= @request.max_taps
+  // No input can take an output beyond an i32.
+  claim phases.is_in_range(@taps, @ratio.up)
 
 // Designs a rate change, or says what's wrong with the request or how far the closest design fell
 // short.
@@ -58,6 +60,8 @@ pub fn RateChange.wait_seconds(self) -> F64 { @wait() / @request.sample_rate }
 // Starts a signal of 16-bit readings. Output n is the signal at the moment of reading
 // `n * down / up`.
 pub fn RateChange.stream(self, ends: Ends = :silent) -> RateStream {
+  claim result.setup == Setup { taps: @taps, ratio: @ratio, ends } and result.signal() == []
+
   RateStream.new(@taps, @ratio, ends)
 }
 

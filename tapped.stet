@@ -11,6 +11,7 @@ import ./integer
 import ./phases
 import ./rate_float
 import ./rate_integer
+import ./rate_model
 import ./rate_request
 import ./request as requests
 import ./response
@@ -18,6 +19,8 @@ import ./search
 import ./taps as tap_lists
 import ./weights
 import ./window
+
+pub type Setup = rate_model.Setup
 
 pub type Request = requests.Request
 pub type Pass = requests.Pass

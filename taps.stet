@@ -47,6 +47,9 @@ internal fn Taps.scale(self, up: Count) -> F64 { F64(up).ldexp(-@fraction_bits) 
 // The taps that fall on a rate change's latest `size` readings, oldest first, if tap number `phase`
 // is on the newest. A reading that's too old to be covered gets 0.
 internal fn Taps.of_phase(self, phase: Size, up: Count, size: Size) -> List<i32> {
+  claim result.size == size
+  claim every i, value in result { value == (@values.get(phase + (size - 1 - i) * up) else 0) }
+
   List.filled_by(size, i => @values.get(phase + (size - 1 - i) * up) else 0)
 }
 
