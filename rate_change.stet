@@ -67,5 +67,7 @@ pub fn RateChange.stream(self, ends: Ends = :silent) -> RateStream {
 
 // Like `stream`, for readings that are floats or have more than 16 bits. It uses the same taps.
 pub fn RateChange.float_stream(self, ends: Ends = :silent) -> FloatRateStream {
+  claim result.setup == Setup { taps: @taps, ratio: @ratio, ends } and result.signal().size == 0
+
   FloatRateStream.new(@taps, @ratio, ends)
 }
