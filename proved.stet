@@ -2,7 +2,9 @@
 
 import ./float_model
 import ./model { kept_count }
-import ./tapped { Count, Filter }
+import ./rate_float_model
+import ./rate_model { Setup }
+import ./tapped { Count, Ends, Filter, RateChange }
 
 // Pushes each piece through a new stream, and finishes it.
 pub fn filtered(filter: Filter, keep_every: Count, pieces: [List<i16>]) -> List<i32> {
@@ -137,5 +139,170 @@ pub proof fn float_reaches_no_further(filter: Filter, a: List<F64>, b: List<F64>
   prove every now in 0..a.size + reach {
     at <= now <= at + reach
       or identical(float_model.output(weights, a, now), float_model.output(weights, b, now))
+  }
+}
+
+// Pushes each piece through a new stream of a rate change, and finishes it.
+pub fn changed(change: RateChange, ends: Ends, pieces: [List<i16>]) -> List<i32> {
+  spec signal = pieces.flat_map(piece => piece)
+  spec setup = Setup { taps: change.taps, ratio: change.ratio, ends }
+  claim result.size == kept_count(signal.size * change.ratio.up, change.ratio.down)
+
+  // Each output is the plain sum, rounded once, and so has neither wrapped nor clipped.
+  claim every n, value in result { value == rate_model.output(setup, signal, n) }
+
+  var stream = change.stream(ends), out = List<i32>()
+  for done, piece in pieces {
+    invariant stream.signal() == pieces[..done].flat_map(each => each) and stream.setup == setup
+    invariant rate_model.appends(
+      out,
+      [],
+      setup,
+      stream.signal(),
+      0,
+      rate_model.due_count(setup.timing(), stream.signal().size),
+    )
+
+    proof rate_model.appends_alike(out, [], setup, stream.signal(), stream.signal() + piece, 0)
+    stream.push(piece, edit out)
+  }
+
+  stream.finish(edit out)
+  out
+}
+
+pub proof fn change_ignores_split(change: RateChange, ends: Ends, a: [List<i16>], b: [List<i16>]) {
+  require a.flat_map(piece => piece) == b.flat_map(piece => piece)
+  claim if changed(change, ends, a) returns first and changed(change, ends, b) returns second {
+    first == second
+  }
+}
+
+// The ratio is the one that was asked for.
+pub proof fn ratio_is_kept(change: RateChange) {
+  claim change.ratio.up * change.request.down == change.ratio.down * change.request.up
+}
+
+// Nothing drifts. However late a click comes, an output gets the tap that's as far from the middle
+// one as that output's moment is from the click.
+pub proof fn click_is_on_time(change: RateChange, signal: List<i16>, at: Int) {
+  spec taps = change.taps
+  spec up = change.ratio.up
+
+  require 0 <= at < signal.size, every k, reading in signal { k == at or reading == 0 }
+
+  claim if changed(change, :silent, [signal]) returns out {
+    every n, value in out {
+      tap = taps.values.get(taps.delay + n * change.ratio.down - at * up) else 0
+      value == model.rounded(Int(tap) * signal[at] * up, taps.fraction_bits)
+    }
+  }
+
+  setup = Setup { taps, ratio: change.ratio, ends: :silent }
+  prove every n in 0..kept_count(signal.size * up, change.ratio.down) {
+    tap = taps.values.get(taps.delay + n * change.ratio.down - at * up) else 0
+    rate_model.output(setup, signal, n)
+      == model.rounded(Int(tap) * signal[at] * up, taps.fraction_bits)
+  } by {
+    (phase, newest) = (rate_model.phase(setup.timing(), n), rate_model.newest(setup.timing(), n))
+    click_meets_one_tap(taps.values, up, signal, at, phase, newest)
+  }
+}
+
+proof fn click_meets_one_tap(taps: [i32], up: Count, signal: [i16], at: Int, tap: Int, k: Int) {
+  require tap >= 0, 0 <= at < signal.size, every i, reading in signal { i == at or reading == 0 }
+  decreases taps.size - tap
+  claim rate_model.sum_from(taps, up, signal, :silent, tap, k)
+    == if at <= k { Int(taps.get(tap + (k - at) * up) else 0) * signal[at] } else { 0 }
+
+  if tap < taps.size { click_meets_one_tap(taps, up, signal, at, tap + up, k - 1) }
+}
+
+// Like `changed`, for floats.
+pub fn floats_changed(change: RateChange, ends: Ends, pieces: [List<F64>]) -> List<F64> {
+  spec signal = pieces.flat_map(piece => piece)
+  spec setup = Setup { taps: change.taps, ratio: change.ratio, ends }
+  claim result.size == kept_count(signal.size * change.ratio.up, change.ratio.down)
+  claim every n, value in result { identical(value, rate_float_model.output(setup, signal, n)) }
+
+  var stream = change.float_stream(ends), out = List<F64>()
+  for done, piece in pieces {
+    invariant identical(stream.signal(), pieces[..done].flat_map(each => each))
+      and stream.setup == setup
+    invariant rate_float_model.appends(
+      out,
+      [],
+      setup,
+      stream.signal(),
+      0,
+      rate_model.due_count(setup.timing(), stream.signal().size),
+    )
+
+    proof rate_float_model.appends_alike(
+      out,
+      [],
+      setup,
+      stream.signal(),
+      stream.signal() + piece,
+      0,
+    )
+    stream.push(piece, edit out)
+  }
+
+  stream.finish(edit out)
+  out
+}
+
+pub proof fn float_change_ignores_split(
+  change: RateChange,
+  ends: Ends,
+  a: [List<F64>],
+  b: [List<F64>],
+) {
+  require identical(a.flat_map(piece => piece), b.flat_map(piece => piece))
+  claim if floats_changed(change, ends, a) returns first
+      and floats_changed(change, ends, b) returns second {
+    identical(first, second)
+  }
+}
+
+// True if the taps of output `n` cover a place where two signals differ, counting any held ends.
+pub spec fn covers_a_difference(
+  change: RateChange,
+  ends: Ends,
+  a: [F64],
+  b: [F64],
+  n: Int,
+) -> Bool {
+  (moment, reach, up) = (n * change.ratio.down, change.taps.delay, change.ratio.up)
+  any k in (moment - reach).ceil_div(up)..=(moment + reach).floor_div(up) {
+    not identical(rate_model.reading_at(a, ends, 0.0, k), rate_model.reading_at(b, ends, 0.0, k))
+  }
+}
+
+// A reading, even one that isn't finite, affects only the outputs whose taps cover it.
+pub proof fn float_change_reaches_no_further(
+  change: RateChange,
+  ends: Ends,
+  a: List<F64>,
+  b: List<F64>,
+) {
+  require a.size == b.size
+  claim if floats_changed(change, ends, [a]) returns first
+      and floats_changed(change, ends, [b]) returns second {
+    first.size == second.size and every n in 0..first.size {
+      covers_a_difference(change, ends, a, b, n) or identical(first[n], second[n])
+    }
+  }
+
+  setup = Setup { taps: change.taps, ratio: change.ratio, ends }
+  prove every n in 0..kept_count(a.size * change.ratio.up, change.ratio.down) {
+    if not covers_a_difference(change, ends, a, b, n) {
+      identical(rate_float_model.output(setup, a, n), rate_float_model.output(setup, b, n))
+    }
+  } by {
+    (phase, newest) = (rate_model.phase(setup.timing(), n), rate_model.newest(setup.timing(), n))
+    oldest = (n * change.ratio.down - change.taps.delay).ceil_div(change.ratio.up)
+    rate_float_model.same_readings(setup, a, b, phase, newest, 1, oldest)
   }
 }
