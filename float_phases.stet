@@ -103,7 +103,6 @@ internal inline fn FloatPhases.output(
     and place.is_shown(@setup, window)
   claim identical(result, total(@setup, place.signal, number, place.newest))
 
-  proof unfold sum_from(@setup, place.signal, number, place.newest, 1) 6
   phase = @phases.get(number) else return 0.0
   ones = fold<1>(fold<2>(fold<4>(fold<8>(phase.weigh(window, @setup, proof_only(number), place)))))
   ones[0]

@@ -50,10 +50,6 @@ internal fn keeps_outputs_in_range(taps: Taps, up: Count) -> Bool {
   claim result == is_in_range(taps, up)
 
   for phase in 0..min(up, taps.values.size) {
-    invariant every done in 0..phase {
-      load_from(taps.values, up, done) * up <= 65_535 << taps.fraction_bits
-    }
-
     var load = 0, tap = phase
     while tap < taps.values.size {
       invariant tap >= 0
@@ -137,7 +133,6 @@ fn layers_of(stretch: [Int], first: Size) -> List<Layer> {
 
     higher = rest.map(value => (value + 128) >> 8)
     digits = List.filled_by(rest.size, i => rest[i] - (higher[i] << 8))
-    proof small_digits_are_light(digits)
     layers.push(Layer.new(first, digits, shift))
     prove every probe: Probe {
       total_of(layers, probe.readings)
@@ -210,7 +205,6 @@ inline fn Layer.weigh(self, window: [i16]) -> i32 {
 
   readings = window[@first..][..@rows.size * row_size]
   var sums = [i32(0); lanes]
-  proof unfold sum_of(sums, lanes) 17
   for row, pairs in @rows {
     invariant (dot(@digits, window, @first, row * row_size) - sum_of(sums, lanes)).floor_mod(
       1 << 32

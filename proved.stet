@@ -154,14 +154,6 @@ pub fn changed(change: RateChange, ends: Ends, pieces: [List<i16>]) -> List<i32>
   var stream = change.stream(ends), out = List<i32>()
   for done, piece in pieces {
     invariant stream.signal() == pieces[..done].flat_map(each => each) and stream.setup == setup
-    invariant rate_model.appends(
-      out,
-      [],
-      setup,
-      stream.signal(),
-      0,
-      rate_model.due_count(setup.timing(), stream.signal().size),
-    )
 
     proof rate_model.appends_alike(out, [], setup, stream.signal(), stream.signal() + piece, 0)
     stream.push(piece, edit out)
@@ -229,14 +221,6 @@ pub fn floats_changed(change: RateChange, ends: Ends, pieces: [List<F64>]) -> Li
   for done, piece in pieces {
     invariant identical(stream.signal(), pieces[..done].flat_map(each => each))
       and stream.setup == setup
-    invariant rate_float_model.appends(
-      out,
-      [],
-      setup,
-      stream.signal(),
-      0,
-      rate_model.due_count(setup.timing(), stream.signal().size),
-    )
 
     proof rate_float_model.appends_alike(
       out,

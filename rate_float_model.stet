@@ -117,7 +117,6 @@ pub proof fn appends_alike(
     identical(out[i], output(setup, signal, from + i - before.size))
   } by {
     n = from + i - before.size
-    rate_model.due_is_covered(timing, earlier.size, n)
     k = newest(timing, n)
     same_readings(setup, earlier, signal, phase(timing, n), k, 1, k + 1 - setup.taps.values.size)
   }

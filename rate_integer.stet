@@ -91,8 +91,6 @@ simd fn append_due(
   claim appends(out, old out, setup, feed.signal, (old feed).next.value, feed.next.value)
 
   while feed.is_due() {
-    invariant feed.follows(old feed)
-    invariant appends(out, old out, setup, feed.signal, (old feed).next.value, feed.next.value)
     decreases feed.due() - feed.next.value
 
     window = feed.window()

@@ -97,13 +97,6 @@ pub proof fn same_readings(
   }
 }
 
-pub proof fn due_is_covered(timing: Timing, size: Int, n: Int) {
-  require 0 <= n < due_count(timing, size)
-  claim 0 <= newest(timing, n) < size
-
-  mul_monotonic(n, due_count(timing, size) - 1, timing.down)
-}
-
 // An output that was due doesn't depend on the readings that come later.
 pub proof fn appends_alike(
   out: [i32],
@@ -124,7 +117,6 @@ pub proof fn appends_alike(
     out[i] == output(setup, signal, from + i - before.size)
   } by {
     n = from + i - before.size
-    due_is_covered(timing, earlier.size, n)
     same_readings(
       setup.taps.values,
       timing.up,

@@ -43,10 +43,7 @@ proof fn sum_is_bounded(taps: [i32], up: Count, readings: [i16], tap: Int, k: In
   decreases taps.size - tap
   claim sum_from(taps, up, readings, :silent, tap, k).abs() <= 32_768 * load_from(taps, up, tap)
 
-  if 0 <= tap < taps.size {
-    sum_is_bounded(taps, up, readings, tap + up, k - 1)
-    model.product_is_bounded(taps[tap], sample_at(readings, k))
-  }
+  if 0 <= tap < taps.size { sum_is_bounded(taps, up, readings, tap + up, k - 1) }
 }
 
 proof fn output_is_in_range(taps: Taps, up: Count, readings: [i16], phase: Int, k: Int) {
@@ -57,17 +54,13 @@ proof fn output_is_in_range(taps: Taps, up: Count, readings: [i16], phase: Int, 
   claim model.rounded(sum * up, taps.fraction_bits).abs() <= 32_768 * 65_535
 
   sum_is_bounded(taps.values, up, readings, phase, k)
-  mul_monotonic(sum.abs(), 32_768 * load_from(taps.values, up, phase), up)
 }
 
 proof fn dot_is_bounded(values: [Int], readings: [i16], first: Int, count: Int) {
   require 0 <= count <= values.size
   claim dot(values, readings, first, count).abs() <= 32_768 * load_of(values[..count])
 
-  if count > 0 {
-    dot_is_bounded(values, readings, first, count - 1)
-    model.product_is_bounded(values[count - 1], sample_at(readings, first + count - 1))
-  }
+  if count > 0 { dot_is_bounded(values, readings, first, count - 1) }
 }
 
 proof fn dot_is_plain_sum(
@@ -116,13 +109,6 @@ proof fn digits_add(
   if count > 0 { digits_add(whole, low, high, readings, first, count - 1) }
 }
 
-proof fn small_digits_are_light(digits: [Int]) {
-  require every digit in digits { digit.abs() <= 128 }
-  claim load_of(digits) <= 128 * digits.size
-
-  if digits.size > 0 { small_digits_are_light(digits[..digits.size - 1]) }
-}
-
 spec fn sum_of(sums: [i32], count: Int) -> Int {
   if 1 <= count <= sums.size { sum_of(sums, count - 1) + sums[count - 1] } else { 0 }
 }
@@ -152,8 +138,5 @@ proof fn row_adds(
       + dot(layer.digits, readings, layer.first, at)
   ).floor_mod(1 << 32) == 0
 
-  if count > 0 {
-    row_adds(layer, readings, row, before, after, count - 1)
-    unfold dot(layer.digits, readings, layer.first, at + 2 * count) 2
-  }
+  if count > 0 { row_adds(layer, readings, row, before, after, count - 1) }
 }
