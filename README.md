@@ -1,5 +1,5 @@
 # tapped
-A Stet package that designs low-pass, high-pass and band filters from stated needs, and applies them to a stream that arrives in pieces of any size.
+A Stet package that designs low-pass, high-pass and band filters from stated needs, and applies them to a stream that arrives in pieces of any size. It also changes a signal's rate by any ratio.
 
 Add it to a project with `stet add DIR local/tapped`, where DIR is this folder.
 
@@ -60,7 +60,57 @@ A `Filter` has `taps.values` and `taps.fraction_bits`, `taps.weights()`, `measur
 
 A stream starts as if only silence had come before. Output n is about input sample `n * keep_every - filter.delay()`. An integer output is the exact sum, rounded once, with halves going up.
 
-When you lower the rate, whatever is left above half of the new rate folds down, and nothing checks for that. To keep it out of a `:below(f)` band, keep `sample_rate / keep_every` at `2 * f + transition` or more.
+When you lower the rate, whatever is left above half of the new rate folds down, and nothing checks for that. To keep it out of a `:below(f)` band, keep `sample_rate / keep_every` at `2 * f + transition` or more. Or use a rate change, which sees to that for you.
+
+## Changing the rate
+A rate change raises or lowers a signal's rate by any ratio, finds a safe filter for it, and lines the outputs up in time.
+
+```stet
+import local/tapped { RateRequest }
+
+fn main() {
+  // Take 25,600 readings a second to 1,000, and keep 0 to 400 Hz.
+  change = tapped.design_rate_change(RateRequest {
+    sample_rate: 25_600.0,
+    up: 1000,
+    down: 25_600,
+    highest_kept: 400.0,
+    attenuation_db: 80.0,
+  })
+
+  var stream = change.stream(:held), out = List<i32>()
+  readings = List.filled(25_600, i16(20_000))
+  for piece in readings.chunks(64) { stream.push(piece, edit out) }
+  stream.finish(edit out)
+
+  // Prints: 1000 outputs, from 20001 to 20000, after a wait of 655.4 readings
+  wait = change.wait().to_fixed(1)
+  Console.print("{out.size} outputs, from {out[0]} to {out[999]}, after a wait of {wait} readings")
+}
+```
+
+| Field of `RateRequest` | Meaning |
+|-|-|
+| `sample_rate` | Readings a second. The other frequencies are in the same unit. |
+| `up`, `down` | There are `up` outputs for every `down` readings. Both are whole numbers from 1, and are put in lowest terms. |
+| `highest_kept` | Everything from 0 to here passes. It must be below half of the lower rate, and the nearer it is, the more taps and the longer the wait. |
+| `attenuation_db` | How much quieter everything from half of the lower rate upward must become, both what would fold down and the images that a higher rate would show |
+| `ripple_db`, `max_taps` | As for a filter, with the same defaults |
+
+The taps lie `up` to each input step, and are measured as a filter's are. It fails as `design` does, with a `BadRequest` or a `Shortfall`. The number of taps grows with the ratio's larger term, so 160 for 147 takes 21,211 at 96 dB with 20 kHz of 44.1 kept, and 48,001 for 48,000 would take millions.
+
+The attenuation is for each false tone. A tone at an exact multiple of `sample_rate / (2 * down)`, which includes a constant, makes them in pairs that land on one frequency, and a pair can add up to 6 dB more. Ask for 6 dB more if that matters.
+
+A `RateChange` has `ratio`, `output_rate()`, `measured`, `taps.values` and their `scale()`. Its `wait()` is how many readings the taps reach past an output's moment, and `wait_seconds()` is the same in seconds.
+
+`change.stream(ends)` takes i16 readings and gives i32 outputs, and `change.float_stream(ends)` takes and gives F64s. `ends` is `:silent` by default. With `:held`, the signal stood at its first reading before it began, and stays at its last, so an offset doesn't ring.
+
+| Call | What it does |
+|-|-|
+| `push(piece, edit out)` | Appends the outputs whose taps cover no reading that's still to come |
+| `finish(edit out)` | Appends the rest, so that N readings give `N * up / down` outputs, rounded up |
+
+Output n is the signal at the moment of reading `n * down / up`, so there's no delay to take off. To check one, multiply each reading k that the taps cover by `taps.values[taps.delay + n * ratio.down - k * ratio.up]`, add those up, and multiply by `scale()`. An integer output is that, rounded once, with halves going up. A float output adds its products in 16 interleaved sums, so its last bits can differ from a plain loop's.
 
 ## Speed
 Neighboring outputs are worked out side by side in vector lanes, and outputs that aren't kept are skipped. An integer output with few neighbors, as in a piece of one sample, has the lanes to itself. These are millions of input samples a second on one core of a 2.7 GHz Xeon with AVX-512, from bench/main.stet. The plain loop is as the compiler vectorizes it.
@@ -79,10 +129,24 @@ bench/logger.stet is a vibration logger's ten-minute run: eight channels at 25,6
 
 Starting a stream lays its weights out for the vectors, which takes about 20 microseconds and 25 KB for 1,000 taps. So keep a stream for as long as its signal lasts.
 
-## What's proved, and what's tested
-model.stet and float_model.stet say what the outputs have to be, and proved.stet states the rules about whole signals. The lemmas are in proofs/.
+A rate change's output costs only the taps that fall on readings, and the lanes share those out. These are millions of readings a second from bench/rates.stet, on one core of a 2.0 GHz Xeon with AVX-512, which runs the filters above at a little over half of their listed speeds.
 
-**Proved of streams,** for any filter, samples, pieces and `keep_every`, down to the vector code:
+| From | To | dB | Taps | Piece size | Plain loop | Integers | Floats |
+|-:|-:|-:|-:|-:|-:|-:|-:|
+| 25,600 | 1,000 | 80 | 6,555 | 4,096 | 30 | 380 | 140 |
+| 25,600 | 1,000 | 80 | 6,555 | 20 | 30 | 340 | 140 |
+| 25,600 | 1,000 | 80 | 6,555 | 1 | 30 | 75 | 60 |
+| 25,600 | 25 | 80 | 29,693 | 4,096 | 55 | 550 | 190 |
+| 44,100 | 48,000 | 96 | 21,211 | 4,096 | 7 | 32 | 27 |
+| 1,000 | 1,500 | 60 | 113 | 4,096 | 20 | 60 | 73 |
+| 100 | 400 | 60 | 147 | 4,096 | 7.5 | 23 | 28 |
+
+A program that took five billion readings from 25,600 to 1,000 needed 3 MB.
+
+## What's proved, and what's tested
+model.stet and float_model.stet say what a filter's outputs have to be, rate_model.stet and rate_float_model.stet do so for a rate change, and proved.stet states the rules about whole signals. The lemmas are in proofs/.
+
+**Proved of a filter's streams,** for any filter, samples, pieces and `keep_every`, down to the vector code:
 - An integer output is the plain sum of taps times samples, rounded once. No input makes it wrap or clip.
 - A float output is the plain sum to the last bit, with its products added oldest first by `mul_add`, so a loop of `*` and `+` may round differently. And a sample, even one that isn't finite, affects only the outputs whose taps cover it.
 - The output is the same however the input is split, and each `push` appends just the outputs that its piece completes.
@@ -90,7 +154,7 @@ model.stet and float_model.stet say what the outputs have to be, and proved.stet
 - `push` and `finish` always end, and never panic unless memory runs out.
 - The taps are symmetric around `filter.delay()`, which is what gives every frequency that delay, and a click's integer output is centered on it. A stream's `delay()` is that divided by `keep_every`.
 
-**Proved of designs:**
+**Proved of a filter's design:**
 - `design` always ends.
 - The bands that are measured pass exactly the frequencies that you asked for, and the quiet ones include every frequency that's at least `transition` away from those.
 - The measured figures are no better than the gain that's worked out at each edge of those bands.
@@ -98,7 +162,15 @@ model.stet and float_model.stet say what the outputs have to be, and proved.stet
 - A `Shortfall` has the measurement of a list of the length that it states. That misses the request, by the decibels that it states.
 - A sound request is refused only if the longest list misses it too, even with 30-bit taps. That's the longest that `max_taps` allows, or the length that Kaiser's estimate gives for 200 dB if that's shorter. Not every shorter length is tried, and after a near miss one of them may meet the request.
 
-**Checked on every call.** `design` measures each list before it accepts it, and checks that its taps are too small to take an output beyond an i32. It's proved that no filter gets past those checks: its `measured` is the measurement of its own taps, those figures meet the request, and it has no more than `max_taps` taps. When a float stream that skips samples starts, it checks that silence times each weight adds up to +0, since the prover can't tell the sign of that zero.
+**Proved of a rate change,** for any readings, pieces and ends, down to the vector code:
+- An integer output is the plain sum, scaled and rounded once. No input makes it wrap or clip.
+- Output n has the middle tap on the moment of reading `n * down / up`, however long the stream runs, and the ratio equals the one that you asked for.
+- A float output is the sum of the same products, in a fixed order. A reading, even one that isn't finite, affects only the outputs whose taps cover it, or a held copy of it.
+- The output is the same however the input is split. Each `push` appends just the outputs whose taps end before the next reading, and a finished signal has `N * up / down`, rounded up.
+- `push` and `finish` always end, and never panic unless memory runs out.
+- `design_rate_change` always ends. It measures from 0 to `highest_kept` as passing, and from exactly half of the lower rate as quiet. Its `BadRequest` and `Shortfall` are as true as a filter's.
+
+**Checked on every call.** `design` measures each list before it accepts it, and checks that its taps are too small to take an output beyond an i32. It's proved that no filter gets past those checks: its `measured` is the measurement of its own taps, those figures meet the request, and it has no more than `max_taps` taps. The same goes for `design_rate_change`. When a float stream that skips samples starts, it checks that silence times each weight adds up to +0, since the prover can't tell the sign of that zero.
 
 **Only tested.**
 - That the measurement is right: the gain at a frequency, the decibels, the grid between the edges, and the tops of the ripples. The proofs can't follow cosines or logarithms. Designs are checked by a separate sum at a thousand frequencies, and the measurement against every grid point and a far finer sweep.
@@ -107,5 +179,7 @@ model.stet and float_model.stet say what the outputs have to be, and proved.stet
 - That `design`, and starting a stream, don't panic, and that starting a stream ends.
 - That `taps.weights()`, which float streams use, are exactly the integer taps.
 - That tones come out late by the reported delay.
+- That a rate change's kept tones come out on time and at their level, and that its false tones are as quiet as was asked.
+- That a rate change's `output_rate()`, `scale()` and waits are right, that its memory doesn't grow, and that designing or starting one doesn't panic. Its float proof takes `scale()` as given.
 
-Both kinds of stream are also tested against the plain versions in plain.tests, including with input that takes a lane's sum to its very limit in each integer method.
+All four kinds of stream are also tested against the plain versions in plain.tests, including with input that takes a lane's sum to its very limit in each of a filter's integer methods.
