@@ -43,6 +43,12 @@ fn RateRequest.lowest_quiet(self) -> F64 { min(@sample_rate, @output_rate()) / 2
 // The filter to search for. Its zones are worked out apart, since the kept frequency plus this
 // transition can round to just above the frequency that has to be quiet.
 internal fn RateRequest.low_pass(self) -> Request {
+  // The claims about a shortfall are in terms of this, so it mustn't ask for more or less.
+  claim identical(result.attenuation_db, @attenuation_db)
+    and identical(result.ripple_db, @ripple_db)
+  claim result.max_taps == @max_taps
+    and identical(result.sample_rate, @sample_rate * F64(@ratio().up))
+
   Request {
     sample_rate: @tap_rate(),
     pass: :below(@highest_kept),
