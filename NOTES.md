@@ -1,7 +1,7 @@
 # Notes
 
 ## Open questions
-- **Do two false tones that land on the same frequency count as one?** They don't, since a rate change's taps are to be measured as a filter's are. Each is as quiet as was asked, but a tone at a multiple of `sample_rate / (2 * down)`, which includes a constant, makes them in pairs that can add up to 6 dB more. Of 1,392 random designs with `up` above 1, a constant made a tone louder than was asked in 5, by up to 1.7 dB, and a tone at exactly half of the sample rate came out too loud in 841. Asking for 6 dB more covers both. Always designing for that would cost about 8% more taps and wait at 80 dB.
+- **Is it all right to refuse exact steady readings for some ratios whose `up`, in lowest terms, is above 16,384?** Taps have at most 30 fraction bits, and those can't always bring `1 / up` within one part in 65,536. So 44,100 for 1 can be exact, but 48,000 for 1 would be off by 1 near full scale, and is refused with a shortfall that says so. Meeting it would take finer taps, or a `scale()` that isn't `up` over a power of two. At 60 dB, such a ratio needs more taps than the default allows anyway.
 
 ## Rules that must always hold
 1. A filter that I'm given meets my request at every checked frequency, with the very taps that it runs.
@@ -13,6 +13,8 @@
 7. At every checked frequency, each false tone that a rate change makes, folded or image, is quieter than its source by the attenuation that I asked for.
 8. Every output of a rate change is on its exact moment, with no drift however long the stream runs.
 9. My integer output from a rate change is the plain sum rounded once, however I split the input, and never wraps or clips.
+10. When I ask for exact steady readings, my steady integer reading comes out as itself if 0 Hz passes, and as 0 if it doesn't.
+11. When I don't ask for them, nothing changes: the setting has no effect on any design, refusal, output or speed.
 
 ## Other rules
 - "The rest" of the frequencies, which a filter has to make quiet, is everything at least a transition from every pass band. Nothing is asked of what's nearer.
@@ -23,12 +25,15 @@
 - Listed pass bands may be in any order, and are joined where they touch or overlap.
 - A filter always has an odd number of taps, so that its delay is a whole number of samples. An even `max_taps` allows one fewer.
 - A refusal states an infinite ripple only if every list that was tried has one.
-- A constant input is only as accurate as the rest of its band: within the ripple if it passes, and the attenuation if it doesn't.
+- Without exact steady readings, a constant input is only as accurate as the rest of its band: within the ripple if it passes, and the attenuation if it doesn't.
+- A reading is steady for an output if all the readings that its taps cover have that value. Held ends count as readings, and silent ends as readings of 0.
+- With exact steady readings, float streams use the same taps. Apart from the rounding of floats, a filter's steady output is exact, and a rate change's is within one part in 65,000.
 - A float sample that isn't finite spoils only the outputs whose taps cover it.
 
 ## Other rules for a rate change
 - The ratio is put in lowest terms, and one for one is designed like any other.
 - Everything from 0 to the kept frequency passes within the ripple, and everything from half of the lower rate upward is quiet. The taps lie `up` to each input step, and are measured as a filter's are.
+- Two false tones that land on one frequency are each judged alone.
 - A kept frequency that's negative, or not below half of the lower rate, is a bad request. So is a setting that would be bad for a filter, and a sample rate so large that `up` times it isn't finite. A miss is refused with its shortfall, in the caller's unit.
 - Output n is the signal at the moment of reading n × `down` / `up`: the plain sum of taps times readings, with the middle tap on that moment, scaled so that the kept band keeps its level. An integer's halves go up.
 - A push appends just the outputs whose taps cover no reading still to come. Finishing appends the rest, so that N readings give N × `up` / `down` outputs, rounded up.
