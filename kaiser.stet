@@ -6,6 +6,7 @@
 import math { pi, tau }
 import ./request { Band }
 import ./spectrum
+import ./steady { Steady }
 import ./taps { FractionBits, Taps, finest_bits }
 
 // Kaiser found that the attenuation is about `base_db + db_per_cycle * transition * (taps - 1)`.
@@ -32,20 +33,25 @@ internal fn propose(
   transition: F64,
   delay: Size,
   least_bits: FractionBits = usual_bits,
+  steady: Steady? = none,
 ) -> Taps {
   claim result.delay == delay and result.fraction_bits >= least_bits
 
   attenuation_db = base_db + 2.0 * db_per_cycle * transition * F64(delay)
   shape = window_shape(attenuation_db)
   window_peak = bessel_i0(shape)
-  half = List.filled_by(delay + 1, offset => {
+  fades = List.filled_by(delay + 1, offset => {
     position = if offset == 0 { 0.0 } else { F64(offset) / F64(delay) }
-    fade = bessel_i0(shape * (1.0 - position * position).sqrt()) / window_peak
-    fade * ideal.sum(band => low_pass(band.high, offset) - low_pass(band.low, offset))
+    bessel_i0(shape * (1.0 - position * position).sqrt()) / window_peak
   })
 
-  bits = fraction_bits_for(half, attenuation_db, least_bits)
-  Taps.mirrored(half.map(weight => rounded(weight, bits)), bits)
+  var half = List.filled_by(delay + 1, offset => {
+    fades[offset] * ideal.sum(band => low_pass(band.high, offset) - low_pass(band.low, offset))
+  })
+
+  if steady is some(goal) { goal.level(edit half, fades) }
+  bits = fraction_bits_for(half, attenuation_db, least_bits, steady)
+  Taps.mirrored(values_of(half, bits, steady), bits)
 }
 
 // The weight of an ideal low-pass filter, at an offset from its middle.
@@ -61,7 +67,12 @@ fn window_shape(attenuation_db: F64) -> F64 {
 }
 
 // Enough bits, if there can be, that rounding adds no more error than the window leaves.
-fn fraction_bits_for(half: [F64], attenuation_db: F64, least_bits: FractionBits) -> FractionBits {
+fn fraction_bits_for(
+  half: [F64],
+  attenuation_db: F64,
+  least_bits: FractionBits,
+  steady: Steady?,
+) -> FractionBits {
   require half.size >= 1
   claim result >= least_bits
 
@@ -73,21 +84,27 @@ fn fraction_bits_for(half: [F64], attenuation_db: F64, least_bits: FractionBits)
 
   // But they add up to as much as n / 2 steps if the weights are tiny, or nearly repeat.
   for bits in likely..finest_bits {
-    if rounding_error(half, bits) <= window_error { return bits }
+    if rounding_error(half, bits, steady) <= window_error { return bits }
   }
 
   finest_bits
 }
 
 // About the most that rounding to these bits, and not the finest, moves the gain at any frequency.
-fn rounding_error(half: [F64], bits: FractionBits) -> F64 {
+fn rounding_error(half: [F64], bits: FractionBits, steady: Steady?) -> F64 {
   require half.size >= 1
 
-  lost = half.map(weight => {
-    rounded(weight, finest_bits) - (rounded(weight, bits) << (finest_bits - bits))
-  })
-
+  (finest, coarse) = (values_of(half, finest_bits, steady), values_of(half, bits, steady))
+  lost = List.filled_by(half.size, i => finest[i] - (coarse[i] << (finest_bits - bits)))
   spectrum.rough_peak(Taps.mirrored(lost, finest_bits))
+}
+
+fn values_of(half: [F64], bits: FractionBits, steady: Steady?) -> List<i32> {
+  claim result.size == half.size
+
+  var values = half.map(weight => rounded(weight, bits))
+  if steady is some(goal) { goal.balance(edit values, half, bits) }
+  values
 }
 
 fn rounded(weight: F64, bits: FractionBits) -> i32 {

@@ -46,8 +46,9 @@ test "coarse taps add no more error than the window leaves, at any length" (seed
   attenuation_db = 10.0 + 100.0 * rng.float()
   transition = (attenuation_db - 7.95) / (28.72 * F64(delay))
   ideal = [any_band(edit rng, transition)]
-  taps = propose(ideal, transition, delay)
-  finest = propose(ideal, transition, delay, finest_bits)
+  steady: Steady? = each(none, some(Steady { gain: Int(ideal[0].low == 0.0), up: 1 }))
+  taps = propose(ideal, transition, delay, usual_bits, steady)
+  finest = propose(ideal, transition, delay, finest_bits, steady)
   difference = List.filled_by(delay + 1, i => {
     finest.values[delay + i] - (taps.values[delay + i] << (finest_bits - taps.fraction_bits))
   })
@@ -58,4 +59,35 @@ test "coarse taps add no more error than the window leaves, at any length" (seed
   _ = spectrum.scan(Taps.mirrored(difference, finest_bits), comb => {
     for gain in comb.gains { expect gain.abs() <= limit }
   })
+}
+
+test "a steady proposal's phases all have one sum, as near to the ideal as can be" (seed: u32) {
+  var rng = random.new(seed)
+  steady = Steady { gain: rng.below(2), up: 1 + rng.below(1 << rng.below(7)) }
+  delay = max(steady.up / 2, 1) + rng.below(1 << rng.below(10))
+  transition = min(100.0 * rng.float() / (28.72 * F64(delay)), 0.5 / F64(steady.up))
+  taps = propose([any_band(edit rng, transition)], transition, delay, rng.between(14, 30), steady)
+
+  var sums = List.filled(steady.up, 0)
+  for tap, value in taps.values { sums[tap % steady.up] += value }
+  expect sums.all(sum => sum == sums[0])
+  miss = (sums.sum() - (steady.gain << taps.fraction_bits)).abs()
+  expect miss <= if steady.up % 2 == 0 { steady.up } else { steady.up / 2 }
+}
+
+test "making a proposal steady hardly moves its gain away from 0 Hz" {
+  ideal = [Band { low: 0.0, high: 0.01 }]
+  usual = propose(ideal, 0.01, 119, finest_bits)
+  leveled = propose(ideal, 0.01, 119, finest_bits, Steady { gain: 1, up: 1 })
+  expect usual.gain(0.0) < 0.991 and leveled.gain(0.0) == 1.0
+  for step in 10..=500 {
+    frequency = F64(step) / 1000.0
+    expect leveled.gain(frequency).is_near(usual.gain(frequency), 0.001)
+  }
+}
+
+test "a steady proposal of one tap passes everything or nothing" {
+  gain = each(0, 1)
+  taps = propose([Band { low: 0.0, high: 0.125 }], 0.05, 0, each(14, 30), Steady { gain, up: 1 })
+  expect taps.weights() == [F64(gain)]
 }

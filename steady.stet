@@ -1,0 +1,63 @@
+// Adjusts taps so that a steady reading comes out exactly.
+//
+// An output's readings meet one tap in `up`, and those taps are its phase. A steady reading is
+// multiplied by their sum, so each phase has to add up to `1 / up`, or to 0 to remove the reading.
+// As in `Taps.mirrored`, a half is the middle tap and the ones that follow it.
+
+import ./taps { FractionBits }
+import ./window { Count }
+
+internal type Gain = Int where 0 <= it <= 1
+
+// What a steady reading has to be multiplied by. A filter's `up` is 1.
+internal data Steady { gain: Gain, up: Count }
+
+// Shares out what each phase's sum lacks in proportion to the window's `fades`. That's so smooth
+// that the response hardly moves, except beside 0 Hz and its images.
+internal fn Steady.level(self, edit half: [F64], fades: [F64]) {
+  for offsets in @phases(half.size) {
+    sum = offsets.sum(offset => F64(@copies(offset)) * half[offset])
+    shares = offsets.sum(offset => F64(@copies(offset)) * fades[offset])
+    lack = F64(@gain) / F64(@up) - sum
+    for offset in offsets { half[offset] += lack * fades[offset] / shares }
+  }
+}
+
+// Takes the `values` that a leveled half was rounded to, and restores each phase's sum. The taps
+// that were nearest to rounding the other way do so, which adds the least error.
+internal fn Steady.balance(self, edit values: [i32], half: [F64], bits: FractionBits) {
+  for offsets in @phases(half.size) {
+    var lack = @best_sum(bits) - offsets.sum(offset => @copies(offset) * values[offset])
+    step = lack.sign()
+    nearest_first =
+      offsets.sorted_by(offset => F64(step) * (F64(values[offset]) - half[offset].ldexp(bits)))
+    for offset in nearest_first {
+      if lack.abs() < @copies(offset) { break }
+      values[offset] += i32(step)
+      lack -= step * @copies(offset)
+    }
+
+    // The innermost tap takes the rest, such as an odd step that no pair could.
+    values[offsets[0]] += i32(lack / @copies(offsets[0]))
+  }
+}
+
+// The sum nearest to the ideal that every phase can have. If `up` is even, one phase is made of
+// mirrored pairs, so the sum has to be even too.
+fn Steady.best_sum(self, bits: FractionBits) -> Int {
+  unit = if @up % 2 == 0 { 2 } else { 1 }
+  ((@gain << bits) + unit * @up / 2) / (unit * @up) * unit
+}
+
+// Where each phase's taps are in a half of this size. Two phases that mirror each other have the
+// same offsets, and are listed once.
+fn Steady.phases(self, size: Size) -> List<List<Int>> {
+  var phases = List.filled(min(@up / 2 + 1, size), List<Int>())
+  for offset in 0..size { phases[min(offset % @up, @up - offset % @up)].push(offset) }
+  phases
+}
+
+// A tap counts twice in its phase's sum if its mirror image is in the same phase.
+fn Steady.copies(self, offset: Int) -> Int {
+  if offset > 0 and 2 * offset % @up == 0 { 2 } else { 1 }
+}
