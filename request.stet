@@ -24,6 +24,8 @@ pub data Request {
   // How far the gain in a pass band may be from 0 dB, in either direction.
   ripple_db: F64 = default_ripple_db,
   max_taps: TapLimit = default_max_taps,
+  // Makes a steady reading come out as itself if 0 Hz passes, and as 0 if it doesn't.
+  exact_steady_readings: Bool = false,
 }
 
 pub type Setting = sample_rate | transition | attenuation_db | ripple_db

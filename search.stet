@@ -3,6 +3,7 @@
 import ./kaiser
 import ./request { Band, Request, TapLimit, Zones }
 import ./response { Response, measure }
+import ./steady { Steady }
 import ./taps { FractionBits, Taps, finest_bits }
 import ./weights { is_in_range, keeps_outputs_in_range }
 
@@ -68,6 +69,7 @@ internal fn find(request: Request, zones: Zones) -> Attempt fails Shortfall {
   ideal = ideal_bands(request, zones)
   transition = request.transition / request.sample_rate
   longest = longest_delay(request)
+  steady = steady_goal(request, zones)
 
   // A window leaves the same error in every band, so the stricter demand sets the length.
   needed_db = max(request.attenuation_db, flatness_db(request.ripple_db))
@@ -84,7 +86,7 @@ internal fn find(request: Request, zones: Zones) -> Attempt fails Shortfall {
 
     decreases longest - delay + finest_bits - least_bits
 
-    taps = kaiser.propose(ideal, transition, delay, least_bits)
+    taps = kaiser.propose(ideal, transition, delay, least_bits, steady)
     measured = measure(taps, zones, request.sample_rate)
     attempt = Attempt { taps, measured }
     if measured.attenuation_db >= request.attenuation_db
@@ -124,6 +126,12 @@ internal fn find(request: Request, zones: Zones) -> Attempt fails Shortfall {
   }
 }
 
+// What a steady reading has to do, if that was asked. 0 Hz is never in a transition.
+fn steady_goal(request: Request, zones: Zones) -> Steady? {
+  if not request.exact_steady_readings { return none }
+  Steady { gain: Int(zones.pass.any(band => band.low <= 0.0 <= band.high)), up: 1 }
+}
+
 // The search ends at the longest list that's allowed, or at one that's limited by its rounding.
 fn longest_delay(request: Request) -> Int {
   spec enough = kaiser.delay_for(200.0, request.transition / request.sample_rate)
@@ -139,8 +147,13 @@ fn longest_delay(request: Request) -> Int {
 // taps.
 internal spec fn longest_misses(request: Request, zones: Zones) -> Bool {
   transition = request.transition / request.sample_rate
-  taps =
-    kaiser.propose(ideal_bands(request, zones), transition, longest_delay(request), finest_bits)
+  taps = kaiser.propose(
+    ideal_bands(request, zones),
+    transition,
+    longest_delay(request),
+    finest_bits,
+    steady_goal(request, zones),
+  )
   taps.fraction_bits == 30 and not is_met(request, measure(taps, zones, request.sample_rate))
 }
 

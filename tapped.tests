@@ -53,6 +53,10 @@ test "any request within reach is met" (seed: u32) {
   ripple_db = (10.0).pow(0.5 - 4.0 * rng.float())
   request = Request { ..asking(:bands(bands), 1.0 + 129.0 * rng.float(), transition), ripple_db }
   expect_meets(design(request), bands)
+
+  exact = design(Request { ..request, exact_steady_readings: true })
+  expect_meets(exact, bands)
+  expect exact.taps.weights().sum() == if bands[0].low == 0.0 { 1.0 } else { 0.0 }
 }
 
 test "a design is about as short as Kaiser's estimate of 363 taps" {
@@ -179,6 +183,7 @@ test "extreme numbers give a filter or a refusal that states a miss" {
     attenuation_db: each(1e-300, 1e300),
     ripple_db: each(1e-300, 1e300),
     max_taps: each(1, 31),
+    exact_steady_readings: each(false, true),
   }
 
   _ = design(request) catch e {
@@ -257,4 +262,59 @@ test "floats are quieted beyond what 16 bits can show, and have the reported del
     // Each tone leaves an error of about a ten-millionth of its 30,000.
     expect out[n].is_near(tone(31.0, (F64(n) - stream.delay()) * 4.0), 0.0065)
   }
+}
+
+fn exactly(request: Request) -> Request { Request { ..request, exact_steady_readings: true } }
+
+fn load_cell() -> Request {
+  Request { ..asking(:below(5.0), 40.0, 10.0), ripple_db: 0.5 }
+}
+
+// The outputs for 3,000 equal readings, from the first whose taps cover no silence.
+fn settled(filter: Filter, reading: i16, keep_every: Count = 1) -> List<i32> {
+  var stream = filter.stream(keep_every), out = List<i32>()
+  stream.push(List.filled(3000, reading), edit out)
+  out.split_off((2 * filter.delay()).ceil_div(keep_every))
+}
+
+fn settled_floats(filter: Filter, reading: F64) -> List<F64> {
+  var stream = filter.float_stream(), out = List<F64>()
+  stream.push(List.filled(3000, reading), edit out)
+  out.split_off(2 * filter.delay())
+}
+
+test "a steady reading comes out of an exact low-pass as itself" {
+  filter = design(exactly(load_cell()))
+  reading: i16 = each(30_000, -32_768, -1, 1, 32_767)
+  expect settled(filter, reading, each(1, 10)).all(value => value == reading)
+  expect settled_floats(filter, 8e6).all(value => value.is_near(8e6, 0.001))
+}
+
+test "an exact high-pass or band-pass leaves nothing of a steady reading" {
+  request = each(asking(:above(10.0), 40.0, 10.0), asking(:between(100.0, 200.0), 40.0, 20.0))
+  filter = design(exactly(request))
+  expect settled(filter, 30_000).all(value => value == 0)
+  expect settled_floats(filter, 8e6).all(value => value.is_near(0.0, 0.001))
+}
+
+test "a steady reading is exact for every kind of pass band, however outputs are skipped" {
+  upper = Band { low: 300.0, high: 400.0 }
+  (pass, gain) = each(
+    (Pass.below(0.0), 1),
+    (:between(-0.0, 100.0), 1),
+    (:outside(0.0, 200.0), 1),
+    (:bands([upper, Band { low: 0.0, high: 50.0 }]), 1),
+    (:bands([upper, Band { low: 10.0, high: 50.0 }]), 0),
+    (:above(500.0), 0),
+  )
+
+  filter = design(exactly(asking(pass, each(20.0, 140.0), 10.0)))
+  for keep_every in [1, 3, 50, 500] {
+    expect settled(filter, -32_768, keep_every).all(value => value == -32_768 * gain)
+  }
+}
+
+test "a steady reading is only within the ripple, unless more is asked" {
+  filter = design(load_cell())
+  expect filter.taps.values.size == 239 and settled(filter, 30_000).all(value => value == 29_707)
 }
