@@ -84,6 +84,7 @@ fn fraction_bits_for(
 
   // But they add up to as much as n / 2 steps if the weights are tiny, or nearly repeat.
   for bits in likely..finest_bits {
+    if steady is some(goal) and not goal.can_be_met_with(bits) { continue }
     if rounding_error(half, bits, steady) <= window_error { return bits }
   }
 

@@ -34,12 +34,12 @@ pub fn design_rate_change(request: RateRequest) -> RateChange fails BadRequest |
   claim if fails BadRequest(problem) { request.has_problem(problem) }
   claim if fails Shortfall(shortfall) {
     shortfall.is_true_of(request.low_pass())
-      and shortfall.was_measured(request.low_pass(), request.zones())
-      and search.longest_misses(request.low_pass(), request.zones())
+      and shortfall.was_measured(request.low_pass(), request.zones(), request.ratio().up)
+      and search.longest_misses(request.low_pass(), request.zones(), request.ratio().up)
   }
 
-  found = search.find(request.low_pass(), request.zones())
   ratio = request.ratio()
+  found = search.find(request.low_pass(), request.zones(), ratio.up)
   if not phases.keeps_outputs_in_range(found.taps, ratio.up) { panic("no low-pass is that loud") }
   RateChange { request, ratio, taps: found.taps, measured: found.measured }
 }

@@ -38,6 +38,7 @@ test "the kept band passes, and all from half of the lower rate is quiet" (seed:
   request = RateRequest {
     ..changing(600.0, up, down, edge * 0.8 * rng.float(), 10.0 + 100.0 * rng.float()),
     ripple_db: (10.0).pow(-3.0 * rng.float()),
+    exact_steady_readings: each(false, true),
   }
 
   change = design_rate_change(request)
@@ -126,11 +127,14 @@ test "extreme numbers give a rate change or a refusal that states a miss" {
     ..changing(sample_rate, up, down, edge * each(0.0, 1.0 - 1e-16), each(1e-300, 1e300)),
     ripple_db: each(1e-300, 1e300),
     max_taps: each(1, 31),
+    exact_steady_readings: each(false, true),
   }
 
   _ = design_rate_change(request) catch e {
     match e {
-      Shortfall(miss) => expect miss.missing_attenuation_db > 0.0 or miss.excess_ripple_db > 0.0
+      Shortfall(miss) => expect miss.missing_attenuation_db > 0.0
+        or miss.excess_ripple_db > 0.0
+        or request.exact_steady_readings and miss.steady_error > 0
       BadRequest(bad) => expect bad is :bad_highest_kept(_) | :rate_overflows
     }
 
@@ -260,4 +264,89 @@ test "a reading that's not a number reaches no further than the wait" {
   for n, value in out {
     if (F64(n) * 25.6 - 12_800.0).abs() > change.wait() { expect value == 0.0 }
   }
+}
+
+fn steadily(request: RateRequest) -> RateRequest {
+  RateRequest { ..request, exact_steady_readings: true }
+}
+
+fn to_1000() -> RateRequest { changing(1024.0, 1000, 1024, 400.0, 60.0) }
+
+test "a held steady reading comes out of an exact rate change as itself, from first to last" {
+  change = design_rate_change(steadily(to_1000()))
+  for reading in [i16(30_000), -32_768, 32_767] {
+    (signal, expected) = (List.filled(1024, reading), List.filled(1000, i32(reading)))
+    expect changed(change, :held, [signal]) == expected
+    expect changed(change, :held, signal.map(one => [one].list())) == expected
+  }
+
+  floats = floats_changed(change, List.filled(1024, 65_000.0), :held)
+  expect floats.size == 1000 and floats.all(value => value.is_near(65_000.0, 1.0))
+}
+
+test "one held reading is steady, and silent ends still ring" {
+  change = design_rate_change(steadily(changing(10.0, 100, 1, 2.0, 60.0)))
+  expect changed(change, :held, [[30_000]]) == List.filled(100, i32(30_000))
+
+  out = changed(change, :silent, [List.filled(200, i16(30_000))])
+  expect out.size == 20_000 and out[0] < 29_000
+  for n, value in out {
+    if -100 < n - change.taps.delay and n + change.taps.delay < 20_000 { expect value == 30_000 }
+  }
+}
+
+test "a step is exact on both sides, beyond the wait" {
+  change = design_rate_change(steadily(changing(1000.0, 3, 2, 400.0, 60.0)))
+  out = changed(change, :held, [List.filled(500, i16(-20_000)), List.filled(500, i16(30_000))])
+  expect out.size == 1500
+  for n, value in out {
+    moment = F64(n) * 2.0 / 3.0
+    if moment < 500.0 - change.wait() { expect value == -20_000 }
+    if moment > 499.0 + change.wait() { expect value == 30_000 }
+  }
+}
+
+test "any steady reading is exact at any ratio, however little else is asked" (seed: u32) {
+  var rng = random.new(seed)
+  Ratio { up, down } = plain.any_ratio(edit rng)
+  kept = 0.3 * rng.float() * F64(min(up, down))
+  change = design_rate_change(steadily(RateRequest {
+    ..changing(F64(down), up, down, kept, (120.0).pow(rng.float())),
+    ripple_db: (10.0).pow(2.0 - 6.0 * rng.float()),
+  }))
+
+  for reading in [i16(-32_768), 32_767, i16.wrap(rng.next())] {
+    expect changed(change, :held, [List.filled(down, reading)]) == List.filled(up, i32(reading))
+  }
+
+  floats = floats_changed(change, List.filled(down, 65_000.0), :held)
+  expect floats.all(value => value.is_near(65_000.0, 1.0))
+}
+
+test "a steady reading wobbles through a rate change, unless more is asked" {
+  change = design_rate_change(to_1000())
+  out = changed(change, :held, [List.filled(1024, i16(30_000))])
+  expect change.taps.values.size == 4669 and out.min() == 29_926 and out.max() == 30_069
+  expect rate_shortfall_of(RateRequest { ..to_1000(), max_taps: 3 }).steady_error == 0
+}
+
+// Nearly any list meets this, but for its steady readings.
+fn only_steady(up: Count, max_taps: TapLimit) -> RateRequest {
+  steadily(RateRequest { ..changing(1.0, up, 1, 0.0, 1.0), ripple_db: 20.0, max_taps })
+}
+
+test "exact steady readings are refused if some output would have no tap on a reading" {
+  expect "{rate_shortfall_of(only_steady(9, 8))}"
+    == "the closest design, of 7 taps (max_taps is 8), leaves a steady reading off by up to 32768"
+  expect design_rate_change(only_steady(9, 9)).taps.values.size == 9
+}
+
+test "exact steady readings are refused if the finest taps are too coarse for them" {
+  set_time_limit(120s)
+  shortfall = rate_shortfall_of(only_steady(48_000, 65_535))
+  expect shortfall.steady_error == 1
+  expect shortfall.missing_attenuation_db == 0.0 and shortfall.excess_ripple_db == 0.0
+
+  change = design_rate_change(only_steady(44_100, 65_535))
+  expect changed(change, :held, [[-32_768]]) == List.filled(44_100, i32(-32_768))
 }

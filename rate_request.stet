@@ -19,6 +19,8 @@ pub data RateRequest {
   attenuation_db: F64,
   ripple_db: F64 = default_ripple_db,
   max_taps: TapLimit = default_max_taps,
+  // Makes a steady reading come out as itself, at every output's moment.
+  exact_steady_readings: Bool = false,
 }
 
 // `up` outputs for every `down` readings.
@@ -47,6 +49,7 @@ internal fn RateRequest.low_pass(self) -> Request {
   claim identical(result.attenuation_db, @attenuation_db)
     and identical(result.ripple_db, @ripple_db)
   claim result.max_taps == @max_taps
+    and result.exact_steady_readings == @exact_steady_readings
     and identical(result.sample_rate, @sample_rate * F64(@ratio().up))
 
   Request {
@@ -56,6 +59,7 @@ internal fn RateRequest.low_pass(self) -> Request {
     attenuation_db: @attenuation_db,
     ripple_db: @ripple_db,
     max_taps: @max_taps,
+    exact_steady_readings: @exact_steady_readings,
   }
 }
 

@@ -6,6 +6,7 @@ import ./response { Response, measure }
 import ./steady { Steady }
 import ./taps { FractionBits, Taps, finest_bits }
 import ./weights { is_in_range, keeps_outputs_in_range }
+import ./window { Count }
 
 // A list that's long enough for this is limited by the rounding of its taps, which leaves an error
 // of -130 to -160 dB, so a longer one would be no better.
@@ -21,6 +22,8 @@ pub data Shortfall {
   measured: Response,
   tap_count: Size,
   max_taps: TapLimit,
+  // The most that a steady 16-bit reading would be off by, if it was asked to be exact.
+  steady_error: Size = 0,
 }
 
 Shortfall is Shown {
@@ -36,6 +39,10 @@ Shortfall is Shown {
       misses.push("has {figure(@excess_ripple_db)} dB too much ripple at {frequency}")
     }
 
+    if @steady_error > 0 {
+      misses.push("leaves a steady reading off by up to {@steady_error}")
+    }
+
     count = @tap_count.with_noun("tap", "taps")
     "the closest design, of {count} (max_taps is {@max_taps}), {misses.join(" and ")}"
   }
@@ -47,10 +54,11 @@ fn figure(value: F64) -> F64 {
   if places <= 15 { value.round_to(places) } else { value }
 }
 
-internal data Attempt { taps: Taps, measured: Response }
+internal data Attempt { taps: Taps, measured: Response, steady_error: Size }
 
-// Returns the first list that meets the request in these zones.
-internal fn find(request: Request, zones: Zones) -> Attempt fails Shortfall {
+// Returns the first list that meets the request in these zones. Its taps lie `up` to each input
+// step.
+internal fn find(request: Request, zones: Zones, up: Count) -> Attempt fails Shortfall {
   proved require request.attenuation_db.is_finite() and request.ripple_db.is_finite()
   claim if succeeds {
     identical(result.measured, measure(result.taps, zones, request.sample_rate))
@@ -61,26 +69,31 @@ internal fn find(request: Request, zones: Zones) -> Attempt fails Shortfall {
   claim if succeeds { result.taps.values.size <= request.max_taps }
   claim if succeeds { is_in_range(result.taps) }
   claim if fails shortfall {
-    shortfall.is_true_of(request) and shortfall.was_measured(request, zones)
+    shortfall.is_true_of(request) and shortfall.was_measured(request, zones, up)
   }
 
-  claim if fails { longest_misses(request, zones) }
+  claim if fails { longest_misses(request, zones, up) }
 
   ideal = ideal_bands(request, zones)
   transition = request.transition / request.sample_rate
   longest = longest_delay(request)
-  steady = steady_goal(request, zones)
+  steady = steady_goal(request, zones, up)
+
+  // A steady reading can't come out until every phase has a tap.
+  shortest = if steady is none { 0 } else { min(up / 2, longest) }
 
   // A window leaves the same error in every band, so the stricter demand sets the length.
   needed_db = max(request.attenuation_db, flatness_db(request.ripple_db))
-  var delay = kaiser.delay_for(needed_db - head_start_db, transition).to_int_clamped(0, longest)
+  var delay =
+    kaiser.delay_for(needed_db - head_start_db, transition).to_int_clamped(shortest, longest)
   var least_bits: FractionBits = kaiser.usual_bits
   var closest: Attempt? = none
   loop {
     invariant 0 <= delay <= longest
     invariant if closest is some(earlier) {
       identical(earlier.measured, measure(earlier.taps, zones, request.sample_rate))
-        and not is_met(request, earlier.measured)
+        and earlier.steady_error == steady_error_of(earlier.taps, steady)
+        and not is_met(request, earlier.measured, earlier.steady_error)
         and earlier.taps.values.size <= request.max_taps
     }
 
@@ -88,9 +101,10 @@ internal fn find(request: Request, zones: Zones) -> Attempt fails Shortfall {
 
     taps = kaiser.propose(ideal, transition, delay, least_bits, steady)
     measured = measure(taps, zones, request.sample_rate)
-    attempt = Attempt { taps, measured }
+    attempt = Attempt { taps, measured, steady_error: steady_error_of(taps, steady) }
     if measured.attenuation_db >= request.attenuation_db
-        and measured.ripple_db <= request.ripple_db {
+        and measured.ripple_db <= request.ripple_db
+        and attempt.steady_error == 0 {
       if not keeps_outputs_in_range(taps) { panic("only billions of taps could be that loud") }
       return attempt
     }
@@ -108,6 +122,7 @@ internal fn find(request: Request, zones: Zones) -> Attempt fails Shortfall {
         measured: best.measured,
         tap_count: best.taps.values.size,
         max_taps: request.max_taps,
+        steady_error: best.steady_error,
       }
     }
 
@@ -119,17 +134,27 @@ internal fn find(request: Request, zones: Zones) -> Attempt fails Shortfall {
       continue
     }
 
-    // Going half of the estimated way seldom overshoots, and the least step keeps the search short.
+    // If only the steady reading is off, that's for want of bits, so no length between will do.
     miss = miss_db(request, measured)
+    if attempt.steady_error > 0 and miss <= 0.0 {
+      (delay, least_bits) = (longest, finest_bits)
+      continue
+    }
+
+    // Going half of the estimated way seldom overshoots, and the least step keeps the search short.
     step = max(kaiser.extra_delay_for(miss / 2.0, transition), F64(delay) / 200.0)
     delay += step.to_int_clamped(1, longest - delay)
   }
 }
 
 // What a steady reading has to do, if that was asked. 0 Hz is never in a transition.
-fn steady_goal(request: Request, zones: Zones) -> Steady? {
+fn steady_goal(request: Request, zones: Zones, up: Count) -> Steady? {
   if not request.exact_steady_readings { return none }
-  Steady { gain: Int(zones.pass.any(band => band.low <= 0.0 <= band.high)), up: 1 }
+  Steady { gain: Int(zones.pass.any(band => band.low <= 0.0 <= band.high)), up }
+}
+
+fn steady_error_of(taps: Taps, steady: Steady?) -> Size {
+  if steady is some(goal) { goal.error(taps) } else { 0 }
 }
 
 // The search ends at the longest list that's allowed, or at one that's limited by its rounding.
@@ -145,33 +170,42 @@ fn longest_delay(request: Request) -> Int {
 
 // True if the longest list that's proposed for a request doesn't meet it, even with the finest
 // taps.
-internal spec fn longest_misses(request: Request, zones: Zones) -> Bool {
+internal spec fn longest_misses(request: Request, zones: Zones, up: Count) -> Bool {
+  steady = steady_goal(request, zones, up)
   transition = request.transition / request.sample_rate
   taps = kaiser.propose(
     ideal_bands(request, zones),
     transition,
     longest_delay(request),
     finest_bits,
-    steady_goal(request, zones),
+    steady,
   )
-  taps.fraction_bits == 30 and not is_met(request, measure(taps, zones, request.sample_rate))
+  taps.fraction_bits == 30
+    and not is_met(
+      request,
+      measure(taps, zones, request.sample_rate),
+      steady_error_of(taps, steady),
+    )
 }
 
 // True if the measurement is that of a list with the stated number of taps.
-internal spec fn Shortfall.was_measured(self, request: Request, zones: Zones) -> Bool {
+internal spec fn Shortfall.was_measured(self, request: Request, zones: Zones, up: Count) -> Bool {
   any taps: Taps {
     taps.values.size == @tap_count
       and identical(@measured, measure(taps, zones, request.sample_rate))
+      and @steady_error == steady_error_of(taps, steady_goal(request, zones, up))
   }
 }
 
-spec fn is_met(request: Request, measured: Response) -> Bool {
-  measured.attenuation_db >= request.attenuation_db and measured.ripple_db <= request.ripple_db
+spec fn is_met(request: Request, measured: Response, steady_error: Int) -> Bool {
+  measured.attenuation_db >= request.attenuation_db
+    and measured.ripple_db <= request.ripple_db
+    and if request.exact_steady_readings { steady_error == 0 }
 }
 
 // True if the measurement misses the request, and each figure says by how much.
 internal spec fn Shortfall.is_true_of(self, request: Request) -> Bool {
-  not is_met(request, @measured)
+  not is_met(request, @measured, @steady_error)
     and is_excess(@missing_attenuation_db, request.attenuation_db, @measured.attenuation_db)
     and is_excess(@excess_ripple_db, @measured.ripple_db, request.ripple_db)
     and @tap_count <= request.max_taps

@@ -1,16 +1,47 @@
-// Adjusts taps so that a steady reading comes out exactly.
+// Adjusts taps so that a steady reading comes out exactly, and checks that it does.
 //
 // An output's readings meet one tap in `up`, and those taps are its phase. A steady reading is
 // multiplied by their sum, so each phase has to add up to `1 / up`, or to 0 to remove the reading.
 // As in `Taps.mirrored`, a half is the middle tap and the ones that follow it.
 
-import ./taps { FractionBits }
+import ./taps { FractionBits, Taps }
 import ./window { Count }
 
 internal type Gain = Int where 0 <= it <= 1
 
 // What a steady reading has to be multiplied by. A filter's `up` is 1.
 internal data Steady { gain: Gain, up: Count }
+
+// The most by which any steady 16-bit reading comes out wrong, at any output's moment.
+internal fn Steady.error(self, taps: Taps) -> Size {
+  // The phases that have no taps are all alike, so the first stands for them.
+  var worst: Size = 0
+  for phase in 0..min(@up, taps.values.size + 1) {
+    var sum = 0, tap = phase
+    while tap < taps.values.size {
+      sum += taps.values[tap]
+      tap += @up
+    }
+
+    worst = max(worst, @error_of_sum(sum, taps.fraction_bits))
+  }
+
+  worst
+}
+
+// The error grows with the reading, so it's worst at one end of the range.
+fn Steady.error_of_sum(self, sum: Int, bits: FractionBits) -> Size {
+  excess = sum * @up - (@gain << bits)
+  lowest = (-32_768 * excess + (1 << (bits - 1))) >> bits
+  highest = (32_767 * excess + (1 << (bits - 1))) >> bits
+  max(lowest.abs(), highest.abs())
+}
+
+// Unless `up` is a power of two, a sum can only come near `1 / up`. It takes up to 16 more bits
+// than `up` has for rounding to hide the difference.
+internal fn Steady.can_be_met_with(self, bits: FractionBits) -> Bool {
+  @error_of_sum(@best_sum(bits), bits) == 0
+}
 
 // Shares out what each phase's sum lacks in proportion to the window's `fades`. That's so smooth
 // that the response hardly moves, except beside 0 Hz and its images.
