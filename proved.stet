@@ -4,6 +4,7 @@ import ./float_model
 import ./model { kept_count }
 import ./rate_float_model
 import ./rate_model { Setup }
+import ./steady { Steady, phase_sum }
 import ./tapped { Count, Ends, Filter, RateChange }
 
 // Pushes each piece through a new stream, and finishes it.
@@ -67,6 +68,37 @@ proof fn click_gives_tap(taps: [i32], click: i16, now: Int, age: Int) {
     == if age <= now { Int(taps[now]) * click } else { 0 }
 
   if age < taps.size { click_gives_tap(taps, click, now, age + 1) }
+}
+
+// If it was asked for, an output whose taps cover only one value is that value if 0 Hz passes, and
+// 0 if it doesn't.
+pub proof fn steady_reading_is_exact(
+  filter: Filter,
+  keep_every: Count,
+  pieces: [List<i16>],
+  n: Size,
+  reading: i16,
+) {
+  spec signal = pieces.flat_map(piece => piece)
+  spec now = n * keep_every
+
+  require filter.request.exact_steady_readings
+  require every k in now - 2 * filter.delay()..=now { model.sample_at(signal, k) == reading }
+
+  claim if filtered(filter, keep_every, pieces) returns out and n < out.size {
+    out[n] == if filter.request.passes(0.0) { reading } else { 0 }
+  }
+
+  steady_sum(filter.taps.values, signal, reading, now, 0)
+  Steady { gain: Int(filter.request.passes(0.0)), up: 1 }.gives_exactly(filter.taps, 0, reading)
+}
+
+proof fn steady_sum(taps: [i32], signal: [i16], reading: i16, now: Int, age: Int) {
+  require age >= 0, every k in now + 1 - taps.size..=now { model.sample_at(signal, k) == reading }
+  decreases taps.size - age
+  claim model.sum_from(taps, signal, now, age) == phase_sum(taps, 1, age) * reading
+
+  if age < taps.size { steady_sum(taps, signal, reading, now, age + 1) }
 }
 
 // Like `filtered`, for floats.
@@ -208,6 +240,69 @@ proof fn click_meets_one_tap(taps: [i32], up: Count, signal: [i16], at: Int, tap
     == if at <= k { Int(taps.get(tap + (k - at) * up) else 0) * signal[at] } else { 0 }
 
   if tap < taps.size { click_meets_one_tap(taps, up, signal, at, tap + up, k - 1) }
+}
+
+// If it was asked for, an output whose taps cover only one value, counting the ends, is that value.
+pub proof fn changed_steady_reading_is_exact(
+  change: RateChange,
+  ends: Ends,
+  pieces: [List<i16>],
+  n: Size,
+  reading: i16,
+) {
+  spec signal = pieces.flat_map(piece => piece)
+  spec (taps, up, moment) = (change.taps, change.ratio.up, n * change.ratio.down)
+  spec oldest = (moment - taps.delay).ceil_div(up)
+
+  require change.request.exact_steady_readings
+  require every k in oldest..=(moment + taps.delay).floor_div(up) {
+    rate_model.reading_at(signal, ends, 0, k) == reading
+  }
+
+  claim if changed(change, ends, pieces) returns out and n < out.size { out[n] == reading }
+
+  timing = Setup { taps, ratio: change.ratio, ends }.timing()
+  (phase, newest) = (rate_model.phase(timing, n), rate_model.newest(timing, n))
+  steady_phase_sum(taps.values, up, signal, ends, reading, phase, newest, oldest)
+  Steady { gain: 1, up }.gives_exactly(taps, phase, reading)
+}
+
+// So with held ends, a steady signal is exact from its first output to its last.
+pub proof fn held_steady_signal_is_exact(
+  change: RateChange,
+  pieces: [List<i16>],
+  n: Size,
+  reading: i16,
+) {
+  spec signal = pieces.flat_map(piece => piece)
+
+  require change.request.exact_steady_readings, every value in signal { value == reading }
+
+  claim if changed(change, :held, pieces) returns out and n < out.size { out[n] == reading }
+
+  if signal.size > 0 {
+    changed_steady_reading_is_exact(change, :held, pieces, n, reading)
+  }
+}
+
+proof fn steady_phase_sum(
+  taps: [i32],
+  up: Count,
+  signal: [i16],
+  ends: Ends,
+  reading: i16,
+  tap: Int,
+  k: Int,
+  oldest: Int,
+) {
+  require tap + (k + 1 - oldest) * up >= taps.size
+  require every i in oldest..=k { rate_model.reading_at(signal, ends, 0, i) == reading }
+  decreases taps.size - tap
+  claim rate_model.sum_from(taps, up, signal, ends, tap, k) == phase_sum(taps, up, tap) * reading
+
+  if 0 <= tap < taps.size {
+    steady_phase_sum(taps, up, signal, ends, reading, tap + up, k - 1, oldest)
+  }
 }
 
 // Like `changed`, for floats.

@@ -17,6 +17,7 @@ pub type RateChange {
   claim @taps.values.size <= @request.max_taps
   // No input can take an output beyond an i32.
   claim phases.is_in_range(@taps, @ratio.up)
+  claim if @request.exact_steady_readings { Steady { gain: 1, up: @ratio.up }.is_met_by(@taps) }
 
 // Designs a rate change, or says what's wrong with the request or how far the closest design fell
 // short.

@@ -68,6 +68,10 @@ internal fn find(request: Request, zones: Zones, up: Count) -> Attempt fails Sho
   claim if succeeds { result.measured.ripple_db <= request.ripple_db }
   claim if succeeds { result.taps.values.size <= request.max_taps }
   claim if succeeds { is_in_range(result.taps) }
+  claim if succeeds and steady_goal(request, zones, up) is some(goal) {
+    goal.is_met_by(result.taps)
+  }
+
   claim if fails shortfall {
     shortfall.is_true_of(request) and shortfall.was_measured(request, zones, up)
   }
@@ -101,10 +105,11 @@ internal fn find(request: Request, zones: Zones, up: Count) -> Attempt fails Sho
 
     taps = kaiser.propose(ideal, transition, delay, least_bits, steady)
     measured = measure(taps, zones, request.sample_rate)
-    attempt = Attempt { taps, measured, steady_error: steady_error_of(taps, steady) }
+    steady_error = steady_error_of(taps, steady)
+    attempt = Attempt { taps, measured, steady_error }
     if measured.attenuation_db >= request.attenuation_db
         and measured.ripple_db <= request.ripple_db
-        and attempt.steady_error == 0 {
+        and steady_error == 0 {
       if not keeps_outputs_in_range(taps) { panic("only billions of taps could be that loud") }
       return attempt
     }
@@ -136,7 +141,7 @@ internal fn find(request: Request, zones: Zones, up: Count) -> Attempt fails Sho
 
     // If only the steady reading is off, that's for want of bits, so no length between will do.
     miss = miss_db(request, measured)
-    if attempt.steady_error > 0 and miss <= 0.0 {
+    if steady_error > 0 and miss <= 0.0 {
       (delay, least_bits) = (longest, finest_bits)
       continue
     }
@@ -200,7 +205,7 @@ internal spec fn Shortfall.was_measured(self, request: Request, zones: Zones, up
 spec fn is_met(request: Request, measured: Response, steady_error: Int) -> Bool {
   measured.attenuation_db >= request.attenuation_db
     and measured.ripple_db <= request.ripple_db
-    and if request.exact_steady_readings { steady_error == 0 }
+    and steady_error == 0
 }
 
 // True if the measurement misses the request, and each figure says by how much.
@@ -210,6 +215,7 @@ internal spec fn Shortfall.is_true_of(self, request: Request) -> Bool {
     and is_excess(@excess_ripple_db, @measured.ripple_db, request.ripple_db)
     and @tap_count <= request.max_taps
     and @max_taps == request.max_taps
+    and (request.exact_steady_readings or @steady_error == 0)
 }
 
 spec fn is_excess(excess: F64, value: F64, limit: F64) -> Bool {

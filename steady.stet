@@ -4,6 +4,7 @@
 // multiplied by their sum, so each phase has to add up to `1 / up`, or to 0 to remove the reading.
 // As in `Taps.mirrored`, a half is the middle tap and the ones that follow it.
 
+import ./model { rounded }
 import ./taps { FractionBits, Taps }
 import ./window { Count }
 
@@ -14,11 +15,20 @@ internal data Steady { gain: Gain, up: Count }
 
 // The most by which any steady 16-bit reading comes out wrong, at any output's moment.
 internal fn Steady.error(self, taps: Taps) -> Size {
+  claim (result == 0) == @is_met_by(taps)
+
   // The phases that have no taps are all alike, so the first stands for them.
   var worst: Size = 0
   for phase in 0..min(@up, taps.values.size + 1) {
+    invariant (worst == 0) == every done in 0..phase {
+      @is_exact(phase_sum(taps.values, @up, done), taps.fraction_bits)
+    }
+
     var sum = 0, tap = phase
     while tap < taps.values.size {
+      invariant tap >= 0
+        and sum + phase_sum(taps.values, @up, tap) == phase_sum(taps.values, @up, phase)
+
       sum += taps.values[tap]
       tap += @up
     }
@@ -31,6 +41,8 @@ internal fn Steady.error(self, taps: Taps) -> Size {
 
 // The error grows with the reading, so it's worst at one end of the range.
 fn Steady.error_of_sum(self, sum: Int, bits: FractionBits) -> Size {
+  claim (result == 0) == @is_exact(sum, bits)
+
   excess = sum * @up - (@gain << bits)
   lowest = (-32_768 * excess + (1 << (bits - 1))) >> bits
   highest = (32_767 * excess + (1 << (bits - 1))) >> bits
@@ -91,4 +103,32 @@ fn Steady.phases(self, size: Size) -> List<List<Int>> {
 // A tap counts twice in its phase's sum if its mirror image is in the same phase.
 fn Steady.copies(self, offset: Int) -> Int {
   if offset > 0 and 2 * offset % @up == 0 { 2 } else { 1 }
+}
+
+// What it is to be exact, for claims.
+
+internal spec fn Steady.is_met_by(self, taps: Taps) -> Bool {
+  every phase in 0..@up {
+    @is_exact(phase_sum(taps.values, @up, phase), taps.fraction_bits)
+  }
+}
+
+// Adds up tap number `tap` and every `up`th one after it.
+internal spec fn phase_sum(taps: [i32], up: Count, tap: Int) -> Int {
+  decreases taps.size - tap
+
+  if 0 <= tap < taps.size { phase_sum(taps, up, tap + up) + taps[tap] } else { 0 }
+}
+
+// True if taps with this sum give the lowest and the highest reading exactly.
+spec fn Steady.is_exact(self, sum: Int, bits: FractionBits) -> Bool {
+  rounded(sum * -32_768 * @up, bits) == @gain * -32_768
+    and rounded(sum * 32_767 * @up, bits) == @gain * 32_767
+}
+
+// Then they give every reading between those exactly too.
+internal proof fn Steady.gives_exactly(self, taps: Taps, phase: Int, reading: i16) {
+  require @is_met_by(taps), 0 <= phase < @up
+  claim rounded(phase_sum(taps.values, @up, phase) * reading * @up, taps.fraction_bits)
+    == @gain * reading
 }

@@ -16,6 +16,7 @@ import ./rate_request
 import ./request as requests
 import ./response
 import ./search
+import ./steady { Steady }
 import ./taps as tap_lists
 import ./weights
 import ./window
@@ -52,6 +53,9 @@ pub type Filter {
   claim @taps.values.size <= @request.max_taps
   // No input can take an output beyond an i32.
   claim weights.is_in_range(@taps)
+  claim if @request.exact_steady_readings {
+    Steady { gain: Int(@request.passes(0.0)), up: 1 }.is_met_by(@taps)
+  }
 
 // Designs a filter, or says what's wrong with the request or how far the closest design fell short.
 pub fn design(request: Request) -> Filter fails BadRequest | Shortfall {
