@@ -43,14 +43,22 @@ fn check_floats(filter: Filter, keep_every: Count, signal: [i16]) {
   }
 }
 
+fn check_steady(request: Request, expected: i32) {
+  filter = tapped.design(Request { ..request, exact_steady_readings: true })
+  var stream = filter.stream(), out = List<i32>()
+  stream.push(List.filled(70_000, i16(-32_768)), edit out)
+  if out[2 * filter.delay()..].any(value => value != expected) { panic("a steady output is off") }
+}
+
 fn main() {
-  filter = tapped.design(Request {
+  request = Request {
     sample_rate: 1000.0,
     pass: :below(1.0),
     transition: 0.08,
     attenuation_db: 80.0,
-  })
+  }
 
+  filter = tapped.design(request)
   if filter.taps.values.size < 60_000 {
     panic("the filter is shorter than this test meant it to be")
   }
@@ -64,5 +72,7 @@ fn main() {
   check_stream(filter, 30_000, signal)
   check_floats(filter, 1, signal[..10_000])
   check_floats(filter, 400, signal)
+  check_steady(request, -32_768)
+  check_steady(Request { ..request, pass: :above(1.0) }, 0)
   Console.print("{filter.taps.values.size} taps gave the plain output")
 }

@@ -16,15 +16,26 @@ fn plain_sum(change: RateChange, signal: [i16], n: Int) -> F64 {
   F64(total) * change.scale()
 }
 
+// This many readings give an output of every phase.
+fn check_steady(request: RateRequest) {
+  change = tapped.design_rate_change(RateRequest { ..request, exact_steady_readings: true })
+  var stream = change.stream(:held), out = List<i32>()
+  stream.push(List.filled(request.down, i16(-32_768)), edit out)
+  stream.finish(edit out)
+  if out != List.filled(request.up, i32(-32_768)) { panic("a steady output is off") }
+}
+
 fn check_rate_change(up: Count, down: Count, kept_share: F64, signal: [i16]) {
-  change = tapped.design_rate_change(RateRequest {
+  request = RateRequest {
     sample_rate: F64(down),
     up,
     down,
     highest_kept: kept_share * F64(min(up, down)) / 2.0,
     attenuation_db: 100.0,
-  })
+  }
 
+  check_steady(request)
+  change = tapped.design_rate_change(request)
   if change.taps.values.size < 60_000 { panic("the taps are fewer than this test meant") }
 
   var integers = change.stream(:held), floats = change.float_stream(:held)
