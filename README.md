@@ -36,6 +36,7 @@ demo/main.stet recovers a sensor's signal from under mains hum. Build it with `s
 | `attenuation_db` | How much quieter that must become |
 | `ripple_db` | How far the gain in a pass band may be from 0 dB, either way. The default is 0.1. |
 | `max_taps` | The most taps to try. The default is 65,535. |
+| `exact_steady_readings` | Makes a [steady reading](#exact-steady-readings) come out exactly. It's off by default. |
 
 `design` proposes taps with a Kaiser window, rounds them to integers, measures the rounded taps, and lengthens the list until it meets the request. That takes about a millisecond for 1,000 taps, and a few tenths of a second for 65,000. Each band adds to that, so hundreds of notches in 50,000 taps take 10 to 20 seconds. Other methods can find a shorter list.
 
@@ -95,7 +96,7 @@ fn main() {
 | `up`, `down` | There are `up` outputs for every `down` readings. Both are whole numbers from 1, and are put in lowest terms. |
 | `highest_kept` | Everything from 0 to here passes. It must be below half of the lower rate, and the nearer it is, the more taps and the longer the wait. |
 | `attenuation_db` | How much quieter everything from half of the lower rate upward must become, both what would fold down and the images that a higher rate would show |
-| `ripple_db`, `max_taps` | As for a filter, with the same defaults |
+| `ripple_db`, `max_taps`, `exact_steady_readings` | As for a filter, with the same defaults |
 
 The taps lie `up` to each input step, and are measured as a filter's are. It fails as `design` does, with a `BadRequest` or a `Shortfall`. The number of taps grows with the ratio's larger term, so 160 for 147 takes 21,211 at 96 dB with 20 kHz of 44.1 kept, and 48,001 for 48,000 would take millions.
 
@@ -111,6 +112,20 @@ A `RateChange` has `ratio`, `output_rate()`, `measured`, `taps.values` and their
 | `finish(edit out)` | Appends the rest, so that N readings give `N * up / down` outputs, rounded up |
 
 Output n is the signal at the moment of reading `n * down / up`, so there's no delay to take off. To check one, multiply each reading k that the taps cover by `taps.values[taps.delay + n * ratio.down - k * ratio.up]`, add those up, and multiply by `scale()`. An integer output is that, rounded once, with halves going up. A float output adds its products in 16 interleaved sums, so its last bits can differ from a plain loop's.
+
+## Exact steady readings
+A steady reading is usually only as accurate as the rest of its band. So a low-pass with 0.5 dB of ripple can turn 30,000 into 29,707, and a rate change can make it wobble. To prevent that, put `exact_steady_readings: true` in either kind of request. Then, whenever all the readings that an output's taps cover have one value:
+- The integer output is that value if 0 Hz passes, as it always does in a rate change, and 0 if it doesn't.
+- Float streams use the same taps. Apart from the rounding of floats, a filter's output is exact too, and a rate change's is within one part in 65,000.
+
+Held ends count as readings, so a steady signal with held ends is exact from its first output to its last. Silent ends count as readings of 0, so an offset still rings there.
+
+The taps are adjusted to have the right sums before they're measured, so they still meet the rest of the request. If 0 Hz is the only quiet frequency, `measured.attenuation_db` is infinite.
+
+What it costs:
+- **Taps and delay.** Of 3,700 random designs, nine in ten grew by under 2% or got shorter, and about one in a hundred grew by over 10%. The worst went from 9 taps to 13. So a request that only just fits `max_taps`, or the precision of the taps, may be refused.
+- **Speed.** Streams run the same code. But a rate change's taps may need up to 16 more fraction bits than `ratio.up` has bits, and finer taps can slow its integers. In the tables below, 1,000 to 1,500 falls from 60 million integers a second to 44, and the rest hardly change. Designing takes about as long.
+- **Huge ratios.** A rate change needs at least `ratio.up` taps. And if `ratio.up` is above 16,384, 30 fraction bits may be too few: 44,100 for 1 can be exact, but 48,000 for 1 can't. Either miss is refused with a `Shortfall`, whose `steady_error` is the most that a steady integer would be off by.
 
 ## Speed
 Neighboring outputs are worked out side by side in vector lanes, and outputs that aren't kept are skipped. An integer output with few neighbors, as in a piece of one sample, has the lanes to itself. These are millions of input samples a second on one core of a 2.7 GHz Xeon with AVX-512, from bench/main.stet. The plain loop is as the compiler vectorizes it.
@@ -159,7 +174,7 @@ model.stet and float_model.stet say what a filter's outputs have to be, rate_mod
 - The bands that are measured pass exactly the frequencies that you asked for, and the quiet ones include every frequency that's at least `transition` away from those.
 - The measured figures are no better than the gain that's worked out at each edge of those bands.
 - A `BadRequest` names something that really is wrong with the request.
-- A `Shortfall` has the measurement of a list of the length that it states. That misses the request, by the decibels that it states.
+- A `Shortfall` has the measurement of a list of the length that it states. That misses the request, by the decibels that it states or, if you asked for exact steady readings, by a `steady_error` above 0.
 - A sound request is refused only if the longest list misses it too, even with 30-bit taps. That's the longest that `max_taps` allows, or the length that Kaiser's estimate gives for 200 dB if that's shorter. Not every shorter length is tried, and after a near miss one of them may meet the request.
 
 **Proved of a rate change,** for any readings, pieces and ends, down to the vector code:
@@ -172,12 +187,16 @@ model.stet and float_model.stet say what a filter's outputs have to be, rate_mod
 
 **Checked on every call.** `design` measures each list before it accepts it, and checks that its taps are too small to take an output beyond an i32. It's proved that no filter gets past those checks: its `measured` is the measurement of its own taps, those figures meet the request, and it has no more than `max_taps` taps. The same goes for `design_rate_change`. When a float stream that skips samples starts, it checks that silence times each weight adds up to +0, since the prover can't tell the sign of that zero.
 
+With `exact_steady_readings`, both also check the sums of each list's taps. It's proved that, for any design that gets past that check, an integer output whose taps cover one value is that value if 0 Hz passes, and 0 if it doesn't. That's for every 16-bit value, pass band, `keep_every`, output's moment, split and kind of ends.
+
 **Only tested.**
 - That the measurement is right: the gain at a frequency, the decibels, the grid between the edges, and the tops of the ripples. The proofs can't follow cosines or logarithms. Designs are checked by a separate sum at a thousand frequencies, and the measurement against every grid point and a far finer sweep.
 - That the proposed lists are good enough for reachable requests to be met, that rounding the taps adds no more error than the window leaves, and that no more is made quiet than you asked for.
 - That a `Shortfall` is about the closest list that was tried, and that its frequencies are where that list is worst.
 - That `design`, and starting a stream, don't panic, and that starting a stream ends.
 - That `taps.weights()`, which float streams use, are exactly the integer taps.
+- That taps can be adjusted to pass the check for exact steady readings, that steady floats come out as is said above, and the size of a `steady_error`.
+- That designs without that setting are as they were before it was added.
 - That tones come out late by the reported delay.
 - That a rate change's kept tones come out on time and at their level, and that its false tones are as quiet as was asked.
 - That a rate change's `output_rate()`, `scale()` and waits are right, that its memory doesn't grow, and that designing or starting one doesn't panic. Its float proof takes `scale()` as given.
