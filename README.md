@@ -159,46 +159,50 @@ A rate change's output costs only the taps that fall on readings, and the lanes 
 A program that took five billion readings from 25,600 to 1,000 needed 3 MB.
 
 ## What's proved, and what's tested
-model.stet and float_model.stet say what a filter's outputs have to be, rate_model.stet and rate_float_model.stet do so for a rate change, and proved.stet states the rules about whole signals. The lemmas are in proofs/.
+The streams' arithmetic is proved. Each design is measured before you're given it, but the measurement itself is only tested.
 
-**Proved of a filter's streams,** for any filter, samples, pieces and `keep_every`, down to the vector code:
-- An integer output is the plain sum of taps times samples, rounded once. No input makes it wrap or clip.
-- A float output is the plain sum to the last bit, with its products added oldest first by `mul_add`, so a loop of `*` and `+` may round differently. And a sample, even one that isn't finite, affects only the outputs whose taps cover it.
-- The output is the same however the input is split, and each `push` appends just the outputs that its piece completes.
+**Proved of every stream,** for any design, samples and pieces, down to the vector code:
+- An integer output is the plain sum of taps times samples, scaled and rounded once. No input makes it wrap or clip.
+- A float output adds up the same products in a fixed order, with `mul_add`, so a loop of `*` and `+` may round differently. A filter adds them oldest first. That the float weights equal the scaled integer taps is only tested.
+- A float sample, even one that isn't finite, affects only the outputs whose taps cover it, or a held copy of it.
+- The output is the same however the input is split. Each `push` appends just the outputs whose taps cover no sample that's still to come.
+- `push` and `finish` always end, and never panic unless memory runs out.
+
+**Proved of a filter:**
 - Keeping every nth sample gives exactly samples 0, n, 2n and so on of the full output.
-- `push` and `finish` always end, and never panic unless memory runs out.
 - The taps are symmetric around `filter.delay()`, which is what gives every frequency that delay, and a click's integer output is centered on it. A stream's `delay()` is that divided by `keep_every`.
+- The frequencies that are measured as passing are exactly those that you asked for. Every frequency that's at least `transition` away from them is in a band that's measured as quiet.
 
-**Proved of a filter's design:**
-- `design` always ends.
-- The bands that are measured pass exactly the frequencies that you asked for, and the quiet ones include every frequency that's at least `transition` away from those.
-- The measured figures are no better than the gain that's worked out at each edge of those bands.
-- A `BadRequest` names something that really is wrong with the request.
-- A `Shortfall` has the measurement of a list of the length that it states. That misses the request, by the decibels that it states or, if you asked for exact steady readings, by a `steady_error` above 0.
-- A sound request is refused only if the longest list misses it too, even with 30-bit taps. That's the longest that `max_taps` allows, or the length that Kaiser's estimate gives for 200 dB if that's shorter. Not every shorter length is tried, and after a near miss one of them may meet the request.
-
-**Proved of a rate change,** for any readings, pieces and ends, down to the vector code:
-- An integer output is the plain sum, scaled and rounded once. No input makes it wrap or clip.
+**Proved of a rate change:**
 - Output n has the middle tap on the moment of reading `n * down / up`, however long the stream runs, and the ratio equals the one that you asked for.
-- A float output is the sum of the same products, in a fixed order. A reading, even one that isn't finite, affects only the outputs whose taps cover it, or a held copy of it.
-- The output is the same however the input is split. Each `push` appends just the outputs whose taps end before the next reading, and a finished signal has `N * up / down`, rounded up.
-- `push` and `finish` always end, and never panic unless memory runs out.
-- `design_rate_change` always ends. It measures from 0 to `highest_kept` as passing, and from exactly half of the lower rate as quiet. Its `BadRequest` and `Shortfall` are as true as a filter's.
+- A finished signal of N readings has `N * up / down` outputs, rounded up.
+- The band from 0 to `highest_kept` is measured as passing, and the band from exactly half of the lower rate upward is measured as quiet.
 
-**Checked on every call.** `design` measures each list before it accepts it, and checks that its taps are too small to take an output beyond an i32. It's proved that no filter gets past those checks: its `measured` is the measurement of its own taps, those figures meet the request, and it has no more than `max_taps` taps. The same goes for `design_rate_change`. When a float stream that skips samples starts, it checks that silence times each weight adds up to +0, since the prover can't tell the sign of that zero.
+**Proved of both `design` and `design_rate_change`:**
+- They never run forever. But with a huge `max_taps`, they can take minutes or run out of memory.
+- The measurement takes in both edges of every band.
+- A `BadRequest` names something that really is wrong with the request.
+- A `Shortfall` has the measurement of some list of the length that it states. That list misses the request by the stated decibels or, if you asked for exact steady readings, by a `steady_error` above 0.
+- You get a `Shortfall` only if the longest list that the search would propose misses too, even with 30-bit taps. That list is as long as `max_taps` allows, or as Kaiser's estimate for 200 dB if that's shorter.
 
-With `exact_steady_readings`, both also check the sums of each list's taps. It's proved that, for any design that gets past that check, an integer output whose taps cover one value is that value if 0 Hz passes, and 0 if it doesn't. That's for every 16-bit value, pass band, `keep_every`, output's moment, split and kind of ends.
+A `Shortfall` doesn't prove that a request can't be met, since not every shorter length is tried. A smaller `max_taps` sometimes turns a miss of under a decibel into a design. Near the limit of the taps' precision, that can happen even to a miss of over 10 dB.
 
-**Only tested.**
+**Checked on every design.** It's proved that you're only given a filter or a rate change that has passed these checks:
+- Its `measured` is the measurement of its own taps, those figures meet your request, and it has no more than `max_taps` taps.
+- Its taps are too small to take an output beyond an i32. If they weren't, designing would panic.
+- With `exact_steady_readings`, its taps have the right sums. It's then proved that an integer output whose taps cover one value is that value if 0 Hz passes, and 0 if it doesn't. That's for every 16-bit value, pass band, `keep_every`, output's moment, split and kind of ends.
+
+A filter's float stream that skips samples also checks, as it starts, that silence times each weight adds up to +0, since the prover can't tell the sign of that zero.
+
+**Only tested:**
 - That the measurement is right: the gain at a frequency, the decibels, the grid between the edges, and the tops of the ripples. The proofs can't follow cosines or logarithms. Designs are checked by a separate sum at a thousand frequencies, and the measurement against every grid point and a far finer sweep.
-- That the proposed lists are good enough for reachable requests to be met, that rounding the taps adds no more error than the window leaves, and that no more is made quiet than you asked for.
-- That a `Shortfall` is about the closest list that was tried, and that its frequencies are where that list is worst.
-- That `design`, and starting a stream, don't panic, and that starting a stream ends.
-- That `taps.weights()`, which float streams use, are exactly the integer taps.
-- That taps can be adjusted to pass the check for exact steady readings, that steady floats come out as is said above, and the size of a `steady_error`.
-- That designs without that setting are as they were before it was added.
-- That tones come out late by the reported delay.
-- That a rate change's kept tones come out on time and at their level, and that its false tones are as quiet as was asked.
-- That a rate change's `output_rate()`, `scale()` and waits are right, that its memory doesn't grow, and that designing or starting one doesn't panic. Its float proof takes `scale()` as given.
+- That real tones behave as promised. A filter's come out late by the reported delay. A rate change's kept tones come out on time and at their level, and its false tones are as quiet as was asked.
+- That requests within reach are met, with or without exact steady readings, that rounding the taps adds no more error than the window leaves, and that no more is made quiet than you asked for.
+- That a `Shortfall` is about the closest list that was tried, that its frequencies are where that list is worst, and that its `steady_error` is the right size.
+- That steady floats come out as [described above](#exact-steady-readings), and that designs without that setting are as they were before it was added.
+- That designing and starting a stream don't panic, and that starting a stream ends.
+- That `taps.weights()` and a rate change's `scale()`, `output_rate()` and waits are right, and that a rate change's memory doesn't grow with the signal.
 
 All four kinds of stream are also tested against the plain versions in plain.tests, including with input that takes a lane's sum to its very limit in each of a filter's integer methods.
+
+To read the claims, start with proved.stet, which states the rules about whole signals. model.stet and float_model.stet say what a filter's outputs have to be, and rate_model.stet and rate_float_model.stet do so for a rate change. The lemmas are in proofs/.
