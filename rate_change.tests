@@ -350,3 +350,47 @@ test "exact steady readings are refused if the finest taps are too coarse for th
   change = design_rate_change(only_steady(44_100, 65_535))
   expect changed(change, :held, [[-32_768]]) == List.filled(44_100, i32(-32_768))
 }
+
+// The lowest and the highest output for a held steady reading.
+fn steady_range(request: RateRequest, reading: i16, count: Size) -> (i32, i32) {
+  out = changed(design_rate_change(request), :held, [List.filled(count, reading)])
+  expect out.size == count * request.up / request.down
+  (out.min() else panic("there are outputs"), out.max() else panic("there are outputs"))
+}
+
+fn to_48_000() -> RateRequest { changing(44_100.0, 48_000, 44_100, 17_640.0, 40.0) }
+
+test "a steady reading stays within the ripple, though little attenuation is asked" {
+  (reading, low, high) = each((i16(30_000), 29_657, 30_347), (-32_768, -33_147, -32_393))
+  (lowest, highest) = steady_range(to_48_000(), reading, 44_100)
+  expect low <= lowest and highest <= high
+}
+
+test "a steady reading stays within a tight ripple, as an integer or a float" {
+  set_time_limit(120s)
+  request = RateRequest { ..changing(8000.0, 44_100, 8000, 3200.0, 80.0), ripple_db: 0.001 }
+  (lowest, highest) = steady_range(request, 30_000, 8000)
+  expect 29_997 <= lowest and highest <= 30_003
+
+  floats = floats_changed(design_rate_change(request), List.filled(8000, 8e6), :held)
+  expect floats.size == 44_100 and floats.all(value => 7_999_079.0 <= value <= 8_000_922.0)
+}
+
+test "asking for less ripple makes a steady reading wobble less" {
+  (lowest, highest) = steady_range(RateRequest { ..to_1000(), ripple_db: 0.01 }, 30_000, 1024)
+  expect 29_965 <= lowest and highest <= 30_035
+}
+
+fn roughly_100_for_1() -> RateRequest {
+  RateRequest { ..changing(1.0, 100, 1, 0.0, 1.0), ripple_db: 12.0 }
+}
+
+test "no output loses a steady reading, however little else is asked" {
+  (lowest, highest) = steady_range(roughly_100_for_1(), 30_000, 10)
+  expect 7536 <= lowest and highest <= 119_432
+}
+
+test "a rate change is refused if some output would have no tap on a reading" {
+  shortfall = rate_shortfall_of(RateRequest { ..roughly_100_for_1(), max_taps: 99 })
+  expect "{shortfall}".ends_with("(max_taps is 99), leaves a steady reading off by up to 32768")
+}
