@@ -14,7 +14,8 @@
 8. Every output of a rate change is on its exact moment, with no drift however long the stream runs.
 9. My integer output from a rate change is the plain sum rounded once, however I split the input, and never wraps or clips.
 10. When I ask for exact steady readings, my steady integer reading comes out as itself if 0 Hz passes, and as 0 if it doesn't.
-11. When I don't ask for them, nothing changes: the setting has no effect on any design, refusal, output or speed.
+11. When I don't ask for them, the setting has no effect on any design, refusal, output or speed.
+12. My steady reading comes out of any rate change that I'm given within the ripple that I asked for, at every output, apart from the rounding of that output.
 
 ## Other rules
 - "The rest" of the frequencies, which a filter has to make quiet, is everything at least a transition from every pass band. Nothing is asked of what's nearer.
@@ -25,7 +26,7 @@
 - Listed pass bands may be in any order, and are joined where they touch or overlap.
 - A filter always has an odd number of taps, so that its delay is a whole number of samples. An even `max_taps` allows one fewer.
 - A refusal states an infinite ripple only if every list that was tried has one.
-- Without exact steady readings, a constant input is only as accurate as the rest of its band: within the ripple if it passes, and the attenuation if it doesn't.
+- Without exact steady readings, a filter's constant input is only as accurate as the rest of its band: within the ripple if it passes, and the attenuation if it doesn't.
 - A reading is steady for an output if all the readings that its taps cover have that value. Held ends count as readings, and silent ends as readings of 0.
 - With exact steady readings, float streams use the same taps. Apart from the rounding of floats, a filter's steady output is exact, and a rate change's is within one part in 65,000.
 - A float sample that isn't finite spoils only the outputs whose taps cover it.

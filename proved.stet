@@ -4,7 +4,7 @@ import ./float_model
 import ./model { kept_count }
 import ./rate_float_model
 import ./rate_model { Setup }
-import ./steady { Steady, phase_sum }
+import ./steady { Steady, is_sum_within, phase_sum }
 import ./tapped { Count, Ends, Filter, RateChange }
 
 // Pushes each piece through a new stream, and finishes it.
@@ -283,6 +283,34 @@ pub proof fn held_steady_signal_is_exact(
   if signal.size > 0 {
     changed_steady_reading_is_exact(change, :held, pieces, n, reading)
   }
+}
+
+// Whatever was asked, an output whose taps cover only one value, counting the ends, is that value
+// times a gain that's within the ripple, rounded once.
+pub proof fn changed_steady_reading_is_within_ripple(
+  change: RateChange,
+  ends: Ends,
+  pieces: [List<i16>],
+  n: Size,
+  reading: i16,
+) {
+  spec signal = pieces.flat_map(piece => piece)
+  spec (taps, up, moment) = (change.taps, change.ratio.up, n * change.ratio.down)
+  spec oldest = (moment - taps.delay).ceil_div(up)
+  spec sum = phase_sum(taps.values, up, (moment + taps.delay).floor_mod(up))
+
+  require every k in oldest..=(moment + taps.delay).floor_div(up) {
+    rate_model.reading_at(signal, ends, 0, k) == reading
+  }
+
+  claim is_sum_within(sum, change.scale(), change.request.ripple_db)
+  claim if changed(change, ends, pieces) returns out and n < out.size {
+    out[n] == model.rounded(sum * reading * up, taps.fraction_bits)
+  }
+
+  timing = Setup { taps, ratio: change.ratio, ends }.timing()
+  (phase, newest) = (rate_model.phase(timing, n), rate_model.newest(timing, n))
+  steady_phase_sum(taps.values, up, signal, ends, reading, phase, newest, oldest)
 }
 
 proof fn steady_phase_sum(

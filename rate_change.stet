@@ -17,6 +17,8 @@ pub type RateChange {
   claim @taps.values.size <= @request.max_taps
   // No input can take an output beyond an i32.
   claim phases.is_in_range(@taps, @ratio.up)
+  // A steady reading stays within the ripple at every output's moment.
+  claim steady.is_within(@taps, @ratio.up, @request.ripple_db)
   claim if @request.exact_steady_readings { Steady { gain: 1, up: @ratio.up }.is_met_by(@taps) }
 
 // Designs a rate change, or says what's wrong with the request or how far the closest design fell

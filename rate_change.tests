@@ -394,3 +394,37 @@ test "a rate change is refused if some output would have no tap on a reading" {
   shortfall = rate_shortfall_of(RateRequest { ..roughly_100_for_1(), max_taps: 99 })
   expect "{shortfall}".ends_with("(max_taps is 99), leaves a steady reading off by up to 32768")
 }
+
+// Its frequencies are whole numbers, and it often asks for little attenuation or little ripple.
+fn any_rate_request(edit rng: random.Rng) -> RateRequest {
+  Ratio { up, down } = plain.any_ratio(edit rng)
+  kept = F64(rng.below(30 * min(up, down)))
+  RateRequest {
+    ..changing(F64(100 * down), up, down, kept, (100.0).pow(rng.float())),
+    ripple_db: (10.0).pow(1.5 - 6.0 * rng.float()),
+    max_taps: if rng.chance(0.5) { 65_535 } else { rng.between(1, 10 * max(up, down)) },
+  }
+}
+
+// This looks only at what comes out, and `down` readings give an output of every phase.
+test "any rate change that's given keeps any steady reading within the ripple" (seed: u32) {
+  var rng = random.new(seed)
+  request = RateRequest { ..any_rate_request(edit rng), exact_steady_readings: rng.chance(0.25) }
+  change = design_rate_change(request) catch Shortfall(_) {
+    expect request.max_taps < 65_535
+    return
+  }
+
+  most = (10.0).pow(request.ripple_db / 20.0)
+  for gain in floats_changed(change, List.filled(request.down, 1.0), :held) {
+    expect 1.0 / most <= gain <= most
+  }
+
+  for reading in [i16(-32_768), 32_767, i16.wrap(rng.next())] {
+    level = F64(reading)
+    (low, high) = (min(level / most, level * most), max(level / most, level * most))
+    for value in changed(change, :held, [List.filled(request.down, reading)]) {
+      expect low - 0.5 <= F64(value) <= high + 0.5
+    }
+  }
+}

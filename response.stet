@@ -52,7 +52,7 @@ internal fn decibels(gain: F64) -> F64 { 20.0 * gain.abs().log10() }
 
 fn loudness(gain: F64) -> F64 { gain.abs() }
 
-fn unevenness(gain: F64) -> F64 { decibels(max(gain, 0.0)).abs() }
+internal fn unevenness(gain: F64) -> F64 { decibels(max(gain, 0.0)).abs() }
 
 data Grid { points: F64, sample_rate: F64 }
 

@@ -5,6 +5,7 @@
 // As in `Taps.mirrored`, a half is the middle tap and the ones that follow it.
 
 import ./model { rounded }
+import ./response { unevenness }
 import ./taps { FractionBits, Taps }
 import ./window { Count }
 
@@ -105,7 +106,18 @@ fn Steady.copies(self, offset: Int) -> Int {
   if offset > 0 and 2 * offset % @up == 0 { 2 } else { 1 }
 }
 
-// What it is to be exact, for claims.
+// What it is to be within a ripple, and to be exact, for claims.
+
+// True if no phase of a rate change multiplies a steady reading by more or less than this allows.
+internal spec fn is_within(taps: Taps, up: Count, ripple_db: F64) -> Bool {
+  every phase in 0..up {
+    is_sum_within(phase_sum(taps.values, up, phase), taps.scale(up), ripple_db)
+  }
+}
+
+internal spec fn is_sum_within(sum: Int, scale: F64, ripple_db: F64) -> Bool {
+  Int.min_value() <= sum <= Int.max_value() and not (unevenness(F64(sum) * scale) > ripple_db)
+}
 
 internal spec fn Steady.is_met_by(self, taps: Taps) -> Bool {
   every phase in 0..@up {
