@@ -34,6 +34,9 @@
 ## Other rules for a rate change
 - The ratio is put in lowest terms, and one for one is designed like any other.
 - Everything from 0 to the kept frequency passes within the ripple, and everything from half of the lower rate upward is quiet. The taps lie `up` to each input step, and are measured as a filter's are.
+- A rate change has the taps of that low-pass filter, unless they'd take a steady reading outside the ripple. Then it has others, which may be more or fewer, and finer.
+- A rate change needs at least `up` taps, or some outputs would lose a steady reading.
+- Any shortfall of a rate change says how far off its closest design leaves a steady reading, if that's outside the ripple: in decibels, which are infinite if the reading is lost, and in steps of a 16-bit reading.
 - Two false tones that land on one frequency are each judged alone.
 - A kept frequency that's negative, or not below half of the lower rate, is a bad request. So is a setting that would be bad for a filter, and a sample rate so large that `up` times it isn't finite. A miss is refused with its shortfall, in the caller's unit.
 - Output n is the signal at the moment of reading n × `down` / `up`: the plain sum of taps times readings, with the middle tap on that moment, scaled so that the kept band keeps its level. An integer's halves go up.

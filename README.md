@@ -100,6 +100,8 @@ fn main() {
 
 The taps lie `up` to each input step, and are measured as a filter's are. It fails as `design` does, with a `BadRequest` or a `Shortfall`. The number of taps grows with the ratio's larger term, so 160 for 147 takes 21,211 at 96 dB with 20 kHz of 44.1 kept, and 48,001 for 48,000 would take millions.
 
+A steady reading comes out within `ripple_db` at every output, apart from the rounding of that output. If the filter's own taps wouldn't keep it there, you get others that do. Nine in ten of those lists are under a tenth longer, but there must be at least `ratio.up` taps, and finer ones can slow integers by about a quarter. If none is found, the `Shortfall` says how far off a steady reading is. `steady_error_db` has that in decibels, which are infinite if some output would lose the reading, and `steady_error` has the most that a 16-bit reading would be off by.
+
 The attenuation is for each false tone. A tone at an exact multiple of `sample_rate / (2 * down)`, which includes a constant, makes them in pairs that land on one frequency, and a pair can add up to 6 dB more. Ask for 6 dB more if that matters.
 
 A `RateChange` has `ratio`, `output_rate()`, `measured`, `taps.values` and their `scale()`. Its `wait()` is how many readings the taps reach past an output's moment, and `wait_seconds()` is the same in seconds.
@@ -114,7 +116,7 @@ A `RateChange` has `ratio`, `output_rate()`, `measured`, `taps.values` and their
 Output n is the signal at the moment of reading `n * down / up`, so there's no delay to take off. To check one, multiply each reading k that the taps cover by `taps.values[taps.delay + n * ratio.down - k * ratio.up]`, add those up, and multiply by `scale()`. An integer output is that, rounded once, with halves going up. A float output adds its products in 16 interleaved sums, so its last bits can differ from a plain loop's.
 
 ## Exact steady readings
-A steady reading is usually only as accurate as the rest of its band. So a low-pass with 0.5 dB of ripple can turn 30,000 into 29,707, and a rate change can make it wobble. To prevent that, put `exact_steady_readings: true` in either kind of request. Then, whenever all the readings that an output's taps cover have one value:
+A steady reading is usually only as accurate as the rest of its band. So a low-pass with 0.5 dB of ripple can turn 30,000 into 29,707, and a rate change can make it wobble within the ripple. To prevent that, put `exact_steady_readings: true` in either kind of request. Then, whenever all the readings that an output's taps cover have one value:
 - The integer output is that value if 0 Hz passes, as it always does in a rate change, and 0 if it doesn't.
 - Float streams use the same taps. Apart from the rounding of floats, a filter's output is exact too, and a rate change's is within one part in 65,000.
 
@@ -182,14 +184,15 @@ The streams' arithmetic is proved. Each design is measured before you're given i
 - They never run forever. But with a huge `max_taps`, they can take minutes or run out of memory.
 - The measurement takes in both edges of every band.
 - A `BadRequest` names something that really is wrong with the request.
-- A `Shortfall` has the measurement of some list of the length that it states. That list misses the request by the stated decibels or, if you asked for exact steady readings, by a `steady_error` above 0.
-- You get a `Shortfall` only if the longest list that the search would propose misses too, even with 30-bit taps. That list is as long as `max_taps` allows, or as Kaiser's estimate for 200 dB if that's shorter.
+- A `Shortfall` has the measurement of some list of the length that it states. That list misses the request by the stated decibels or, if you asked for exact steady readings, by a `steady_error` above 0. Those decibels include a rate change's `steady_error_db`.
+- You get a `Shortfall` only if the longest list that the search would propose misses too, even with 30-bit taps. That list is as long as `max_taps` allows, or as Kaiser's estimate for 200 dB if that's shorter. If only a steady reading was off, it also misses with its taps adjusted to have the right sums.
 
 A `Shortfall` doesn't prove that a request can't be met, since not every shorter length is tried. A smaller `max_taps` sometimes turns a miss of under a decibel into a design. Near the limit of the taps' precision, that can happen even to a miss of over 10 dB.
 
 **Checked on every design.** It's proved that you're only given a filter or a rate change that has passed these checks:
 - Its `measured` is the measurement of its own taps, those figures meet your request, and it has no more than `max_taps` taps.
 - Its taps are too small to take an output beyond an i32. If they weren't, designing would panic.
+- At every output's moment, the taps of a rate change that fall on readings add up to a gain that's within `ripple_db`. It's then proved that an integer output whose taps cover one value is that value times that gain, rounded once. Turning a gain into decibels is only tested.
 - With `exact_steady_readings`, its taps have the right sums. It's then proved that an integer output whose taps cover one value is that value if 0 Hz passes, and 0 if it doesn't. That's for every 16-bit value, pass band, `keep_every`, output's moment, split and kind of ends.
 
 A filter's float stream that skips samples also checks, as it starts, that silence times each weight adds up to +0, since the prover can't tell the sign of that zero.
@@ -198,8 +201,9 @@ A filter's float stream that skips samples also checks, as it starts, that silen
 - That the measurement is right: the gain at a frequency, the decibels, the grid between the edges, and the tops of the ripples. The proofs can't follow cosines or logarithms. Designs are checked by a separate sum at a thousand frequencies, and the measurement against every grid point and a far finer sweep.
 - That real tones behave as promised. A filter's come out late by the reported delay. A rate change's kept tones come out on time and at their level, and its false tones are as quiet as was asked.
 - That requests within reach are met, with or without exact steady readings, that rounding the taps adds no more error than the window leaves, and that no more is made quiet than you asked for.
-- That a `Shortfall` is about the closest list that was tried, that its frequencies are where that list is worst, and that its `steady_error` is the right size.
-- That steady floats come out as [described above](#exact-steady-readings), and that designs without that setting are as they were before it was added.
+- That a `Shortfall` is about the closest list that was tried, that its frequencies are where that list is worst, and that its `steady_error` and `steady_error_db` are the right size.
+- That steady floats come out as [described above](#exact-steady-readings), or else within a rate change's ripple.
+- That a rate change has the same taps as its low-pass filter whenever those keep a steady reading within the ripple.
 - That designing and starting a stream don't panic, and that starting a stream ends.
 - That `taps.weights()` and a rate change's `scale()`, `output_rate()` and waits are right, and that a rate change's memory doesn't grow with the signal.
 

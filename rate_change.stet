@@ -38,7 +38,7 @@ pub fn design_rate_change(request: RateRequest) -> RateChange fails BadRequest |
   claim if fails Shortfall(shortfall) {
     shortfall.is_true_of(request.low_pass())
       and shortfall.was_measured(request.low_pass(), request.zones(), request.ratio().up)
-      and search.longest_misses(request.low_pass(), request.zones(), request.ratio().up)
+      and shortfall.came_last(request.low_pass(), request.zones(), request.ratio().up)
   }
 
   ratio = request.ratio()

@@ -135,6 +135,7 @@ test "extreme numbers give a rate change or a refusal that states a miss" {
       Shortfall(miss) => expect miss.missing_attenuation_db > 0.0
         or miss.excess_ripple_db > 0.0
         or request.exact_steady_readings and miss.steady_error > 0
+        or miss.steady_error_db > request.ripple_db
       BadRequest(bad) => expect bad is :bad_highest_kept(_) | :rate_overflows
     }
 
@@ -327,7 +328,7 @@ test "a steady reading wobbles through a rate change, unless more is asked" {
   change = design_rate_change(to_1000())
   out = changed(change, :held, [List.filled(1024, i16(30_000))])
   expect change.taps.values.size == 4669 and out.min() == 29_926 and out.max() == 30_069
-  expect rate_shortfall_of(RateRequest { ..to_1000(), max_taps: 3 }).steady_error == 0
+  expect rate_shortfall_of(RateRequest { ..to_1000(), max_taps: 3 }).steady_error == 32_768
 }
 
 // Nearly any list meets this, but for its steady readings.
@@ -427,4 +428,62 @@ test "any rate change that's given keeps any steady reading within the ripple" (
       expect low - 0.5 <= F64(value) <= high + 0.5
     }
   }
+}
+
+// The most decibels by which these taps move a steady reading, in the plain version.
+fn plain_steady_db(taps: Taps, ratio: Ratio) -> F64 {
+  gains = plain.change_float_rate(taps, ratio, :held, List.filled(ratio.down, 1.0))
+  gains.map(gain => (20.0 * max(gain, 0.0).log10()).abs()).max() else panic("there are outputs")
+}
+
+test "only a low-pass that's outside the ripple is replaced, if anything can be" (seed: u32) {
+  var rng = random.new(seed)
+  var request = any_rate_request(edit rng)
+
+  // With no taps to spare, there may be nothing to replace it with.
+  if request.max_taps == 65_535 and rng.chance(0.5) {
+    request.max_taps = design(request.low_pass()).taps.values.size
+  }
+
+  filter = design(request.low_pass()) catch Shortfall(missed) {
+    expect rate_shortfall_of(request).measured == missed.measured
+    return
+  }
+
+  off_db = plain_steady_db(filter.taps, request.ratio())
+  change = design_rate_change(request) catch Shortfall(shortfall) {
+    expect request.ripple_db < shortfall.steady_error_db <= off_db
+    expect shortfall.missing_attenuation_db == 0.0 and shortfall.excess_ripple_db == 0.0
+    expect design_rate_change(steadily(request)) fails Shortfall { .. }
+    return
+  }
+
+  expect (change.taps == filter.taps) == (off_db <= request.ripple_db)
+}
+
+fn roughly_4_for_1(max_taps: TapLimit) -> RateRequest {
+  RateRequest { ..changing(1.0, 4, 1, 0.1, 10.0), ripple_db: 0.5, max_taps }
+}
+
+test "a shortfall says how many decibels off a steady reading is" {
+  request = roughly_4_for_1(9)
+  shortfall = rate_shortfall_of(request)
+  off_db = plain_steady_db(design(request.low_pass()).taps, request.ratio())
+  expect shortfall.steady_error_db.is_near(off_db, 0.001) and shortfall.steady_error == 6733
+  expect "{shortfall}"
+    == "the closest design, of 9 taps (max_taps is 9), leaves a steady reading off by up to 1.623 dB"
+}
+
+test "a ripple that's finer than a phase's sum can be is refused, though integers can't show it" {
+  // Each of 98 phases would have to add up to 10,956,549.2 steps, and an even sum is 6.1e-7 dB off.
+  shortfall = rate_shortfall_of(RateRequest { ..changing(1.0, 98, 1, 0.0, 20.0), ripple_db: 5e-7 })
+  expect shortfall.steady_error == 0
+  expect "{shortfall}".ends_with("leaves a steady reading off by up to 0.000001763 dB")
+}
+
+test "a list that's steady enough as it is can be given where a leveled one would miss" {
+  request = roughly_4_for_1(17)
+  expect design(request.low_pass()).taps.values.size == 9
+  expect design_rate_change(request).taps.values.size == 17
+  expect design_rate_change(steadily(request)) fails Shortfall { .. }
 }

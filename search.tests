@@ -21,6 +21,6 @@ test "a refusal is about the closest list that was tried, which needn't be the l
 }
 
 fn shortfall_of(request: Request) -> Shortfall {
-  _ = find(request, request.zones(), 1) catch Shortfall(shortfall) { return shortfall }
+  _ = find(request, request.zones(), none) catch Shortfall(shortfall) { return shortfall }
   panic("the request was met")
 }

@@ -18,26 +18,64 @@ internal data Steady { gain: Gain, up: Count }
 internal fn Steady.error(self, taps: Taps) -> Size {
   claim (result == 0) == @is_met_by(taps)
 
-  // The phases that have no taps are all alike, so the first stands for them.
   var worst: Size = 0
-  for phase in 0..min(@up, taps.values.size + 1) {
+  for phase, sum in phase_sums(taps, @up) {
     invariant (worst == 0) == every done in 0..phase {
       @is_exact(phase_sum(taps.values, @up, done), taps.fraction_bits)
-    }
-
-    var sum = 0, tap = phase
-    while tap < taps.values.size {
-      invariant tap >= 0
-        and sum + phase_sum(taps.values, @up, tap) == phase_sum(taps.values, @up, phase)
-
-      sum += taps.values[tap]
-      tap += @up
     }
 
     worst = max(worst, @error_of_sum(sum, taps.fraction_bits))
   }
 
   worst
+}
+
+// The most decibels by which a rate change moves a steady reading at any output's moment, or 0 if
+// that's within the ripple. It's infinite if the reading is lost, or turned upside down.
+internal fn error_db(taps: Taps, up: Count, ripple_db: F64) -> F64 {
+  claim if ripple_db >= 0.0 { (result == 0.0) == is_within(taps, up, ripple_db) }
+  claim result == 0.0 or result > ripple_db
+
+  scale = taps.scale(up)
+  var worst = 0.0
+  for phase, sum in phase_sums(taps, up) {
+    invariant worst == 0.0 or worst > ripple_db
+    invariant if ripple_db >= 0.0 {
+      (worst == 0.0) == every done in 0..phase {
+        is_sum_within(phase_sum(taps.values, up, done), scale, ripple_db)
+      }
+    }
+
+    error = unevenness(F64(sum) * scale)
+    if error > ripple_db and error > worst { worst = error }
+  }
+
+  worst
+}
+
+// The phases that have no taps are all alike, so the first stands for them.
+fn phase_sums(taps: Taps, up: Count) -> List<Int> {
+  claim result.size == min(up, taps.values.size + 1)
+  claim every phase, sum in result { sum == phase_sum(taps.values, up, phase) }
+
+  var sums = List<Int>()
+  for phase in 0..min(up, taps.values.size + 1) {
+    invariant sums.size == phase
+    invariant every done, sum in sums { sum == phase_sum(taps.values, up, done) }
+
+    var sum = 0, tap = phase
+    while tap < taps.values.size {
+      invariant tap >= 0
+        and sum + phase_sum(taps.values, up, tap) == phase_sum(taps.values, up, phase)
+
+      sum += taps.values[tap]
+      tap += up
+    }
+
+    sums.push(sum)
+  }
+
+  sums
 }
 
 // The error grows with the reading, so it's worst at one end of the range.

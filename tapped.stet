@@ -68,14 +68,16 @@ pub fn design(request: Request) -> Filter fails BadRequest | Shortfall {
   // A refusal says what's really wrong.
   claim if fails BadRequest(problem) { request.has_problem(problem) }
   claim if fails Shortfall(shortfall) {
-    shortfall.is_true_of(request) and shortfall.was_measured(request, request.zones(), 1)
+    shortfall.is_true_of(request)
+      and shortfall.was_measured(request, request.zones(), none)
+      and shortfall.steady_error_db == 0.0
   }
 
   // A sound request is refused only if the longest list that may be tried misses it too, with
   // the finest taps. So coarse rounding is never the reason.
-  claim if fails Shortfall(_) { search.longest_misses(request, request.zones(), 1) }
+  claim if fails Shortfall(shortfall) { shortfall.came_last(request, request.zones(), none) }
 
-  found = search.find(request, request.zones(), 1)
+  found = search.find(request, request.zones(), none)
   Filter { request, taps: found.taps, measured: found.measured }
 }
 

@@ -25,6 +25,26 @@ fn check_steady(request: RateRequest) {
   if out != List.filled(request.up, i32(-32_768)) { panic("a steady output is off") }
 }
 
+// The low-pass that meets this takes a steady reading outside the ripple.
+fn check_ripple(up: Count, down: Count) {
+  change = tapped.design_rate_change(RateRequest {
+    sample_rate: F64(down),
+    up,
+    down,
+    highest_kept: 0.4 * F64(min(up, down)),
+    attenuation_db: 40.0,
+  })
+
+  if change.taps.values.size < 60_000 { panic("the taps are fewer than this test meant") }
+
+  var stream = change.stream(:held), out = List<i32>()
+  stream.push(List.filled(down, i16(30_000)), edit out)
+  stream.finish(edit out)
+  if out.size != up or not out.all(value => 29_657 <= value <= 30_347) {
+    panic("a steady output is outside the ripple")
+  }
+}
+
 fn check_rate_change(up: Count, down: Count, kept_share: F64, signal: [i16]) {
   request = RateRequest {
     sample_rate: F64(down),
@@ -65,5 +85,6 @@ fn main() {
   check_rate_change(1, 2500, 0.49, signal)
   check_rate_change(2500, 1, 0.49, signal[..400])
   check_rate_change(1000, 999, 0.795, signal)
+  check_ripple(2701, 2700)
   Console.print("four rate changes gave the plain output")
 }
