@@ -342,12 +342,21 @@ test "exact steady readings are refused if some output would have no tap on a re
   expect design_rate_change(only_steady(9, 9)).taps.values.size == 9
 }
 
-test "exact steady readings are refused if the finest taps are too coarse for them" {
-  set_time_limit(120s)
-  shortfall = rate_shortfall_of(only_steady(48_000, 65_535))
-  expect shortfall.steady_error == 1
-  expect shortfall.missing_attenuation_db == 0.0 and shortfall.excess_ripple_db == 0.0
+test "exact steady readings are a bad request if the finest taps are too coarse for the ratio" {
+  sound = each(
+    only_steady(48_000, 65_535),
+    changing(44_101.0, 48_000, 44_101, 20_000.0, 60.0),
+    changing(1.0, 20_000, 1, 0.2, 60.0),
+    changing(1.0, 40_000, 2, 0.2, 60.0),
+  )
 
+  request = steadily(RateRequest { ..sound, max_taps: each(1, 65_535, 2_000_000, 20_000_000) })
+  expect "{problem_of(request)}"
+    == "this ratio can't have exact steady readings: the finest taps leave one off by up to 1"
+}
+
+test "a ratio as large as 44,100 for 1 can still be exact" {
+  set_time_limit(120s)
   change = design_rate_change(only_steady(44_100, 65_535))
   expect changed(change, :held, [[-32_768]]) == List.filled(44_100, i32(-32_768))
 }

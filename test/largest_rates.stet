@@ -16,12 +16,17 @@ fn plain_sum(change: RateChange, signal: [i16], n: Int) -> F64 {
   F64(total) * change.scale()
 }
 
+fn held(change: RateChange, count: Size, reading: i16) -> List<i32> {
+  var stream = change.stream(:held), out = List<i32>()
+  stream.push(List.filled(count, reading), edit out)
+  stream.finish(edit out)
+  out
+}
+
 // This many readings give an output of every phase.
 fn check_steady(request: RateRequest) {
   change = tapped.design_rate_change(RateRequest { ..request, exact_steady_readings: true })
-  var stream = change.stream(:held), out = List<i32>()
-  stream.push(List.filled(request.down, i16(-32_768)), edit out)
-  stream.finish(edit out)
+  out = held(change, request.down, -32_768)
   if out != List.filled(request.up, i32(-32_768)) { panic("a steady output is off") }
 }
 
@@ -37,12 +42,40 @@ fn check_ripple(up: Count, down: Count) {
 
   if change.taps.values.size < 60_000 { panic("the taps are fewer than this test meant") }
 
-  var stream = change.stream(:held), out = List<i32>()
-  stream.push(List.filled(down, i16(30_000)), edit out)
-  stream.finish(edit out)
+  out = held(change, down, 30_000)
   if out.size != up or not out.all(value => 29_657 <= value <= 30_347) {
     panic("a steady output is outside the ripple")
   }
+}
+
+// A ratio that can't be exact is refused at once. It can still be had within the ripple, and a
+// larger one can be exact.
+fn check_huge_ratios() {
+  request = RateRequest {
+    sample_rate: 1.0,
+    up: 20_000,
+    down: 1,
+    highest_kept: 0.2,
+    attenuation_db: 60.0,
+    max_taps: 2_000_000,
+  }
+
+  start = Clock.monotonic()
+  if not is_bad(RateRequest { ..request, max_taps: 20_000_000, exact_steady_readings: true })
+      or Clock.monotonic() - start > 1s {
+    panic("a ratio that can't be exact wasn't refused at once, as a bad request")
+  }
+
+  if tapped.design_rate_change(request).taps.values.size != 246_533 { panic("the taps changed") }
+
+  exact = tapped.design_rate_change(RateRequest { ..request, up: 44_100, exact_steady_readings: true })
+  if exact.taps.values.size != 538_115 { panic("the exact taps changed") }
+  if held(exact, 1, 30_000) != List.filled(44_100, i32(30_000)) { panic("a steady output is off") }
+}
+
+fn is_bad(request: RateRequest) -> Bool {
+  _ = tapped.design_rate_change(request) catch tapped.BadRequest(_) { return true }
+  false
 }
 
 fn check_rate_change(up: Count, down: Count, kept_share: F64, signal: [i16]) {
@@ -86,5 +119,6 @@ fn main() {
   check_rate_change(2500, 1, 0.49, signal[..400])
   check_rate_change(1000, 999, 0.795, signal)
   check_ripple(2701, 2700)
+  check_huge_ratios()
   Console.print("four rate changes gave the plain output")
 }
