@@ -1,7 +1,7 @@
 # Notes
 
 ## Open questions
-- **Is it all right to refuse exact steady readings for some ratios whose `up`, in lowest terms, is above 16,384?** Taps have at most 30 fraction bits, and those can't always bring `1 / up` within one part in 65,536. So 44,100 for 1 can be exact, but 48,000 for 1 would be off by 1 near full scale, and is refused with a shortfall that says so. Meeting it would take finer taps, or a `scale()` that isn't `up` over a power of two. At 60 dB, such a ratio needs more taps than the default allows anyway.
+None.
 
 ## Rules that must always hold
 1. A filter that I'm given meets my request at every checked frequency, with the very taps that it runs.
@@ -16,6 +16,7 @@
 10. When I ask for exact steady readings, my steady integer reading comes out as itself if 0 Hz passes, and as 0 if it doesn't.
 11. When I don't ask for them, the setting has no effect on any design, refusal, output or speed.
 12. My steady reading comes out of any rate change that I'm given within the ripple that I asked for, at every output, apart from the rounding of that output.
+13. I'm told that a ratio can't be exact only if it really can't.
 
 ## Other rules
 - "The rest" of the frequencies, which a filter has to make quiet, is everything at least a transition from every pass band. Nothing is asked of what's nearer.
@@ -39,6 +40,7 @@
 - Any shortfall of a rate change says how far off its closest design leaves a steady reading, if that's outside the ripple: in decibels, which are infinite if the reading is lost, and in steps of a 16-bit reading.
 - Two false tones that land on one frequency are each judged alone.
 - A kept frequency that's negative, or not below half of the lower rate, is a bad request. So is a setting that would be bad for a filter, and a sample rate so large that `up` times it isn't finite. A miss is refused with its shortfall, in the caller's unit.
+- Exact steady readings are a bad request for a ratio that the finest taps can't make exact, and for no other. That's so whatever `max_taps` is, and is found within a second, but anything else that's wrong with the request is named first. The refusal says how far off the best taps would leave a steady 16-bit reading.
 - Output n is the signal at the moment of reading n × `down` / `up`: the plain sum of taps times readings, with the middle tap on that moment, scaled so that the kept band keeps its level. An integer's halves go up.
 - A push appends just the outputs whose taps cover no reading still to come. Finishing appends the rest, so that N readings give N × `up` / `down` outputs, rounded up.
 - Beyond both ends is silence. With held ends, the signal stood at its first reading before it began, and stays at its last.

@@ -33,6 +33,11 @@ pub fn design_rate_change(request: RateRequest) -> RateChange fails BadRequest |
     identical(result.measured, response.measure(result.taps, request.zones(), request.tap_rate()))
   }
 
+  // A ratio that can't be exact is always a bad request, and never just a shortfall.
+  claim if request.exact_steady_readings and not fails BadRequest(_) {
+    Steady { gain: 1, up: request.ratio().up }.has_least_error(0)
+  }
+
   // A refusal says what's really wrong, and comes only after the longest list, as a filter's does.
   claim if fails BadRequest(problem) { request.has_problem(problem) }
   claim if fails Shortfall(shortfall) {

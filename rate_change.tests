@@ -355,6 +355,36 @@ test "exact steady readings are a bad request if the finest taps are too coarse 
     == "this ratio can't have exact steady readings: the finest taps leave one off by up to 1"
 }
 
+// Tries each sum of 30-bit taps near to `1 / up`. If `up` is even, one phase is mirrored pairs.
+fn plain_least_error(up: Count) -> Int {
+  one = 1 << 30
+  var least = Int.max_value()
+  for sum in one / up - 3..=one / up + 3 {
+    if up % 2 == 0 and sum % 2 != 0 { continue }
+    errors = [-32_768, 32_767].map(reading => {
+      ((i128(sum) * up * reading + one / 2).floor_div(one) - reading).abs()
+    })
+
+    least = min(least, Int(min(max(errors[0], errors[1]), Int.max_value())))
+  }
+
+  least
+}
+
+test "any ratio is a bad request just if it has to be exact and can't be" (seed: u32) {
+  var rng = random.new(seed)
+  (up, common) = (1 + rng.below(1 << each(15, 17, rng.below(50))), rng.between(1, 9))
+  request = RateRequest { ..changing(1.0, up * common, common, 0.2, 60.0), max_taps: 1 }
+  expect design_rate_change(request) fails Shortfall { .. }
+
+  error = plain_least_error(up)
+  if error == 0 {
+    expect design_rate_change(steadily(request)) fails Shortfall { .. }
+  } else {
+    expect problem_of(steadily(request)) == :inexact_ratio(error)
+  }
+}
+
 test "a ratio as large as 44,100 for 1 can still be exact" {
   set_time_limit(120s)
   change = design_rate_change(only_steady(44_100, 65_535))

@@ -4,6 +4,8 @@ import ./request {
   BadRequest, Band, Request, TapLimit, Zones, check_positive, default_max_taps, default_ripple_db,
   is_positive,
 }
+import ./steady { Steady }
+import ./taps { Taps }
 import ./window { Count }
 
 // All frequencies are in the unit of the sample rate, which is usually hertz.
@@ -41,6 +43,9 @@ internal fn RateRequest.output_rate(self) -> F64 { @tap_rate() / F64(@ratio().do
 
 // Half of the lower rate. From here up, a reading's tone would fold down, or be an image.
 fn RateRequest.lowest_quiet(self) -> F64 { min(@sample_rate, @output_rate()) / 2.0 }
+
+// A rate change passes 0 Hz, so each phase has to keep a steady reading as it is.
+fn RateRequest.steady(self) -> Steady { Steady { gain: 1, up: @ratio().up } }
 
 // The filter to search for. Its zones are worked out apart, since the kept frequency plus this
 // transition can round to just above the frequency that has to be quiet.
@@ -111,6 +116,9 @@ internal spec fn RateRequest.has_problem(self, problem: BadRequest) -> Bool {
     :rate_overflows => not (@sample_rate * F64(@ratio().up)).is_finite()
     :bad_highest_kept(limit) =>
       limit == @half_of_lower_rate() and not (0.0 <= @highest_kept < limit)
+    :inexact_ratio(error) => @exact_steady_readings
+      and @steady().has_least_error(error)
+      and every taps: Taps { not @steady().is_met_by(taps) }
     else => false
   }
 }

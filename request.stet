@@ -36,9 +36,12 @@ pub type BadRequest =
   | nothing_passes
   | everything_passes
   | narrow_gap(Band)
-  // These two are only for a rate change. The first has half of the lower rate.
+  // The rest are only for a rate change. The first has half of the lower rate.
   | bad_highest_kept(F64)
   | rate_overflows
+  // No taps can give exact steady readings at this ratio. The best would leave a steady 16-bit
+  // reading off by up to this much.
+  | inexact_ratio(Size)
 
 BadRequest is Shown {
   fn text(self) -> Text {
@@ -53,6 +56,7 @@ BadRequest is Shown {
       :bad_highest_kept(limit) =>
         "highest_kept must be at least 0, and below {limit}, which is half of the lower rate"
       :rate_overflows => "sample_rate times up must be a finite number"
+      :inexact_ratio(error) => "this ratio can't have exact steady readings: the finest taps leave one off by up to {error}"
     }
   }
 }
@@ -259,7 +263,7 @@ internal spec fn Request.has_problem(self, problem: BadRequest) -> Bool {
           not @must_quiet(f) and (f == gap.low or f == gap.high or not @passes(f))
         }
       }
-    :bad_highest_kept(_) | :rate_overflows => false
+    :bad_highest_kept(_) | :rate_overflows | :inexact_ratio(_) => false
   }
 }
 

@@ -182,3 +182,22 @@ internal proof fn Steady.gives_exactly(self, taps: Taps, phase: Int, reading: i1
   claim rounded(phase_sum(taps.values, @up, phase) * reading * @up, taps.fraction_bits)
     == @gain * reading
 }
+
+// True if any taps at all leave some phase this far off, and there's a sum of the finest taps that
+// every phase could have, and that's no further off.
+internal spec fn Steady.has_least_error(self, error: Int) -> Bool {
+  (every taps: Taps {
+    any phase in 0..@up {
+      @is_sum_off_by(phase_sum(taps.values, @up, phase), taps.fraction_bits, error)
+    }
+  })
+    and any sum: Int {
+      (@up % 2 == 1 or sum % 2 == 0) and not @is_sum_off_by(sum, 30, error + 1)
+    }
+}
+
+// True if taps with this sum leave the lowest or the highest reading off by at least this much.
+spec fn Steady.is_sum_off_by(self, sum: Int, bits: FractionBits, error: Int) -> Bool {
+  (rounded(sum * -32_768 * @up, bits) - @gain * -32_768).abs() >= error
+    or (rounded(sum * 32_767 * @up, bits) - @gain * 32_767).abs() >= error
+}
