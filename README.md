@@ -127,7 +127,7 @@ The taps are adjusted to have the right sums before they're measured, so they st
 What it costs:
 - **Taps and delay.** Of 3,700 random designs, nine in ten grew by under 2% or got shorter, and about one in a hundred grew by over 10%. The worst went from 9 taps to 13. So a request that only just fits `max_taps`, or the precision of the taps, may be refused.
 - **Speed.** Streams run the same code. But a rate change's taps may need up to 16 more fraction bits than `ratio.up` has bits, and finer taps can slow its integers. In the tables below, 1,000 to 1,500 falls from 60 million integers a second to 44, and the rest hardly change. Designing takes about as long.
-- **Huge ratios.** A rate change needs at least `ratio.up` taps. And if `ratio.up` is above 16,384, 30 fraction bits may be too few: 44,100 for 1 can be exact, but 48,000 for 1 can't. Either miss is refused with a `Shortfall`, whose `steady_error` is the most that a steady integer would be off by.
+- **Huge ratios.** If `ratio.up` is above 16,384, 30 fraction bits may be too few: 44,100 for 1 can be exact, but 20,000 for 1 and 48,000 for 1 can't. Such a ratio is refused at once, whatever `max_taps` is, with the `BadRequest` `:inexact_ratio(error)`. Its `error` is how far off the best taps would leave a steady integer. You can still have that ratio without this setting.
 
 ## Speed
 Neighboring outputs are worked out side by side in vector lanes, and outputs that aren't kept are skipped. An integer output with few neighbors, as in a piece of one sample, has the lanes to itself. These are millions of input samples a second on one core of a 2.7 GHz Xeon with AVX-512, from bench/main.stet. The plain loop is as the compiler vectorizes it.
@@ -178,6 +178,7 @@ The streams' arithmetic is proved. Each design is measured before you're given i
 **Proved of a rate change:**
 - Output n has the middle tap on the moment of reading `n * down / up`, however long the stream runs, and the ratio equals the one that you asked for.
 - A finished signal of N readings has `N * up / down` outputs, rounded up.
+- You're told that a ratio can't be exact only if no symmetric taps of up to 30 bits could make it so, and none could be off by less than the stated error. Any such ratio is a `BadRequest` if you ask for exact steady readings. That this takes under a second is only tested.
 - The band from 0 to `highest_kept` is measured as passing, and the band from exactly half of the lower rate upward is measured as quiet.
 
 **Proved of both `design` and `design_rate_change`:**

@@ -137,6 +137,7 @@ test "extreme numbers give a rate change or a refusal that states a miss" {
         or request.exact_steady_readings and miss.steady_error > 0
         or miss.steady_error_db > request.ripple_db
       BadRequest(bad) => expect bad is :bad_highest_kept(_) | :rate_overflows
+        or bad is :inexact_ratio(_) and request.exact_steady_readings and up == 1 << 56
     }
 
     return
@@ -353,6 +354,12 @@ test "exact steady readings are a bad request if the finest taps are too coarse 
   request = steadily(RateRequest { ..sound, max_taps: each(1, 65_535, 2_000_000, 20_000_000) })
   expect "{problem_of(request)}"
     == "this ratio can't have exact steady readings: the finest taps leave one off by up to 1"
+}
+
+test "anything else that's wrong with a request is named before its ratio" {
+  request = steadily(changing(1.0, 20_000, 1, 0.2, 60.0))
+  expect problem_of(RateRequest { ..request, highest_kept: 0.5 }) == :bad_highest_kept(0.5)
+  expect problem_of(RateRequest { ..request, ripple_db: 0.0 }) == :not_positive(:ripple_db)
 }
 
 // Tries each sum of 30-bit taps near to `1 / up`. If `up` is even, one phase is mirrored pairs.

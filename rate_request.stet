@@ -73,6 +73,7 @@ internal fn RateRequest.zones(self) -> Zones fails BadRequest {
     @has_zones(result) and is_positive(@attenuation_db) and is_positive(@ripple_db)
   }
 
+  claim if succeeds and @exact_steady_readings { @steady().has_least_error(0) }
   claim if fails problem { @has_problem(problem) }
 
   check_positive(:sample_rate, @sample_rate)
@@ -82,6 +83,10 @@ internal fn RateRequest.zones(self) -> Zones fails BadRequest {
 
   limit = @lowest_quiet()
   if not (0.0 <= @highest_kept < limit) { fail :bad_highest_kept(limit) }
+
+  // No number of taps would help, so this is settled before any are tried.
+  least_error = @steady().least_error()
+  if @exact_steady_readings and least_error > 0 { fail :inexact_ratio(least_error) }
   Zones {
     pass: [Band { low: 0.0, high: @highest_kept }],
     quiet: [Band { low: limit, high: @tap_rate() / 2.0 }],

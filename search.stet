@@ -154,7 +154,7 @@ fn lengthen(
     attempt = attempt_with(taps, request, zones, up)
     if attempt.is_enough(request, needs_steady) { return attempt }
 
-    (miss, is_only_unsteady) = (miss_db(request, attempt.measured), attempt.meets_bands(request))
+    miss = miss_db(request, attempt.measured)
     best = closer(request, attempt, closest)
     if delay == longest and least_bits == finest_bits { return best }
     closest = best
@@ -162,12 +162,6 @@ fn lengthen(
     // Coarse taps are quicker to apply, but that's no reason to refuse a request.
     if delay == longest {
       least_bits = finest_bits
-      continue
-    }
-
-    // If only the steady reading is off, that's for want of bits, so no length between will do.
-    if is_only_unsteady {
-      (delay, least_bits) = (longest, finest_bits)
       continue
     }
 

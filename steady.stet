@@ -4,9 +4,11 @@
 // multiplied by their sum, so each phase has to add up to `1 / up`, or to 0 to remove the reading.
 // As in `Taps.mirrored`, a half is the middle tap and the ones that follow it.
 
+part proofs/steady
+
 import ./model { rounded }
 import ./response { unevenness }
-import ./taps { FractionBits, Taps }
+import ./taps { FractionBits, Taps, finest_bits }
 import ./window { Count }
 
 internal type Gain = Int where 0 <= it <= 1
@@ -92,6 +94,28 @@ fn Steady.error_of_sum(self, sum: Int, bits: FractionBits) -> Size {
 // than `up` has for rounding to hide the difference.
 internal fn Steady.can_be_met_with(self, bits: FractionBits) -> Bool {
   @error_of_sum(@best_sum(bits), bits) == 0
+}
+
+// The `error` of the best taps that there could be, however many.
+internal fn Steady.least_error(self) -> Size {
+  claim @has_least_error(result)
+  claim if result > 0 {
+    every taps: Taps { not @is_met_by(taps) }
+  }
+
+  best = @best_sum(finest_bits)
+  error = @error_of_sum(best, finest_bits)
+  prove every taps: Taps {
+    @is_sum_off_by(phase_sum(taps.values, @up, paired_phase(taps, @up)), taps.fraction_bits, error)
+  } by {
+    sum = phase_sum(taps.values, @up, paired_phase(taps, @up))
+    paired_sum_is_even(taps, @up)
+    @coarser_is_no_better(sum, taps.fraction_bits, error)
+    @best_is_least_off(best, sum << (30 - taps.fraction_bits), error)
+  }
+
+  prove not @is_sum_off_by(best, 30, error + 1)
+  error
 }
 
 // Shares out what each phase's sum lacks in proportion to the window's `fades`. That's so smooth

@@ -68,7 +68,8 @@ fn check_huge_ratios() {
 
   if tapped.design_rate_change(request).taps.values.size != 246_533 { panic("the taps changed") }
 
-  exact = tapped.design_rate_change(RateRequest { ..request, up: 44_100, exact_steady_readings: true })
+  exact =
+    tapped.design_rate_change(RateRequest { ..request, up: 44_100, exact_steady_readings: true })
   if exact.taps.values.size != 538_115 { panic("the exact taps changed") }
   if held(exact, 1, 30_000) != List.filled(44_100, i32(30_000)) { panic("a steady output is off") }
 }
