@@ -38,7 +38,7 @@ None.
 - A rate change has the taps of that low-pass filter, unless they'd take a steady reading outside the ripple. Then it has others, which may be more or fewer, and finer.
 - A rate change needs at least `up` taps, or some outputs would lose a steady reading.
 - Any shortfall of a rate change says how far off its closest design leaves a steady reading, if that's outside the ripple: in decibels, which are infinite if the reading is lost, and in steps of a 16-bit reading.
-- Two false tones that land on one frequency are each judged alone.
+- Each false tone is judged alone, even where two land on one frequency. Together, a tone's false tones can be louder than the attenuation, by at most 20 × log10(`up`) dB.
 - A kept frequency that's negative, or not below half of the lower rate, is a bad request. So is a setting that would be bad for a filter, and a sample rate so large that `up` times it isn't finite. A miss is refused with its shortfall, in the caller's unit.
 - Exact steady readings are a bad request for a ratio that the finest taps can't make exact, and for no other. That's so whatever `max_taps` is, and is found within a second, but anything else that's wrong with the request is named first. The refusal says how far off the best taps would leave a steady 16-bit reading.
 - Output n is the signal at the moment of reading n × `down` / `up`: the plain sum of taps times readings, with the middle tap on that moment, scaled so that the kept band keeps its level. An integer's halves go up.

@@ -102,7 +102,11 @@ The taps lie `up` to each input step, and are measured as a filter's are. It fai
 
 A steady reading comes out within `ripple_db` at every output, apart from the rounding of that output. If the filter's own taps wouldn't keep it there, you get others that do. Nine in ten of those lists are under a tenth longer, but there must be at least `ratio.up` taps, and finer ones can slow integers by about a quarter. If none is found, the `Shortfall` says how far off a steady reading is. `steady_error_db` has that in decibels, which are infinite if some output would lose the reading, and `steady_error` has the most that a 16-bit reading would be off by.
 
-The attenuation is for each false tone. A tone at an exact multiple of `sample_rate / (2 * down)`, which includes a constant, makes them in pairs that land on one frequency, and a pair can add up to 6 dB more. Ask for 6 dB more if that matters.
+The attenuation is for each false tone alone, and **false tones add up.** One tone makes as many as `ratio.up` of them.
+- **The limit that always holds:** together they're at most `20 * log10(ratio.up)` dB louder than the attenuation, even at their peaks. That's 6 dB for an `up` of 2, 44 dB for 160 and 60 dB for 1,000.
+- **The margin that's usually enough:** ask for 20 dB more if their peaks matter, or 10 dB more if only their power does. Of 872 random rate changes with an `up` of up to 3,000, only four needed more for peaks and four for power, by under 2 dB. A larger `up` needs more, and for one of up to 30, half of each margin was enough.
+
+So with 1,000 for 1 at 80 dB, a tone's error can be only 71 dB down in power, and 63 dB at its peaks. Exact steady readings only remove the false tones of a constant.
 
 A `RateChange` has `ratio`, `output_rate()`, `measured`, `taps.values` and their `scale()`. Its `wait()` is how many readings the taps reach past an output's moment, and `wait_seconds()` is the same in seconds.
 
@@ -200,7 +204,7 @@ A filter's float stream that skips samples also checks, as it starts, that silen
 
 **Only tested:**
 - That the measurement is right: the gain at a frequency, the decibels, the grid between the edges, and the tops of the ripples. The proofs can't follow cosines or logarithms. Designs are checked by a separate sum at a thousand frequencies, and the measurement against every grid point and a far finer sweep.
-- That real tones behave as promised. A filter's come out late by the reported delay. A rate change's kept tones come out on time and at their level, and its false tones are as quiet as was asked.
+- That real tones behave as promised. A filter's come out late by the reported delay. A rate change's kept tones come out on time and at their level, and its false tones are each as quiet as was asked, and together within the limit above.
 - That requests within reach are met, with or without exact steady readings, that rounding the taps adds no more error than the window leaves, and that no more is made quiet than you asked for.
 - That a `Shortfall` is about the closest list that was tried, that its frequencies are where that list is worst, and that its `steady_error` and `steady_error_db` are the right size.
 - That steady floats come out as [described above](#exact-steady-readings), or else within a rate change's ripple.

@@ -257,6 +257,42 @@ test "any tone makes no false one that's louder than was asked" (seed: u32) {
   }
 }
 
+// How far each output is from a sine with this gain, leaving out those whose taps cover an end.
+fn tone_errors(change: RateChange, frequency: F64, size: Size, gain: F64) -> List<F64> {
+  out = floats_changed(change, sine(frequency, change.request.sample_rate, size))
+  ideal = sine(frequency, change.output_rate(), out.size)
+  margin = change.taps.delay / change.ratio.down + 2
+  List.filled_by(out.size - 2 * margin, n => (out[margin + n] - gain * ideal[margin + n]).abs())
+}
+
+test "false tones add up, though each is quiet enough" {
+  change = design_rate_change(changing(1.0, 1000, 1, 0.2, 80.0))
+  errors = tone_errors(change, 0.07438, 200, 1.0)
+  power = errors.sum(error => error * error) / F64(errors.size)
+  expect change.taps.values.size == 17_255
+  expect (10.0 * (power / 500_000.0).log10()).round() == -71.0
+  expect errors.max().map(peak => (20.0 * (peak / 1000.0).log10()).round()) == -63.0
+}
+
+test "any tone's false tones are together at most `up` times as loud as one may be" (seed: u32) {
+  var rng = random.new(seed)
+  Ratio { up, down } = plain.any_ratio(edit rng)
+  (edge, db) = (F64(min(up, down)) / 2.0, 40.0 + 80.0 * rng.float())
+  change = design_rate_change(changing(F64(down), up, down, 0.6 * edge * rng.float(), db))
+  frequency = F64(down) / 2.0 * rng.float()
+
+  // From half of the lower rate upward, even the tone itself is false.
+  gain = if frequency < edge {
+    change.taps.gain(frequency / change.request.tap_rate())
+  } else {
+    0.0
+  }
+
+  size = change.taps.values.size / change.ratio.up + 10 * down
+  limit = 1000.0 * F64(change.ratio.up) * (10.0).pow(-db / 20.0)
+  expect tone_errors(change, frequency, size, gain).all(error => error <= limit)
+}
+
 test "a reading that's not a number reaches no further than the wait" {
   change = design_rate_change(logger())
   var signal = List.filled(25_600, 0.0)
