@@ -21,7 +21,7 @@ None.
 ## Other rules
 - "The rest" of the frequencies, which a filter has to make quiet, is everything at least a transition from every pass band. Nothing is asked of what's nearer.
 - Keeping every nth sample isn't refused for aliasing.
-- Not every length is tried before a refusal. So a request can be refused by a fraction of a decibel at one `max_taps`, and met at a slightly smaller one.
+- Not every length is tried before a refusal, so a request can be refused though a stricter one is met, and there's no limit on the miss that's stated. It's usually under 1 dB. It can be several decibels if a quiet band is narrower than the transition, or above 145 dB. With both, as when only one frequency is quiet, it can be over 20 dB.
 - A gap beside or between pass bands is refused if the transitions leave none of it to be quiet. A gap with one quiet frequency is enough, as in a notch, or a high-pass that only removes a constant offset.
 - A request in which nothing passes, or everything does, is refused.
 - Listed pass bands may be in any order, and are joined where they touch or overlap.

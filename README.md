@@ -50,6 +50,17 @@ Taps get as many fraction bits as the request needs, from 14 to 30, and finer on
 
 A `Filter` has `taps.values` and `taps.fraction_bits`, `taps.weights()`, `measured` (its worst attenuation and ripple, and where), `gain_db(frequency)`, `delay()` in input samples, and `delay_seconds()`.
 
+### How far a refusal can be trusted
+Not every length is tried, and a longer list isn't always better. So a request can be refused though a stricter one is met, with more attenuation or a smaller `max_taps`. **There's no limit on how large such a miss can be.** These are the largest that trials of filters have found:
+
+| What has to be quiet | Below 145 dB | Above 145 dB |
+|-|-|-|
+| Bands that are wider than the transition | Under 1 dB | 5.2 dB |
+| A band that's narrower, as in a narrow notch | 4.2 dB, with a tight `max_taps` | 22 dB |
+| A single frequency | Under 1 dB | 22 dB |
+
+For example, at a rate of 48,000, `:above(20.0)` with a transition of 20 only removes an offset. It's refused at 154 dB as 8.651 dB too loud, but met at 155 and at 164. [Exact steady readings](#exact-steady-readings) meet it at 154 dB, and with fewer taps, since they leave nothing at all of 0 Hz.
+
 ## Streaming
 `filter.stream(keep_every)` takes i16 samples and gives i32 outputs on the same scale, so overshoot is never clipped. `filter.float_stream(keep_every)` takes and gives F64s, and suits sensors with more than 16 bits. Use one stream for each channel.
 
@@ -192,7 +203,7 @@ The streams' arithmetic is proved. Each design is measured before you're given i
 - A `Shortfall` has the measurement of some list of the length that it states. That list misses the request by the stated decibels or, if you asked for exact steady readings, by a `steady_error` above 0. Those decibels include a rate change's `steady_error_db`.
 - You get a `Shortfall` only if the longest list that the search would propose misses too, even with 30-bit taps. That list is as long as `max_taps` allows, or as Kaiser's estimate for 200 dB if that's shorter. If only a steady reading was off, it also misses with its taps adjusted to have the right sums.
 
-A `Shortfall` doesn't prove that a request can't be met, since not every shorter length is tried. A smaller `max_taps` sometimes turns a miss of under a decibel into a design. Near the limit of the taps' precision, that can happen even to a miss of over 10 dB.
+A `Shortfall` doesn't prove that a request can't be met, or that it's [as far out of reach as it says](#how-far-a-refusal-can-be-trusted).
 
 **Checked on every design.** It's proved that you're only given a filter or a rate change that has passed these checks:
 - Its `measured` is the measurement of its own taps, those figures meet your request, and it has no more than `max_taps` taps.

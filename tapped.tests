@@ -318,3 +318,17 @@ test "a steady reading is only within the ripple, unless more is asked" {
   filter = design(load_cell())
   expect filter.taps.values.size == 239 and settled(filter, 30_000).all(value => value == 29_707)
 }
+
+test "an offset's removal can be refused by many decibels, and met with exact steady readings" {
+  set_time_limit(120s)
+  request = Request { ..asking(:above(20.0), 154.0, 20.0), sample_rate: 48_000.0 }
+  expect shortfall_of(request).missing_attenuation_db.is_near(8.651, 0.001)
+  expect design(Request { ..request, attenuation_db: 155.0 }).taps.values.size == 31_285
+  expect design(exactly(request)).taps.values.size == 23_909
+}
+
+test "a narrow notch can be refused by decibels, and met with fewer taps" {
+  request = asking(:outside(98.0, 295.0), 93.0, 98.0)
+  expect shortfall_of(Request { ..request, max_taps: 55 }).missing_attenuation_db > 2.8
+  expect design(Request { ..request, max_taps: 53 }).taps.values.size == 53
+}
