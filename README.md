@@ -46,7 +46,13 @@ The checked frequencies are both edges of every band, an even grid of at least 8
 
     the closest design, of 101 taps (max_taps is 101), is 38.56 dB too loud at 55.08 and has 0.5815 dB too much ripple at 40
 
-Taps get as many fraction bits as the request needs, from 14 to 30, and finer ones are slower to apply. Having at most 30 limits attenuation to about 160 dB for short filters and 130 dB for the longest, whatever `max_taps` is.
+Taps get as many fraction bits as the request needs, from 14 to 30, and finer ones are slower to apply. Having at most 30 limits the attenuation, and a longer list reaches less, since its rounding errors add up. Lists within the default `max_taps` have reached 120 dB in every trial, and usually reach 125. Beyond it, each doubling of the list costs another 5 to 8 dB, so a request that needs more taps may be out of reach however many you allow. These are roughly the least that lists of each length reached in trials, for filters and rate changes alike:
+
+| Taps | 100 | 1,000 | 8,000 | 32,000 | 65,535 | 130,000 | 250,000 | 500,000 | 1,000,000 | 2,000,000 |
+|-|-:|-:|-:|-:|-:|-:|-:|-:|-:|-:|
+| dB | 160 | 148 | 139 | 130 | 124 | 118 | 113 | 105 | 97 | 92 |
+
+So 44,100 for 1, keeping 10,000 of 44,100, is refused at 120 dB even with 2,000,000 taps allowed. Its closest design reaches 96 dB.
 
 A `Filter` has `taps.values` and `taps.fraction_bits`, `taps.weights()`, `measured` (its worst attenuation and ripple, and where), `gain_db(frequency)`, `delay()` in input samples, and `delay_seconds()`.
 
@@ -216,7 +222,7 @@ A filter's float stream that skips samples also checks, as it starts, that silen
 **Only tested:**
 - That the measurement is right: the gain at a frequency, the decibels, the grid between the edges, and the tops of the ripples. The proofs can't follow cosines or logarithms. Designs are checked by a separate sum at a thousand frequencies, and the measurement against every grid point and a far finer sweep.
 - That real tones behave as promised. A filter's come out late by the reported delay. A rate change's kept tones come out on time and at their level, and its false tones are each as quiet as was asked, and together within the limit above.
-- That requests within reach are met, with or without exact steady readings, that rounding the taps adds no more error than the window leaves, and that no more is made quiet than you asked for.
+- That requests within reach are met, up to 120 dB near the default `max_taps`, with or without exact steady readings, that rounding the taps adds no more error than the window leaves, and that no more is made quiet than you asked for.
 - That a `Shortfall` is about the closest list that was tried, that its frequencies are where that list is worst, and that its `steady_error` and `steady_error_db` are the right size.
 - That steady floats come out as [described above](#exact-steady-readings), or else within a rate change's ripple.
 - That a rate change has the same taps as its low-pass filter whenever those keep a steady reading within the ripple.

@@ -9,7 +9,7 @@ import ./weights { is_in_range, keeps_outputs_in_range }
 import ./window { Count }
 
 // A list that's long enough for this is limited by the rounding of its taps, which leaves an error
-// of -130 to -160 dB, so a longer one would be no better.
+// of -160 dB in a short list and more in a long one, so a longer one would be no better.
 const precision_limit_db = 200.0
 
 // Kaiser's estimate can be a little long, so the search starts this far short of it.

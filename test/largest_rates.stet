@@ -74,6 +74,19 @@ fn check_huge_ratios() {
   if held(exact, 1, 30_000) != List.filled(44_100, i32(30_000)) { panic("a steady output is off") }
 }
 
+// Keeping only 0 Hz gives the smallest taps, whose rounding errors add up the most.
+fn check_reach() {
+  change = tapped.design_rate_change(RateRequest {
+    sample_rate: 1.0,
+    up: 3900,
+    down: 1,
+    highest_kept: 0.0,
+    attenuation_db: 120.0,
+  })
+
+  if change.taps.values.size < 60_000 { panic("the taps are fewer than this test meant") }
+}
+
 fn is_bad(request: RateRequest) -> Bool {
   _ = tapped.design_rate_change(request) catch tapped.BadRequest(_) { return true }
   false
@@ -121,5 +134,6 @@ fn main() {
   check_rate_change(1000, 999, 0.795, signal)
   check_ripple(2701, 2700)
   check_huge_ratios()
+  check_reach()
   Console.print("four rate changes gave the plain output")
 }
