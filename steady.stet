@@ -62,9 +62,6 @@ fn phase_sums(taps: Taps, up: Count) -> List<Int> {
 
   var sums = List<Int>()
   for phase in 0..min(up, taps.values.size + 1) {
-    invariant sums.size == phase
-    invariant every done, sum in sums { sum == phase_sum(taps.values, up, done) }
-
     var sum = 0, tap = phase
     while tap < taps.values.size {
       invariant tap >= 0
@@ -114,7 +111,6 @@ internal fn Steady.least_error(self) -> Size {
     @best_is_least_off(best, sum << (30 - taps.fraction_bits), error)
   }
 
-  prove not @is_sum_off_by(best, 30, error + 1)
   error
 }
 

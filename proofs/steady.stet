@@ -23,16 +23,14 @@ proof fn pairs_are_even(taps: Taps, up: Count, tap: Int, pairs: Int) {
   claim (phase_sum(taps.values, up, tap) - phase_sum(taps.values, up, beyond)) % 2 == 0
 
   if pairs > 0 {
-    taps.mirror(tap)
+    taps.mirror(tap)  // The outermost pair adds the same value twice.
     pairs_are_even(taps, up, tap + up, pairs - 1)
   }
 }
 
 // Any sum of coarse taps is also a sum of the finest.
 proof fn Steady.coarser_is_no_better(self, sum: Int, bits: FractionBits, error: Int) {
-  claim @is_sum_off_by(sum, bits, error) == @is_sum_off_by(sum << (30 - bits), 30, error) by {
-    cases bits
-  }
+  claim @is_sum_off_by(sum, bits, error) == @is_sum_off_by(sum << (30 - bits), 30, error)
 }
 
 // Of the sums that every phase could have, the nearest is the least far off.
