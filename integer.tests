@@ -41,7 +41,7 @@ test "the loudest possible input neither wraps nor clips" {
   // These are too large for one layer of digits.
   half = each([i32(32_767), -16_384], [32_766, -16_385], [1 << 30, -(1 << 30)], [-32_767, -16_384])
   taps = Taps.mirrored(half, if half[0] > 32_767 { 30 } else { 1 })
-  loudest = taps.values.map(tap => if tap > 0 { i16(-32_768) } else { 32_767 })
+  loudest = plain.loudest(taps)
   signal = loudest.repeat(40) + loudest.map(sample => ~sample).repeat(40)
   expect_plain_output(taps, 1, [signal])
   expect_plain_output(taps, 1, signal.map(sample => [sample].list()))
@@ -117,7 +117,7 @@ test "the loudest input for a long list of taps neither wraps nor clips" (seed: 
 
   // Each of the two loudest windows ends at a sample that's kept.
   size = taps.values.size
-  loudest = taps.values.map(tap => if tap > 0 { i16(-32_768) } else { 32_767 })
+  loudest = plain.loudest(taps)
   lead = plain.noise(edit rng, size.round_up(keep_every) - size)
   signal = [i16(0)] + lead + loudest + lead + loudest.map(sample => ~sample)
   expect_plain_output(taps, keep_every, [signal])

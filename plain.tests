@@ -43,6 +43,11 @@ pub fn noise(edit rng: random.Rng, size: Size) -> List<i16> {
   List.filled_by(size, _ => i16(rng.between(-50_000, 50_000).clamp(-32_768, 32_767)))
 }
 
+// The window that takes these taps' output lowest. With its bits flipped, it takes it highest.
+pub fn loudest(taps: Taps) -> List<i16> {
+  taps.values.map(tap => if tap > 0 { i16(-32_768) } else { 32_767 })
+}
+
 // Cuts a signal into pieces that are empty, tiny, middling or large.
 pub fn pieces<T: Copy>(edit rng: random.Rng, signal: [T]) -> List<List<T>> {
   var cut = List<List<T>>(), at = 0

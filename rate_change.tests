@@ -1,22 +1,9 @@
 import math { tau }
 import random
+import ./helpers { changing, exactly, problem_of, shortfall_of }
 import ./plain
 
-fn changing(sample_rate: F64, up: Count, down: Count, highest_kept: F64, db: F64) -> RateRequest {
-  RateRequest { sample_rate, up, down, highest_kept, attenuation_db: db }
-}
-
 fn logger() -> RateRequest { changing(25_600.0, 1000, 25_600, 400.0, 80.0) }
-
-fn rate_shortfall_of(request: RateRequest) -> Shortfall {
-  _ = design_rate_change(request) catch Shortfall(shortfall) { return shortfall }
-  panic("the request was met")
-}
-
-fn problem_of(request: RateRequest) -> BadRequest {
-  _ = design_rate_change(request) catch BadRequest(problem) { return problem }
-  panic("the request was met")
-}
 
 test "a ratio is put in lowest terms" {
   change = design_rate_change(logger())
@@ -107,7 +94,7 @@ test "what's bad for a filter is bad for a rate change" {
 }
 
 test "a rate change with too few taps is refused, with its shortfall in the caller's unit" {
-  shortfall = rate_shortfall_of(RateRequest { ..logger(), max_taps: 101 })
+  shortfall = shortfall_of(RateRequest { ..logger(), max_taps: 101 })
   expect shortfall.tap_count == 101 and shortfall.max_taps == 101
   expect shortfall.missing_attenuation_db == 80.0 - shortfall.measured.attenuation_db
   expect shortfall.missing_attenuation_db > 0.0 and shortfall.measured.loudest_frequency == 500.0
@@ -115,7 +102,7 @@ test "a rate change with too few taps is refused, with its shortfall in the call
 
 test "a ratio that needs millions of taps is refused with a shortfall" {
   set_time_limit(120s)
-  shortfall = rate_shortfall_of(changing(48_000.0, 48_001, 48_000, 20_000.0, 80.0))
+  shortfall = shortfall_of(changing(48_000.0, 48_001, 48_000, 20_000.0, 80.0))
   expect shortfall.missing_attenuation_db > 0.0 and shortfall.max_taps == 65_535
 }
 
@@ -304,14 +291,10 @@ test "a reading that's not a number reaches no further than the wait" {
   }
 }
 
-fn steadily(request: RateRequest) -> RateRequest {
-  RateRequest { ..request, exact_steady_readings: true }
-}
-
 fn to_1000() -> RateRequest { changing(1024.0, 1000, 1024, 400.0, 60.0) }
 
 test "a held steady reading comes out of an exact rate change as itself, from first to last" {
-  change = design_rate_change(steadily(to_1000()))
+  change = design_rate_change(exactly(to_1000()))
   for reading in [i16(30_000), -32_768, 32_767] {
     (signal, expected) = (List.filled(1024, reading), List.filled(1000, i32(reading)))
     expect changed(change, :held, [signal]) == expected
@@ -323,7 +306,7 @@ test "a held steady reading comes out of an exact rate change as itself, from fi
 }
 
 test "one held reading is steady, and silent ends still ring" {
-  change = design_rate_change(steadily(changing(10.0, 100, 1, 2.0, 60.0)))
+  change = design_rate_change(exactly(changing(10.0, 100, 1, 2.0, 60.0)))
   expect changed(change, :held, [[30_000]]) == List.filled(100, i32(30_000))
 
   out = changed(change, :silent, [List.filled(200, i16(30_000))])
@@ -334,7 +317,7 @@ test "one held reading is steady, and silent ends still ring" {
 }
 
 test "a step is exact on both sides, beyond the wait" {
-  change = design_rate_change(steadily(changing(1000.0, 3, 2, 400.0, 60.0)))
+  change = design_rate_change(exactly(changing(1000.0, 3, 2, 400.0, 60.0)))
   out = changed(change, :held, [List.filled(500, i16(-20_000)), List.filled(500, i16(30_000))])
   expect out.size == 1500
   for n, value in out {
@@ -348,7 +331,7 @@ test "any steady reading is exact at any ratio, however little else is asked" (s
   var rng = random.new(seed)
   Ratio { up, down } = plain.any_ratio(edit rng)
   kept = 0.3 * rng.float() * F64(min(up, down))
-  change = design_rate_change(steadily(RateRequest {
+  change = design_rate_change(exactly(RateRequest {
     ..changing(F64(down), up, down, kept, (120.0).pow(rng.float())),
     ripple_db: (10.0).pow(2.0 - 6.0 * rng.float()),
   }))
@@ -365,16 +348,16 @@ test "a steady reading wobbles through a rate change, unless more is asked" {
   change = design_rate_change(to_1000())
   out = changed(change, :held, [List.filled(1024, i16(30_000))])
   expect change.taps.values.size == 4669 and out.min() == 29_926 and out.max() == 30_069
-  expect rate_shortfall_of(RateRequest { ..to_1000(), max_taps: 3 }).steady_error == 32_768
+  expect shortfall_of(RateRequest { ..to_1000(), max_taps: 3 }).steady_error == 32_768
 }
 
 // Nearly any list meets this, but for its steady readings.
 fn only_steady(up: Count, max_taps: TapLimit) -> RateRequest {
-  steadily(RateRequest { ..changing(1.0, up, 1, 0.0, 1.0), ripple_db: 20.0, max_taps })
+  exactly(RateRequest { ..changing(1.0, up, 1, 0.0, 1.0), ripple_db: 20.0, max_taps })
 }
 
 test "exact steady readings are refused if some output would have no tap on a reading" {
-  expect "{rate_shortfall_of(only_steady(9, 8))}"
+  expect "{shortfall_of(only_steady(9, 8))}"
     == "the closest design, of 7 taps (max_taps is 8), leaves a steady reading off by up to 32768"
   expect design_rate_change(only_steady(9, 9)).taps.values.size == 9
 }
@@ -387,13 +370,13 @@ test "exact steady readings are a bad request if the finest taps are too coarse 
     changing(1.0, 40_000, 2, 0.2, 60.0),
   )
 
-  request = steadily(RateRequest { ..sound, max_taps: each(1, 65_535, 2_000_000, 20_000_000) })
+  request = exactly(RateRequest { ..sound, max_taps: each(1, 65_535, 2_000_000, 20_000_000) })
   expect "{problem_of(request)}"
     == "this ratio can't have exact steady readings: the finest taps leave one off by up to 1"
 }
 
 test "anything else that's wrong with a request is named before its ratio" {
-  request = steadily(changing(1.0, 20_000, 1, 0.2, 60.0))
+  request = exactly(changing(1.0, 20_000, 1, 0.2, 60.0))
   expect problem_of(RateRequest { ..request, highest_kept: 0.5 }) == :bad_highest_kept(0.5)
   expect problem_of(RateRequest { ..request, ripple_db: 0.0 }) == :not_positive(:ripple_db)
 }
@@ -422,9 +405,9 @@ test "any ratio is a bad request just if it has to be exact and can't be" (seed:
 
   error = plain_least_error(up)
   if error == 0 {
-    expect design_rate_change(steadily(request)) fails Shortfall { .. }
+    expect design_rate_change(exactly(request)) fails Shortfall { .. }
   } else {
-    expect problem_of(steadily(request)) == :inexact_ratio(error)
+    expect problem_of(exactly(request)) == :inexact_ratio(error)
   }
 }
 
@@ -474,7 +457,7 @@ test "no output loses a steady reading, however little else is asked" {
 }
 
 test "a rate change is refused if some output would have no tap on a reading" {
-  shortfall = rate_shortfall_of(RateRequest { ..roughly_100_for_1(), max_taps: 99 })
+  shortfall = shortfall_of(RateRequest { ..roughly_100_for_1(), max_taps: 99 })
   expect "{shortfall}".ends_with("(max_taps is 99), leaves a steady reading off by up to 32768")
 }
 
@@ -528,7 +511,7 @@ test "only a low-pass that's outside the ripple is replaced, if anything can be"
   }
 
   filter = design(request.low_pass()) catch Shortfall(missed) {
-    expect rate_shortfall_of(request).measured == missed.measured
+    expect shortfall_of(request).measured == missed.measured
     return
   }
 
@@ -536,7 +519,7 @@ test "only a low-pass that's outside the ripple is replaced, if anything can be"
   change = design_rate_change(request) catch Shortfall(shortfall) {
     expect request.ripple_db < shortfall.steady_error_db <= off_db
     expect shortfall.missing_attenuation_db == 0.0 and shortfall.excess_ripple_db == 0.0
-    expect design_rate_change(steadily(request)) fails Shortfall { .. }
+    expect design_rate_change(exactly(request)) fails Shortfall { .. }
     return
   }
 
@@ -549,7 +532,7 @@ fn roughly_4_for_1(max_taps: TapLimit) -> RateRequest {
 
 test "a shortfall says how many decibels off a steady reading is" {
   request = roughly_4_for_1(9)
-  shortfall = rate_shortfall_of(request)
+  shortfall = shortfall_of(request)
   off_db = plain_steady_db(design(request.low_pass()).taps, request.ratio())
   expect shortfall.steady_error_db.is_near(off_db, 0.001) and shortfall.steady_error == 6733
   expect "{shortfall}"
@@ -558,7 +541,7 @@ test "a shortfall says how many decibels off a steady reading is" {
 
 test "a ripple that's finer than a phase's sum can be is refused, though integers can't show it" {
   // Each of 98 phases would have to add up to 10,956,549.2 steps, and an even sum is 6.1e-7 dB off.
-  shortfall = rate_shortfall_of(RateRequest { ..changing(1.0, 98, 1, 0.0, 20.0), ripple_db: 5e-7 })
+  shortfall = shortfall_of(RateRequest { ..changing(1.0, 98, 1, 0.0, 20.0), ripple_db: 5e-7 })
   expect shortfall.steady_error == 0
   expect "{shortfall}".ends_with("leaves a steady reading off by up to 0.000001763 dB")
 }
@@ -567,5 +550,5 @@ test "a list that's steady enough as it is can be given where a leveled one woul
   request = roughly_4_for_1(17)
   expect design(request.low_pass()).taps.values.size == 9
   expect design_rate_change(request).taps.values.size == 17
-  expect design_rate_change(steadily(request)) fails Shortfall { .. }
+  expect design_rate_change(exactly(request)) fails Shortfall { .. }
 }

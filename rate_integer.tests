@@ -55,7 +55,7 @@ test "the loudest input for a long list of taps neither wraps nor clips" (seed: 
   taps = Taps.mirrored(half, bits)
 
   // The taps of output 1 cover the first of these, and those of output 3 the second.
-  loudest = taps.values.map(tap => if tap > 0 { i16(-32_768) } else { 32_767 })
+  loudest = plain.loudest(taps)
   ratio = Ratio { up: 1, down: loudest.size }
   lead = plain.noise(edit rng, taps.delay + 1)
   signal = lead + loudest + loudest + loudest.map(reading => ~reading)

@@ -1,14 +1,10 @@
+import ./helpers { asking, shortfall_of }
+
 // Near the precision of the taps, a longer list is often a little worse.
 test "a refusal is about the closest list that was tried, which needn't be the longest" {
   var beats_longest = false
   for edge in [60.0, 100.0, 140.0, 180.0, 220.0, 260.0] {
-    request = Request {
-      sample_rate: 1000.0,
-      pass: :below(edge),
-      transition: 100.0,
-      attenuation_db: 185.0,
-    }
-
+    request = asking(:below(edge), 185.0, 100.0)
     shortfall = shortfall_of(request)
     zones = request.zones()
     taps = kaiser.propose(ideal_bands(request, zones), 0.1, longest_delay(request))
@@ -18,9 +14,4 @@ test "a refusal is about the closest list that was tried, which needn't be the l
   }
 
   expect beats_longest
-}
-
-fn shortfall_of(request: Request) -> Shortfall {
-  _ = find(request, request.zones(), none) catch Shortfall(shortfall) { return shortfall }
-  panic("the request was met")
 }

@@ -1,10 +1,7 @@
 import math { tau }
 import random
+import ./helpers { asking, exactly, shortfall_of }
 import ./plain
-
-fn asking(take pass: Pass, attenuation_db: F64 = 60.0, transition: F64 = 40.0) -> Request {
-  Request { sample_rate: 1000.0, pass, transition, attenuation_db }
-}
 
 fn plain_gain_db(filter: Filter, frequency: F64) -> F64 {
   plain.gain_db(filter.taps, frequency / filter.request.sample_rate)
@@ -21,11 +18,6 @@ fn expect_meets(filter: Filter, bands: [Band]) {
       expect gain <= -request.attenuation_db
     }
   }
-}
-
-fn shortfall_of(request: Request) -> Shortfall {
-  _ = design(request) catch Shortfall(shortfall) { return shortfall }
-  panic("the request was met")
 }
 
 test "each kind of filter meets its request" {
@@ -54,7 +46,7 @@ test "any request within reach is met" (seed: u32) {
   request = Request { ..asking(:bands(bands), 1.0 + 129.0 * rng.float(), transition), ripple_db }
   expect_meets(design(request), bands)
 
-  exact = design(Request { ..request, exact_steady_readings: true })
+  exact = design(exactly(request))
   expect_meets(exact, bands)
   expect exact.taps.weights().sum() == if bands[0].low == 0.0 { 1.0 } else { 0.0 }
 }
@@ -263,8 +255,6 @@ test "floats are quieted beyond what 16 bits can show, and have the reported del
     expect out[n].is_near(tone(31.0, (F64(n) - stream.delay()) * 4.0), 0.0065)
   }
 }
-
-fn exactly(request: Request) -> Request { Request { ..request, exact_steady_readings: true } }
 
 fn load_cell() -> Request {
   Request { ..asking(:below(5.0), 40.0, 10.0), ripple_db: 0.5 }
