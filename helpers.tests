@@ -1,9 +1,9 @@
-// Short ways to write a request, and to look at its refusal.
+// Short ways to write a request, to look at its refusal, and to run a signal through a rate change.
 
 import ./rate_request { RateRequest }
 import ./request { BadRequest, Pass, Request }
 import ./search { Shortfall }
-import ./tapped
+import ./tapped { Ends, RateChange }
 import ./window { Count }
 
 // A filter for 1,000 samples a second.
@@ -20,6 +20,8 @@ pub fn changing(
 ) -> RateRequest {
   RateRequest { sample_rate, up, down, highest_kept, attenuation_db: db }
 }
+
+pub fn vibration_logger() -> RateRequest { changing(25_600.0, 1000, 25_600, 400.0, 80.0) }
 
 // Lets the helpers below take a request for a filter or for a rate change.
 pub trait AnyRequest {
@@ -52,4 +54,18 @@ pub fn shortfall_of<R: AnyRequest>(request: R) -> Shortfall {
 pub fn problem_of<R: AnyRequest>(request: R) -> BadRequest {
   request.try_to_design() catch BadRequest(problem) { return problem }
   panic("the request was met")
+}
+
+pub fn changed(change: RateChange, ends: Ends, pieces: [List<i16>]) -> List<i32> {
+  var stream = change.stream(ends), out = List<i32>()
+  for piece in pieces { stream.push(piece, edit out) }
+  stream.finish(edit out)
+  out
+}
+
+pub fn floats_changed(change: RateChange, signal: [F64], ends: Ends = :silent) -> List<F64> {
+  var stream = change.float_stream(ends), out = List<F64>()
+  stream.push(signal, edit out)
+  stream.finish(edit out)
+  out
 }
