@@ -2,7 +2,7 @@
 // rate_tones.tests, rate_steady.tests and rate_exact.tests.
 
 import random
-import ./helpers { changing, problem_of, shortfall_of, vibration_logger }
+import ./helpers { changing, exactly, problem_of, shortfall_of, vibration_logger }
 import ./plain
 
 test "a ratio is put in lowest terms" {
@@ -95,11 +95,28 @@ test "what's bad for a filter is bad for a rate change" {
   }) fails BadRequest.rate_overflows
 }
 
+test "a rate that overflows says so in words" {
+  expect "{problem_of(changing(1e308, 3, 2, 100.0, 60.0))}"
+    == "sample_rate times up must be a finite number"
+}
+
 test "a rate change with too few taps is refused, with its shortfall in the caller's unit" {
   shortfall = shortfall_of(RateRequest { ..vibration_logger(), max_taps: 101 })
   expect shortfall.tap_count == 101 and shortfall.max_taps == 101
   expect shortfall.missing_attenuation_db == 80.0 - shortfall.measured.attenuation_db
   expect shortfall.missing_attenuation_db > 0.0 and shortfall.measured.loudest_frequency == 500.0
+}
+
+test "a shortfall states all three misses, and exact steady readings leave just two" {
+  request = RateRequest { ..changing(1000.0, 3, 2, 400.0, 60.0), max_taps: 21 }
+  (usual, exact) = (shortfall_of(request), shortfall_of(exactly(request)))
+  expect usual.steady_error == 2662 and exact.steady_error == 0
+  expect "{usual}"
+    == "the closest design, of 21 taps (max_taps is 21), is 45.12 dB too loud at 500 "
+      + "and has 1.749 dB too much ripple at 400 and leaves a steady reading off by up to 0.6784 dB"
+  expect "{exact}"
+    == "the closest design, of 21 taps (max_taps is 21), is 45.42 dB too loud at 500 "
+      + "and has 1.796 dB too much ripple at 400"
 }
 
 test "a ratio that needs millions of taps is refused with a shortfall" {

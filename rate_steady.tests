@@ -131,6 +131,21 @@ test "a list that's steady enough as it is can be given where a leveled one woul
   expect design_rate_change(exactly(request)) fails Shortfall { .. }
 }
 
+test "a leveled list can be the very one that exact steady readings give" {
+  request = changing(44_100.0, 48_000, 44_100, 17_640.0, 40.0)
+  taps = design_rate_change(each(request, exactly(request))).taps
+  expect taps.values.size == 3625 and taps.fraction_bits == 24 and taps.values[taps.delay] == 94_384
+}
+
+test "a list that's steady enough as it is keeps coarser taps than an exact one" {
+  (usual, exact) = (losing_readings(), exactly(losing_readings()))
+  (coarse, fine) = (design_rate_change(usual).taps, design_rate_change(exact).taps)
+  expect coarse.values.size == 101 and coarse.fraction_bits == 14
+  expect fine.values.size == 101 and fine.fraction_bits == 23
+  expect steady_range(usual, 30_000, 10) == (13_550, 27_100)
+  expect steady_range(exact, 30_000, 10) == (30_000, 30_000)
+}
+
 test "a rate change is refused if some output would have no tap on a reading" {
   shortfall = shortfall_of(RateRequest { ..losing_readings(), max_taps: 99 })
   expect "{shortfall}".ends_with("(max_taps is 99), leaves a steady reading off by up to 32768")

@@ -1,6 +1,6 @@
 import math { tau }
 import random
-import ./helpers { asking, exactly, shortfall_of }
+import ./helpers { asking, exactly, problem_of, shortfall_of }
 import ./plain
 
 fn plain_gain_db(filter: Filter, frequency: F64) -> F64 {
@@ -147,6 +147,18 @@ test "a bad request is refused as one" {
   expect design(asking(:below(600.0))) fails BadRequest.bad_band(_)
 }
 
+test "a bad request says in words what's wrong, and names the first bad setting" {
+  expect "{problem_of(asking(:between(200.0, 100.0), 60.0, 10.0))}"
+    == "the band from 200 to 100 must run upward, within 0 to half the sample rate"
+  expect "{problem_of(asking(:bands([]), 60.0, 10.0))}" == "there must be a band to pass"
+  expect "{problem_of(asking(:below(500.0), 60.0, 10.0))}"
+    == "the pass bands leave nothing to quiet"
+  expect "{problem_of(asking(:outside(45.0, 55.0), 60.0, 10.0))}"
+    == "the transition is too wide to quiet anything between 45 and 55"
+  expect "{problem_of(asking(:below(600.0), 0.0, 0.0))}"
+    == "transition must be a finite number above 0"
+}
+
 test "any numbers give a filter or a refusal that states a miss" (wild: Request, limit: u8) {
   // Wild frequencies are nearly always refused at once, so half of the runs get sound ones.
   tame = Request {
@@ -256,6 +268,26 @@ test "floats are quieted beyond what 16 bits can show, and have the reported del
   }
 }
 
+test "keeping every 10th sample isn't refused, though it folds a tone down to a constant" {
+  filter = design(asking(:below(100.0), 60.0, 20.0))
+  expect filter.taps.values.size == 187
+
+  cycle = [i16(10_000), 8090, 3090, -3090, -8090, -10_000, -8090, -3090, 3090, 8090]
+  var stream = filter.stream(10), out = List<i32>()
+  for _ in 0..100 { stream.push(cycle, edit out) }
+  stream.finish(edit out)
+  expect out.size == 119 and out[19..100] == List.filled(81, i32(-3088))
+}
+
+test "a stream that's finished with nothing pushed gives a silent tail" {
+  filter = design(asking(:below(100.0), 60.0, 20.0))
+  (keep_every, count) = each((1, 186), (10, 19))
+  var out = List<i32>(), floats = List<F64>()
+  filter.stream(keep_every).finish(edit out)
+  filter.float_stream(keep_every).finish(edit floats)
+  expect out == List.filled(count, i32(0)) and floats == List.filled(count, 0.0)
+}
+
 fn load_cell() -> Request {
   Request { ..asking(:below(5.0), 40.0, 10.0), ripple_db: 0.5 }
 }
@@ -302,6 +334,24 @@ test "a steady reading is exact for every kind of pass band, however outputs are
   for keep_every in [1, 3, 50, 500] {
     expect settled(filter, -32_768, keep_every).all(value => value == -32_768 * gain)
   }
+}
+
+test "an exact removal of an offset is infinitely quiet, and one tap of it passes nothing" {
+  request = exactly(asking(:above(10.0), 40.0, 10.0))
+  filter = design(request)
+  expect filter.taps.values.size == 233 and filter.measured.attenuation_db == F64.infinity()
+  expect "{shortfall_of(Request { ..request, max_taps: 1 })}"
+    == "the closest design, of 1 tap (max_taps is 1), has Infinity dB too much ripple at 10"
+}
+
+test "exact steady readings can lengthen a long list by nearly a quarter" {
+  request = Request {
+    ..asking(:above(1.3795061606267225), 40.0, 0.9533969124550512),
+    ripple_db: 0.5,
+  }
+
+  expect design(request).taps.values.size == 2211
+  expect design(exactly(request)).taps.values.size == 2727
 }
 
 test "a steady reading is only within the ripple, unless more is asked" {
