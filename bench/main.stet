@@ -2,6 +2,7 @@
 
 import random
 import tapped { Count, Filter, Request }
+import ./timing { print_row, speed }
 
 const signal_size = 4_000_000
 
@@ -42,20 +43,6 @@ fn float_streamed(filter: Filter, case: Case, signal: [F64], edit out: List<F64>
   for piece in signal.chunks(case.piece_size) { stream.push(piece, edit out) }
 }
 
-// Millions of input samples a second, in the best of several rounds.
-fn speed(rounds: Count, work: fn()) -> Text {
-  var best = F64.infinity()
-  for _ in 0..rounds {
-    start = Clock.monotonic()
-    work()
-    best = min(best, (Clock.monotonic() - start).float_seconds())
-  }
-
-  (F64(signal_size) / best / 1e6).to_fixed(1)
-}
-
-fn print_row(cells: [Text]) { Console.print(cells.map(cell => cell.pad_start(9)).join("")) }
-
 fn main() {
   var rng = random.new(1)
   signal = List.filled_by(signal_size, _ => i16.wrap(rng.next()))
@@ -72,14 +59,14 @@ fn main() {
     })
 
     var expected = List<i32>(), out = List<i32>()
-    plain_speed = speed(1, () => plain(filter, keep_every, signal, edit expected))
-    integer_speed = speed(7, () => {
+    plain_speed = speed(signal_size, 1, () => plain(filter, keep_every, signal, edit expected))
+    integer_speed = speed(signal_size, 7, () => {
       out.clear()
       streamed(filter, case, signal, edit out)
     })
 
     var floats = List<F64>()
-    float_speed = speed(3, () => {
+    float_speed = speed(signal_size, 3, () => {
       floats.clear()
       float_streamed(filter, case, float_signal, edit floats)
     })

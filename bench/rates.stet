@@ -3,6 +3,7 @@
 
 import random
 import tapped { Count, RateChange, RateRequest }
+import ./timing { print_row, speed }
 
 const signal_size = 2_000_000
 
@@ -45,20 +46,6 @@ fn float_streamed(change: RateChange, case: Case, signal: [F64], edit out: List<
   stream.finish(edit out)
 }
 
-// Millions of readings a second, in the best of several rounds.
-fn speed(rounds: Count, work: fn()) -> Text {
-  var best = F64.infinity()
-  for _ in 0..rounds {
-    start = Clock.monotonic()
-    work()
-    best = min(best, (Clock.monotonic() - start).float_seconds())
-  }
-
-  (F64(signal_size) / best / 1e6).to_fixed(1)
-}
-
-fn print_row(cells: [Text]) { Console.print(cells.map(cell => cell.pad_start(9)).join("")) }
-
 fn main() {
   var rng = random.new(1)
   signal = List.filled_by(signal_size, _ => i16.wrap(rng.next()))
@@ -76,17 +63,17 @@ fn main() {
     })
 
     var expected = List<i32>(), out = List<i32>(), floats = List<F64>()
-    plain_speed = speed(3, () => {
+    plain_speed = speed(signal_size, 3, () => {
       expected.clear()
       plain(change, signal, edit expected)
     })
 
-    integer_speed = speed(9, () => {
+    integer_speed = speed(signal_size, 9, () => {
       out.clear()
       streamed(change, case, signal, edit out)
     })
 
-    float_speed = speed(9, () => {
+    float_speed = speed(signal_size, 9, () => {
       floats.clear()
       float_streamed(change, case, float_signal, edit floats)
     })

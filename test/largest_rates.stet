@@ -1,4 +1,6 @@
-// Designs rate changes near the default limit of 65,535 taps, and runs long signals through them.
+// Checks the largest rate changes. Near the default limit of 65,535 taps, long signals give the
+// plain output, steady readings are exact or within the ripple, and 120 dB is within reach. Far
+// beyond that limit, a huge ratio is met, or is refused at once if it has to be exact and can't be.
 
 import random
 import tapped { Count, RateChange, RateRequest }
@@ -48,30 +50,39 @@ fn check_ripple(up: Count, down: Count) {
   }
 }
 
-// A ratio that can't be exact is refused at once. It can still be had within the ripple, and a
-// larger one can be exact.
-fn check_huge_ratios() {
-  request = RateRequest {
+// It takes far more taps than the default limit allows.
+fn huge_ratio(up: Count) -> RateRequest {
+  RateRequest {
     sample_rate: 1.0,
-    up: 20_000,
+    up,
     down: 1,
     highest_kept: 0.2,
     attenuation_db: 60.0,
     max_taps: 2_000_000,
   }
+}
 
+fn check_inexact_ratio_is_refused_at_once() {
+  request = RateRequest { ..huge_ratio(20_000), max_taps: 20_000_000, exact_steady_readings: true }
   start = Clock.monotonic()
-  if not is_bad(RateRequest { ..request, max_taps: 20_000_000, exact_steady_readings: true })
-      or Clock.monotonic() - start > 1s {
-    panic("a ratio that can't be exact wasn't refused at once, as a bad request")
+  _ = tapped.design_rate_change(request) catch tapped.BadRequest(_) {
+    if Clock.monotonic() - start > 1s { panic("a ratio that can't be exact was refused slowly") }
+    return
   }
 
-  if tapped.design_rate_change(request).taps.values.size != 246_533 { panic("the taps changed") }
+  panic("a ratio that can't be exact wasn't refused")
+}
 
-  exact =
-    tapped.design_rate_change(RateRequest { ..request, up: 44_100, exact_steady_readings: true })
-  if exact.taps.values.size != 538_115 { panic("the exact taps changed") }
-  if held(exact, 1, 30_000) != List.filled(44_100, i32(30_000)) { panic("a steady output is off") }
+fn check_inexact_ratio_is_met_otherwise() {
+  change = tapped.design_rate_change(huge_ratio(20_000))
+  if change.taps.values.size != 246_533 { panic("the taps changed") }
+}
+
+fn check_larger_ratio_is_exact() {
+  change =
+    tapped.design_rate_change(RateRequest { ..huge_ratio(44_100), exact_steady_readings: true })
+  if change.taps.values.size != 538_115 { panic("the exact taps changed") }
+  if held(change, 1, 30_000) != List.filled(44_100, i32(30_000)) { panic("a steady output is off") }
 }
 
 // Keeping only 0 Hz gives the smallest taps, whose rounding errors add up the most.
@@ -85,11 +96,6 @@ fn check_reach() {
   })
 
   if change.taps.values.size < 60_000 { panic("the taps are fewer than this test meant") }
-}
-
-fn is_bad(request: RateRequest) -> Bool {
-  _ = tapped.design_rate_change(request) catch tapped.BadRequest(_) { return true }
-  false
 }
 
 fn check_rate_change(up: Count, down: Count, kept_share: F64, signal: [i16]) {
@@ -133,7 +139,9 @@ fn main() {
   check_rate_change(2500, 1, 0.49, signal[..400])
   check_rate_change(1000, 999, 0.795, signal)
   check_ripple(2701, 2700)
-  check_huge_ratios()
+  check_inexact_ratio_is_refused_at_once()
+  check_inexact_ratio_is_met_otherwise()
+  check_larger_ratio_is_exact()
   check_reach()
-  Console.print("four rate changes gave the plain output")
+  Console.print("the largest rate changes passed every check")
 }
