@@ -2,7 +2,7 @@
 
 import ./rate_request { RateRequest }
 import ./request { BadRequest, Pass, Request }
-import ./search { Shortfall }
+import ./shortfall { Shortfall }
 import ./tapped { Ends, RateChange }
 import ./window { Count }
 

@@ -41,9 +41,9 @@ pub fn design_rate_change(request: RateRequest) -> RateChange fails BadRequest |
   // A refusal says what's really wrong, and comes only after the longest list, as a filter's does.
   claim if fails BadRequest(problem) { request.has_problem(problem) }
   claim if fails Shortfall(shortfall) {
-    shortfall.is_true_of(request.low_pass())
-      and shortfall.was_measured(request.low_pass(), request.zones(), request.ratio().up)
-      and shortfall.came_last(request.low_pass(), request.zones(), request.ratio().up)
+    search.is_true_of(shortfall, request.low_pass())
+      and search.was_measured(shortfall, request.low_pass(), request.zones(), request.ratio().up)
+      and search.came_last(shortfall, request.low_pass(), request.zones(), request.ratio().up)
   }
 
   ratio = request.ratio()

@@ -1,8 +1,11 @@
 // Lengthens a list of taps until its measured response meets a request.
 
+part search_model
+
 import ./kaiser
-import ./request { Band, Request, TapLimit, Zones, is_positive }
+import ./request { Band, Request, Zones, is_positive }
 import ./response { Response, measure }
+import ./shortfall { Shortfall }
 import ./steady { Steady, error_db, is_within }
 import ./taps { FractionBits, Taps, finest_bits }
 import ./weights { is_in_range, keeps_outputs_in_range }
@@ -14,51 +17,6 @@ const precision_limit_db = 200.0
 
 // Kaiser's estimate can be a little long, so the search starts this far short of it.
 const head_start_db = 3.0
-
-// The closest design, and how far it was from the request. A figure that was met is 0.
-pub data Shortfall {
-  missing_attenuation_db: F64,
-  excess_ripple_db: F64,
-  measured: Response,
-  tap_count: Size,
-  max_taps: TapLimit,
-  // The most that a steady 16-bit reading would be off by, if it was asked to be exact, or if a
-  // rate change takes it outside the ripple.
-  steady_error: Size = 0,
-  // How far a rate change takes a steady reading from its level, if that's outside the ripple. It's
-  // infinite if some output would lose the reading.
-  steady_error_db: F64 = 0.0,
-}
-
-Shortfall is Shown {
-  fn text(self) -> Text {
-    var misses = List<Text>()
-    if @missing_attenuation_db > 0.0 {
-      frequency = figure(@measured.loudest_frequency)
-      misses.push("is {figure(@missing_attenuation_db)} dB too loud at {frequency}")
-    }
-
-    if @excess_ripple_db > 0.0 {
-      frequency = figure(@measured.least_flat_frequency)
-      misses.push("has {figure(@excess_ripple_db)} dB too much ripple at {frequency}")
-    }
-
-    if 0.0 < @steady_error_db < F64.infinity() {
-      misses.push("leaves a steady reading off by up to {figure(@steady_error_db)} dB")
-    } else if @steady_error > 0 {
-      misses.push("leaves a steady reading off by up to {@steady_error}")
-    }
-
-    count = @tap_count.with_noun("tap", "taps")
-    "the closest design, of {count} (max_taps is {@max_taps}), {misses.join(" and ")}"
-  }
-}
-
-// Rounds to four significant digits, so that a small miss doesn't print as 0.
-fn figure(value: F64) -> F64 {
-  places = (3.0 - value.log10().floor()).to_int_clamped(0, 16)
-  if places <= 15 { value.round_to(places) } else { value }
-}
 
 // The steady errors are as in a `Shortfall`.
 internal data Attempt { taps: Taps, measured: Response, steady_error: Size, steady_error_db: F64 }
@@ -77,11 +35,11 @@ internal fn find(request: Request, zones: Zones, up: Count?) -> Attempt fails Sh
   claim if succeeds { is_in_range(result.taps) }
   claim if succeeds { keeps_steady(result.taps, request, zones, up) }
   claim if fails shortfall {
-    shortfall.is_true_of(request) and shortfall.was_measured(request, zones, up)
+    is_true_of(shortfall, request) and was_measured(shortfall, request, zones, up)
   }
 
   claim if fails shortfall { up is not none or shortfall.steady_error_db == 0.0 }
-  claim if fails shortfall { shortfall.came_last(request, zones, up) }
+  claim if fails shortfall { came_last(shortfall, request, zones, up) }
 
   var found = lengthen(request, zones, up, needs_steady: request.exact_steady_readings)
 
@@ -200,20 +158,6 @@ fn Attempt.is_enough(self, request: Request, needs_steady: Bool) -> Bool {
   @meets_bands(request) and (@is_steady() or not needs_steady)
 }
 
-spec fn Attempt.is_for(self, request: Request, zones: Zones, up: Count?) -> Bool {
-  identical(@measured, measure(@taps, zones, request.sample_rate))
-    and @steady_error == steady_error_of(@taps, request, zones, up)
-    and identical(@steady_error_db, steady_error_db_of(@taps, request, up))
-    and @taps.values.size <= request.max_taps
-    and (if @is_steady() { keeps_steady(@taps, request, zones, up) })
-}
-
-// True if a steady reading is exact if that was asked, and within the ripple in any rate change.
-spec fn keeps_steady(taps: Taps, request: Request, zones: Zones, up: Count?) -> Bool {
-  (if request.exact_steady_readings { steady_goal(zones, up).is_met_by(taps) })
-    and (if up is some(phases) { is_within(taps, phases, request.ripple_db) })
-}
-
 // What a steady reading would ideally do. 0 Hz is never in a transition.
 fn steady_goal(zones: Zones, up: Count?) -> Steady {
   Steady { gain: Int(zones.pass.any(band => band.low <= 0.0 <= band.high)), up: up else 1 }
@@ -228,61 +172,6 @@ fn longest_delay(request: Request) -> Size {
   allowed = (request.max_taps - 1) / 2
   transition = request.transition / request.sample_rate
   kaiser.delay_for(precision_limit_db, transition).ceil().to_int_clamped(0, allowed)
-}
-
-// True if the search gave up only after its longest list. If just a steady reading was off, that
-// list was tried leveled too.
-internal spec fn Shortfall.came_last(self, request: Request, zones: Zones, up: Count?) -> Bool {
-  longest_misses(request, zones, up, request.exact_steady_readings)
-    and (if is_met(request, @measured) { longest_misses(request, zones, up, true) })
-}
-
-// True if the longest list that's proposed for a request doesn't meet it, even with the finest
-// taps.
-spec fn longest_misses(request: Request, zones: Zones, up: Count?, is_leveled: Bool) -> Bool {
-  steady: Steady? = if is_leveled { steady_goal(zones, up) } else { none }
-  transition = request.transition / request.sample_rate
-  taps = kaiser.propose(
-    ideal_bands(request, zones),
-    transition,
-    longest_delay(request),
-    finest_bits,
-    steady,
-  )
-  taps.fraction_bits == 30
-    and not (is_met(request, measure(taps, zones, request.sample_rate))
-      and keeps_steady(taps, request, zones, up))
-}
-
-// True if the figures are those of a list with the stated number of taps.
-internal spec fn Shortfall.was_measured(self, request: Request, zones: Zones, up: Count?) -> Bool {
-  any taps: Taps {
-    taps.values.size == @tap_count
-      and identical(@measured, measure(taps, zones, request.sample_rate))
-      and @steady_error == steady_error_of(taps, request, zones, up)
-      and identical(@steady_error_db, steady_error_db_of(taps, request, up))
-  }
-}
-
-spec fn is_met(request: Request, measured: Response) -> Bool {
-  measured.attenuation_db >= request.attenuation_db and measured.ripple_db <= request.ripple_db
-}
-
-// True if the figures miss the request, and each says by how much.
-internal spec fn Shortfall.is_true_of(self, request: Request) -> Bool {
-  is_outside = @steady_error_db > request.ripple_db
-  (not is_met(request, @measured) or @steady_error > 0 or is_outside)
-    and is_excess(@missing_attenuation_db, request.attenuation_db, @measured.attenuation_db)
-    and is_excess(@excess_ripple_db, @measured.ripple_db, request.ripple_db)
-    and @tap_count <= request.max_taps
-    and @max_taps == request.max_taps
-    and (is_outside or @steady_error_db == 0.0)
-    and (is_outside or request.exact_steady_readings or @steady_error == 0)
-}
-
-spec fn is_excess(excess: F64, value: F64, limit: F64) -> Bool {
-  (if value > limit { excess == value - limit and excess > 0.0 })
-    and (if value <= limit { excess == 0.0 })
 }
 
 // The pass bands in cycles per sample, widened to the middle of their transitions.

@@ -16,6 +16,7 @@ import ./rate_request
 import ./request as requests
 import ./response
 import ./search
+import ./shortfall as shortfalls
 import ./steady { Steady }
 import ./taps as tap_lists
 import ./weights
@@ -29,7 +30,7 @@ pub type Band = requests.Band
 pub type TapLimit = requests.TapLimit
 pub type BadRequest = requests.BadRequest
 pub type Setting = requests.Setting
-pub type Shortfall = search.Shortfall
+pub type Shortfall = shortfalls.Shortfall
 pub type Response = response.Response
 pub type Taps = tap_lists.Taps
 pub type FractionBits = tap_lists.FractionBits
@@ -68,14 +69,16 @@ pub fn design(request: Request) -> Filter fails BadRequest | Shortfall {
   // A refusal says what's really wrong.
   claim if fails BadRequest(problem) { request.has_problem(problem) }
   claim if fails Shortfall(shortfall) {
-    shortfall.is_true_of(request)
-      and shortfall.was_measured(request, request.zones(), none)
+    search.is_true_of(shortfall, request)
+      and search.was_measured(shortfall, request, request.zones(), none)
       and shortfall.steady_error_db == 0.0
   }
 
   // A sound request is refused only if the longest list that may be tried misses it too, with
   // the finest taps. So coarse rounding is never the reason.
-  claim if fails Shortfall(shortfall) { shortfall.came_last(request, request.zones(), none) }
+  claim if fails Shortfall(shortfall) {
+    search.came_last(shortfall, request, request.zones(), none)
+  }
 
   found = search.find(request, request.zones(), none)
   Filter { request, taps: found.taps, measured: found.measured }
