@@ -41,13 +41,24 @@ pub fn design_rate_change(request: RateRequest) -> RateChange fails BadRequest |
   // A refusal says what's really wrong, and comes only after the longest list, as a filter's does.
   claim if fails BadRequest(problem) { request.has_problem(problem) }
   claim if fails Shortfall(shortfall) {
-    search.is_true_of(shortfall, request.low_pass())
-      and search.was_measured(shortfall, request.low_pass(), request.zones(), request.ratio().up)
-      and search.came_last(shortfall, request.low_pass(), request.zones(), request.ratio().up)
+    goal = Goal {
+      request: request.low_pass(),
+      zones: request.zones(),
+      purpose: :rate_change(request.ratio().up),
+    }
+
+    search.is_true_of(shortfall, goal.request)
+      and search.was_measured(shortfall, goal)
+      and search.came_last(shortfall, goal)
   }
 
   ratio = request.ratio()
-  found = search.find(request.low_pass(), request.zones(), ratio.up)
+  found = search.find(Goal {
+    request: request.low_pass(),
+    zones: request.zones(),
+    purpose: :rate_change(ratio.up),
+  })
+
   if not phases.keeps_outputs_in_range(found.taps, ratio.up) { panic("no low-pass is that loud") }
   RateChange { request, ratio, taps: found.taps, measured: found.measured }
 }

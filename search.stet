@@ -2,14 +2,14 @@
 
 part search_model
 
+import ./goal { Attempt, Goal }
 import ./kaiser
-import ./request { Band, Request, Zones, is_positive }
+import ./request { Band, Request, is_positive }
 import ./response { Response, measure }
 import ./shortfall { Shortfall }
-import ./steady { Steady, error_db, is_within }
+import ./steady { Steady, is_within }
 import ./taps { FractionBits, Taps, finest_bits }
 import ./weights { is_in_range, keeps_outputs_in_range }
-import ./window { Count }
 
 // A list that's long enough for this is limited by the rounding of its taps, which leaves an error
 // of -160 dB in a short list and more in a long one, so a longer one would be no better.
@@ -18,35 +18,36 @@ const precision_limit_db = 200.0
 // Kaiser's estimate can be a little long, so the search starts this far short of it.
 const head_start_db = 3.0
 
-// The steady errors are as in a `Shortfall`.
-internal data Attempt { taps: Taps, measured: Response, steady_error: Size, steady_error_db: F64 }
-
-// Returns a list that meets the request in these zones. A rate change's taps lie `up` to each input
-// step, and a filter has no `up`.
-internal fn find(request: Request, zones: Zones, up: Count?) -> Attempt fails Shortfall {
-  proved require is_positive(request.attenuation_db) and is_positive(request.ripple_db)
+// Returns a list that meets the goal.
+internal fn find(goal: Goal) -> Attempt fails Shortfall {
+  spec asked = goal.request
+  proved require is_positive(asked.attenuation_db) and is_positive(asked.ripple_db)
   claim if succeeds {
-    identical(result.measured, measure(result.taps, zones, request.sample_rate))
+    identical(result.measured, measure(result.taps, goal.zones, asked.sample_rate))
   }
 
-  claim if succeeds { result.measured.attenuation_db >= request.attenuation_db }
-  claim if succeeds { result.measured.ripple_db <= request.ripple_db }
-  claim if succeeds { result.taps.values.size <= request.max_taps }
+  claim if succeeds { result.measured.attenuation_db >= asked.attenuation_db }
+  claim if succeeds { result.measured.ripple_db <= asked.ripple_db }
+  claim if succeeds { result.taps.values.size <= asked.max_taps }
   claim if succeeds { is_in_range(result.taps) }
-  claim if succeeds { keeps_steady(result.taps, request, zones, up) }
+  claim if succeeds { keeps_steady(result.taps, goal) }
   claim if fails shortfall {
-    is_true_of(shortfall, request) and was_measured(shortfall, request, zones, up)
+    is_true_of(shortfall, asked) and was_measured(shortfall, goal)
   }
 
-  claim if fails shortfall { up is not none or shortfall.steady_error_db == 0.0 }
-  claim if fails shortfall { came_last(shortfall, request, zones, up) }
+  claim if fails shortfall {
+    goal.purpose is :rate_change(_) or shortfall.steady_error_db == 0.0
+  }
 
-  var found = lengthen(request, zones, up, needs_steady: request.exact_steady_readings)
+  claim if fails shortfall { came_last(shortfall, goal) }
+
+  request = goal.request
+  var found = lengthen(goal, needs_steady: request.exact_steady_readings)
 
   // The gain at 0 Hz is only the average of the phases, so a list can be flat there and still make
   // a steady reading wobble. Leveling can cost taps and speed, so it's kept for those that do.
   if not request.exact_steady_readings and found.meets_bands(request) and not found.is_steady() {
-    found = lengthen(request, zones, up, needs_steady: true, earlier: found)
+    found = lengthen(goal, needs_steady: true, earlier: found)
   }
 
   if not found.is_enough(request, needs_steady: true) {
@@ -67,28 +68,23 @@ internal fn find(request: Request, zones: Zones, up: Count?) -> Attempt fails Sh
 
 // Returns the first list that's good enough, or else the closest, counting any `earlier` one.
 // Unless it `needs_steady`, no list is leveled, and only the bands have to be met.
-fn lengthen(
-  request: Request,
-  zones: Zones,
-  up: Count?,
-  needs_steady: Bool,
-  take earlier: Attempt? = none,
-) -> Attempt {
-  proved require is_positive(request.ripple_db)
-  proved require if earlier is some(given) { given.is_for(request, zones, up) }
-  claim result.is_for(request, zones, up)
-  claim if not result.is_enough(request, needs_steady) {
-    longest_misses(request, zones, up, needs_steady)
-      and (request.exact_steady_readings or longest_misses(request, zones, up, false))
+fn lengthen(goal: Goal, needs_steady: Bool, take earlier: Attempt? = none) -> Attempt {
+  proved require is_positive(goal.request.ripple_db)
+  proved require if earlier is some(given) { is_for(given, goal) }
+  claim is_for(result, goal)
+  claim if not result.is_enough(goal.request, needs_steady) {
+    longest_misses(goal, needs_steady)
+      and (goal.request.exact_steady_readings or longest_misses(goal, false))
   }
 
-  ideal = ideal_bands(request, zones)
+  request = goal.request
+  ideal = ideal_bands(goal)
   transition = request.transition / request.sample_rate
   longest = longest_delay(request)
-  steady: Steady? = if needs_steady { steady_goal(zones, up) } else { none }
+  steady: Steady? = if needs_steady { goal.steady() } else { none }
 
   // A steady reading can't come out until every phase has a tap.
-  shortest = if steady is some(goal) { min(goal.up / 2, longest) } else { 0 }
+  shortest = if steady is some(leveled) { min(leveled.up / 2, longest) } else { 0 }
 
   // A window leaves the same error in every band, so the stricter demand sets the length.
   needed_db = max(request.attenuation_db, flatness_db(request.ripple_db))
@@ -98,18 +94,18 @@ fn lengthen(
   var closest = earlier
   loop {
     invariant 0 <= delay <= longest
-    invariant if closest is some(best) { best.is_for(request, zones, up) }
+    invariant if closest is some(best) { is_for(best, goal) }
     decreases longest - delay + finest_bits - least_bits
 
     // A list that's steady enough without leveling may meet the rest where the leveled one doesn't.
     if needs_steady and not request.exact_steady_readings {
-      plain = attempt_with(kaiser.propose(ideal, transition, delay, least_bits), request, zones, up)
+      plain = goal.attempt(kaiser.propose(ideal, transition, delay, least_bits))
       if plain.is_enough(request, needs_steady) { return plain }
       closest = closer(request, plain, closest)
     }
 
     taps = kaiser.propose(ideal, transition, delay, least_bits, steady)
-    attempt = attempt_with(taps, request, zones, up)
+    attempt = goal.attempt(taps)
     if attempt.is_enough(request, needs_steady) { return attempt }
 
     miss = miss_db(request, attempt.measured)
@@ -129,40 +125,6 @@ fn lengthen(
   }
 }
 
-fn attempt_with(take taps: Taps, request: Request, zones: Zones, up: Count?) -> Attempt {
-  Attempt {
-    measured: measure(taps, zones, request.sample_rate),
-    steady_error: steady_error_of(taps, request, zones, up),
-    steady_error_db: steady_error_db_of(taps, request, up),
-    taps,
-  }
-}
-
-fn steady_error_of(taps: Taps, request: Request, zones: Zones, up: Count?) -> Size {
-  if not request.exact_steady_readings and steady_error_db_of(taps, request, up) == 0.0 { return 0 }
-  steady_goal(zones, up).error(taps)
-}
-
-// A filter has one phase, so its steady reading is measured along with the rest of its band.
-fn steady_error_db_of(taps: Taps, request: Request, up: Count?) -> F64 {
-  if up is some(phases) { error_db(taps, phases, request.ripple_db) } else { 0.0 }
-}
-
-fn Attempt.meets_bands(self, request: Request) -> Bool {
-  @measured.attenuation_db >= request.attenuation_db and @measured.ripple_db <= request.ripple_db
-}
-
-fn Attempt.is_steady(self) -> Bool { @steady_error == 0 and @steady_error_db == 0.0 }
-
-fn Attempt.is_enough(self, request: Request, needs_steady: Bool) -> Bool {
-  @meets_bands(request) and (@is_steady() or not needs_steady)
-}
-
-// What a steady reading would ideally do. 0 Hz is never in a transition.
-fn steady_goal(zones: Zones, up: Count?) -> Steady {
-  Steady { gain: Int(zones.pass.any(band => band.low <= 0.0 <= band.high)), up: up else 1 }
-}
-
 // The search ends at the longest list that's allowed, or at one that's limited by its rounding.
 fn longest_delay(request: Request) -> Size {
   spec enough = kaiser.delay_for(200.0, request.transition / request.sample_rate)
@@ -175,9 +137,10 @@ fn longest_delay(request: Request) -> Size {
 }
 
 // The pass bands in cycles per sample, widened to the middle of their transitions.
-fn ideal_bands(request: Request, zones: Zones) -> List<Band> {
+fn ideal_bands(goal: Goal) -> List<Band> {
+  request = goal.request
   margin = request.transition / 2.0
-  zones.pass.map(band => Band {
+  goal.zones.pass.map(band => Band {
     low: max((band.low - margin) / request.sample_rate, 0.0),
     high: min((band.high + margin) / request.sample_rate, 0.5),
   })

@@ -6,9 +6,9 @@ test "a refusal is about the closest list that was tried, which needn't be the l
   for edge in [60.0, 100.0, 140.0, 180.0, 220.0, 260.0] {
     request = asking(:below(edge), 185.0, 100.0)
     shortfall = shortfall_of(request)
-    zones = request.zones()
-    taps = kaiser.propose(ideal_bands(request, zones), 0.1, longest_delay(request))
-    longest = measure(taps, zones, 1000.0)
+    goal = Goal { request, zones: request.zones(), purpose: :filter }
+    taps = kaiser.propose(ideal_bands(goal), 0.1, longest_delay(request))
+    longest = measure(taps, goal.zones, 1000.0)
     expect shortfall.measured.attenuation_db >= longest.attenuation_db
     beats_longest = beats_longest or shortfall.tap_count < taps.values.size
   }

@@ -7,6 +7,7 @@ part rate_change
 
 import ./feed
 import ./float
+import ./goal { Goal }
 import ./integer
 import ./phases
 import ./rate_float
@@ -69,18 +70,19 @@ pub fn design(request: Request) -> Filter fails BadRequest | Shortfall {
   // A refusal says what's really wrong.
   claim if fails BadRequest(problem) { request.has_problem(problem) }
   claim if fails Shortfall(shortfall) {
+    goal = Goal { request, zones: request.zones(), purpose: :filter }
     search.is_true_of(shortfall, request)
-      and search.was_measured(shortfall, request, request.zones(), none)
+      and search.was_measured(shortfall, goal)
       and shortfall.steady_error_db == 0.0
   }
 
   // A sound request is refused only if the longest list that may be tried misses it too, with
   // the finest taps. So coarse rounding is never the reason.
   claim if fails Shortfall(shortfall) {
-    search.came_last(shortfall, request, request.zones(), none)
+    search.came_last(shortfall, Goal { request, zones: request.zones(), purpose: :filter })
   }
 
-  found = search.find(request, request.zones(), none)
+  found = search.find(Goal { request, zones: request.zones(), purpose: :filter })
   Filter { request, taps: found.taps, measured: found.measured }
 }
 
