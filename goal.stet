@@ -1,7 +1,8 @@
 // What a search for taps has to achieve, and how near one list comes to it.
 
 import ./request { Request, Zones }
-import ./response { Response, measure }
+import ./response { Response, decibels, measure }
+import ./shortfall { Shortfall }
 import ./steady { Steady, error_db }
 import ./taps { Taps }
 import ./window { Count }
@@ -23,34 +24,100 @@ internal fn Goal.steady(self) -> Steady {
   }
 }
 
-// The steady errors are as in a `Shortfall`.
-internal data Attempt { taps: Taps, measured: Response, steady_error: Size, steady_error_db: F64 }
+// Whether a list treats a steady reading as a goal asks. A miss has the most that a 16-bit reading
+// is off by, and one that's outside the ripple also has that in decibels.
+internal type Steadiness = as_asked | inexact(Size) | outside_ripple(Size, F64)
+
+internal fn Goal.steadiness(self, taps: Taps) -> Steadiness {
+  // A filter has one phase, so its steady reading is measured along with the rest of its band.
+  if @purpose is :rate_change(up) {
+    off_db = error_db(taps, up)
+    if off_db > @request.ripple_db { return :outside_ripple(@steady().error(taps), off_db) }
+  }
+
+  if @request.exact_steady_readings {
+    error = @steady().error(taps)
+    if error > 0 { return :inexact(error) }
+  }
+
+  :as_asked
+}
+
+// A list of taps, and how it did.
+internal data Attempt { taps: Taps, measured: Response, steadiness: Steadiness }
 
 internal fn Goal.attempt(self, take taps: Taps) -> Attempt {
   Attempt {
     measured: measure(taps, @zones, @request.sample_rate),
-    steady_error: @steady_error(taps),
-    steady_error_db: @steady_error_db(taps),
+    steadiness: @steadiness(taps),
     taps,
   }
-}
-
-internal fn Goal.steady_error(self, taps: Taps) -> Size {
-  if not @request.exact_steady_readings and @steady_error_db(taps) == 0.0 { return 0 }
-  @steady().error(taps)
-}
-
-// A filter has one phase, so its steady reading is measured along with the rest of its band.
-internal fn Goal.steady_error_db(self, taps: Taps) -> F64 {
-  if @purpose is :rate_change(up) { error_db(taps, up, @request.ripple_db) } else { 0.0 }
 }
 
 internal fn Attempt.meets_bands(self, request: Request) -> Bool {
   @measured.attenuation_db >= request.attenuation_db and @measured.ripple_db <= request.ripple_db
 }
 
-internal fn Attempt.is_steady(self) -> Bool { @steady_error == 0 and @steady_error_db == 0.0 }
+internal fn Attempt.is_steady(self) -> Bool { @steadiness is :as_asked }
 
 internal fn Attempt.is_enough(self, request: Request, needs_steady: Bool) -> Bool {
   @meets_bands(request) and (@is_steady() or not needs_steady)
+}
+
+internal fn Attempt.shortfall(self, request: Request) -> Shortfall {
+  bands = Shortfall {
+    missing_attenuation_db: max(request.attenuation_db - @measured.attenuation_db, 0.0),
+    excess_ripple_db: max(@measured.ripple_db - request.ripple_db, 0.0),
+    measured: @measured,
+    tap_count: @taps.values.size,
+    max_taps: request.max_taps,
+  }
+
+  match @steadiness {
+    :as_asked => bands
+    :inexact(steady_error) => Shortfall { ..bands, steady_error }
+    :outside_ripple(steady_error, steady_error_db) => Shortfall {
+      ..bands,
+      steady_error,
+      steady_error_db,
+    }
+  }
+}
+
+// Of two lists that miss, this is the one to tell the caller about. The earlier wins a tie.
+internal fn closer(request: Request, take attempt: Attempt, take earlier: Attempt?) -> Attempt {
+  if earlier is some(best) and not is_closer(request, attempt, best) { best } else { attempt }
+}
+
+fn is_closer(request: Request, a: Attempt, b: Attempt) -> Bool {
+  // If both meet the bands, only a steady reading keeps them from being given. So the one that
+  // moves it less is closer, however much the other has to spare in the bands.
+  if a.meets_bands(request) and b.meets_bands(request) {
+    (a_db, b_db) = (wobble_db(request, a), wobble_db(request, b))
+    if a_db != b_db { return a_db < b_db }
+  }
+
+  // A list that passes nothing is perfectly quiet, but an infinite ripple tells the caller nothing.
+  // So any list with a finite one is closer.
+  is_finite = a.measured.ripple_db.is_finite()
+  if is_finite != b.measured.ripple_db.is_finite() { return is_finite }
+  miss_db(request, a.measured) < miss_db(request, b.measured)
+}
+
+// How far a steady reading is moved. Any list that's within the ripple counts as being on its edge.
+fn wobble_db(request: Request, attempt: Attempt) -> F64 {
+  if attempt.steadiness is :outside_ripple(_, off_db) { off_db } else { request.ripple_db }
+}
+
+// How many decibels smaller the error has to become. It's not above 0 if the request is met.
+internal fn miss_db(request: Request, measured: Response) -> F64 {
+  max(
+    request.attenuation_db - measured.attenuation_db,
+    flatness_db(request.ripple_db) - flatness_db(measured.ripple_db),
+  )
+}
+
+// How far below the signal an error is, if it lowers the gain by this ripple.
+internal fn flatness_db(ripple_db: F64) -> F64 {
+  -decibels((-ripple_db / 20.0 * (10.0).ln()).expm1())
 }

@@ -2,7 +2,7 @@
 
 part search_model
 
-import ./goal { Attempt, Goal }
+import ./goal { Attempt, Goal, Steadiness, closer, flatness_db, miss_db }
 import ./kaiser
 import ./request { Band, Request, is_positive }
 import ./response { Response, measure }
@@ -50,18 +50,7 @@ internal fn find(goal: Goal) -> Attempt fails Shortfall {
     found = lengthen(goal, needs_steady: true, earlier: found)
   }
 
-  if not found.is_enough(request, needs_steady: true) {
-    fail Shortfall {
-      missing_attenuation_db: max(request.attenuation_db - found.measured.attenuation_db, 0.0),
-      excess_ripple_db: max(found.measured.ripple_db - request.ripple_db, 0.0),
-      measured: found.measured,
-      tap_count: found.taps.values.size,
-      max_taps: request.max_taps,
-      steady_error: found.steady_error,
-      steady_error_db: found.steady_error_db,
-    }
-  }
-
+  if not found.is_enough(request, needs_steady: true) { fail found.shortfall(request) }
   if not keeps_outputs_in_range(found.taps) { panic("only billions of taps could be that loud") }
   found
 }
@@ -144,33 +133,4 @@ fn ideal_bands(goal: Goal) -> List<Band> {
     low: max((band.low - margin) / request.sample_rate, 0.0),
     high: min((band.high + margin) / request.sample_rate, 0.5),
   })
-}
-
-fn closer(request: Request, take attempt: Attempt, take earlier: Attempt?) -> Attempt {
-  if earlier is some(best) and not is_closer(request, attempt, best) { best } else { attempt }
-}
-
-fn is_closer(request: Request, a: Attempt, b: Attempt) -> Bool {
-  if a.meets_bands(request) and b.meets_bands(request) and a.steady_error_db != b.steady_error_db {
-    return a.steady_error_db < b.steady_error_db
-  }
-
-  // A list that passes nothing is perfectly quiet, but an infinite ripple tells the caller nothing.
-  // So any list with a finite one is closer.
-  is_finite = a.measured.ripple_db.is_finite()
-  if is_finite != b.measured.ripple_db.is_finite() { return is_finite }
-  miss_db(request, a.measured) < miss_db(request, b.measured)
-}
-
-// How many decibels smaller the error has to become. It's not above 0 if the request is met.
-fn miss_db(request: Request, measured: Response) -> F64 {
-  max(
-    request.attenuation_db - measured.attenuation_db,
-    flatness_db(request.ripple_db) - flatness_db(measured.ripple_db),
-  )
-}
-
-// How far below the signal an error is, if it lowers the gain by this ripple.
-fn flatness_db(ripple_db: F64) -> F64 {
-  -response.decibels((-ripple_db / 20.0 * (10.0).ln()).expm1())
 }

@@ -15,8 +15,7 @@ spec fn keeps_steady(taps: Taps, goal: Goal) -> Bool {
 // True if an attempt's figures are those of its taps, which aren't too many.
 spec fn is_for(attempt: Attempt, goal: Goal) -> Bool {
   identical(attempt.measured, measure(attempt.taps, goal.zones, goal.request.sample_rate))
-    and attempt.steady_error == goal.steady_error(attempt.taps)
-    and identical(attempt.steady_error_db, goal.steady_error_db(attempt.taps))
+    and identical(attempt.steadiness, goal.steadiness(attempt.taps))
     and attempt.taps.values.size <= goal.request.max_taps
     and (if attempt.is_steady() { keeps_steady(attempt.taps, goal) })
 }
@@ -44,8 +43,16 @@ internal spec fn was_measured(shortfall: Shortfall, goal: Goal) -> Bool {
   any taps: Taps {
     taps.values.size == shortfall.tap_count
       and identical(shortfall.measured, measure(taps, goal.zones, goal.request.sample_rate))
-      and shortfall.steady_error == goal.steady_error(taps)
-      and identical(shortfall.steady_error_db, goal.steady_error_db(taps))
+      and states(shortfall, goal.steadiness(taps))
+  }
+}
+
+spec fn states(shortfall: Shortfall, steadiness: Steadiness) -> Bool {
+  Shortfall { steady_error, steady_error_db, .. } = shortfall
+  match steadiness {
+    :as_asked => steady_error == 0 and identical(steady_error_db, 0.0)
+    :inexact(error) => steady_error == error and identical(steady_error_db, 0.0)
+    :outside_ripple(error, off_db) => steady_error == error and identical(steady_error_db, off_db)
   }
 }
 

@@ -1,4 +1,5 @@
-// Adjusts taps so that a steady reading comes out exactly, and checks that it does.
+// Measures how far off taps leave a steady reading, both in steps of an integer, for exactness, and
+// in decibels, for a rate change's ripple. It also levels taps, so that the reading isn't moved.
 //
 // An output's readings meet one tap in `up`, and those taps are its phase. A steady reading is
 // multiplied by their sum, so each phase has to add up to `1 / up`, or to 0 to remove the reading.
@@ -32,24 +33,29 @@ internal fn Steady.error(self, taps: Taps) -> Size {
   worst
 }
 
-// The most decibels by which a rate change moves a steady reading at any output's moment, or 0 if
-// that's within the ripple. It's infinite if the reading is lost, or turned upside down.
-internal fn error_db(taps: Taps, up: Count, ripple_db: F64) -> F64 {
-  claim if ripple_db >= 0.0 { (result == 0.0) == is_within(taps, up, ripple_db) }
-  claim result == 0.0 or result > ripple_db
+// The most decibels by which a rate change moves a steady reading, at any output's moment. It's
+// infinite if the reading is lost, or turned upside down.
+internal fn error_db(taps: Taps, up: Count) -> F64 {
+  claim every ripple_db: F64 {
+    if ripple_db >= 0.0 { (result <= ripple_db) == is_within(taps, up, ripple_db) }
+  }
+
+  claim result >= 0.0
 
   scale = taps.scale(up)
   var worst = 0.0
   for phase, sum in phase_sums(taps, up) {
-    invariant worst == 0.0 or worst > ripple_db
-    invariant if ripple_db >= 0.0 {
-      (worst == 0.0) == every done in 0..phase {
-        is_sum_within(phase_sum(taps.values, up, done), scale, ripple_db)
+    invariant worst >= 0.0
+    invariant every ripple_db: F64 {
+      if ripple_db >= 0.0 {
+        (worst <= ripple_db) == every done in 0..phase {
+          is_sum_within(phase_sum(taps.values, up, done), scale, ripple_db)
+        }
       }
     }
 
     error = unevenness(F64(sum) * scale)
-    if error > ripple_db and error > worst { worst = error }
+    if error > worst { worst = error }
   }
 
   worst
