@@ -60,9 +60,7 @@ internal fn Attempt.meets_bands(self, request: Request) -> Bool {
 
 internal fn Attempt.is_steady(self) -> Bool { @steadiness is :as_asked }
 
-internal fn Attempt.is_enough(self, request: Request, needs_steady: Bool) -> Bool {
-  @meets_bands(request) and (@is_steady() or not needs_steady)
-}
+internal fn Attempt.meets(self, request: Request) -> Bool { @meets_bands(request) and @is_steady() }
 
 internal fn Attempt.shortfall(self, request: Request) -> Shortfall {
   bands = Shortfall {

@@ -1,4 +1,8 @@
-// Lengthens a list of taps until its measured response meets a request.
+// Lengthens a list of taps until its measured response meets a goal.
+//
+// A plain list is as Kaiser's window gives it, and a leveled one is then adjusted to keep a steady
+// reading. There are three searches, which go through lengths in the same way, and differ in which
+// lists they try and accept. Each returns the first that it accepts, or else the closest.
 
 part search_model
 
@@ -41,78 +45,152 @@ internal fn find(goal: Goal) -> Attempt fails Shortfall {
 
   claim if fails shortfall { came_last(shortfall, goal) }
 
-  request = goal.request
-  var found = lengthen(goal, needs_steady: request.exact_steady_readings)
-
-  // The gain at 0 Hz is only the average of the phases, so a list can be flat there and still make
-  // a steady reading wobble. Leveling can cost taps and speed, so it's kept for those that do.
-  if not request.exact_steady_readings and found.meets_bands(request) and not found.is_steady() {
-    found = lengthen(goal, needs_steady: true, earlier: found)
-  }
-
-  if not found.is_enough(request, needs_steady: true) { fail found.shortfall(request) }
+  found = best_attempt(goal)
+  if not found.meets(goal.request) { fail found.shortfall(goal.request) }
   if not keeps_outputs_in_range(found.taps) { panic("only billions of taps could be that loud") }
   found
 }
 
-// Returns the first list that's good enough, or else the closest, counting any `earlier` one.
-// Unless it `needs_steady`, no list is leveled, and only the bands have to be met.
-fn lengthen(goal: Goal, needs_steady: Bool, take earlier: Attempt? = none) -> Attempt {
+fn best_attempt(goal: Goal) -> Attempt {
   proved require is_positive(goal.request.ripple_db)
-  proved require if earlier is some(given) { is_for(given, goal) }
-  claim is_for(result, goal)
-  claim if not result.is_enough(goal.request, needs_steady) {
-    longest_misses(goal, needs_steady)
-      and (goal.request.exact_steady_readings or longest_misses(goal, false))
-  }
 
-  request = goal.request
-  ideal = ideal_bands(goal)
-  transition = request.transition / request.sample_rate
-  longest = longest_delay(request)
-  steady: Steady? = if needs_steady { goal.steady() } else { none }
+  if goal.request.exact_steady_readings { return search_leveled(goal) }
 
-  // A steady reading can't come out until every phase has a tap.
-  shortest = if steady is some(leveled) { min(leveled.up / 2, longest) } else { 0 }
-
-  // A window leaves the same error in every band, so the stricter demand sets the length.
-  needed_db = max(request.attenuation_db, flatness_db(request.ripple_db))
-  var delay =
-    kaiser.delay_for(needed_db - head_start_db, transition).to_int_clamped(shortest, longest)
-  var least_bits: FractionBits = kaiser.usual_bits
-  var closest = earlier
-  loop {
-    invariant 0 <= delay <= longest
-    invariant if closest is some(best) { is_for(best, goal) }
-    decreases longest - delay + finest_bits - least_bits
-
-    // A list that's steady enough without leveling may meet the rest where the leveled one doesn't.
-    if needs_steady and not request.exact_steady_readings {
-      plain = goal.attempt(kaiser.propose(ideal, transition, delay, least_bits))
-      if plain.is_enough(request, needs_steady) { return plain }
-      closest = closer(request, plain, closest)
-    }
-
-    taps = kaiser.propose(ideal, transition, delay, least_bits, steady)
-    attempt = goal.attempt(taps)
-    if attempt.is_enough(request, needs_steady) { return attempt }
-
-    miss = miss_db(request, attempt.measured)
-    best = closer(request, attempt, closest)
-    if delay == longest and least_bits == finest_bits { return best }
-    closest = best
-
-    // Coarse taps are quicker to apply, but that's no reason to refuse a request.
-    if delay == longest {
-      least_bits = finest_bits
-      continue
-    }
-
-    // Going half of the estimated way seldom overshoots, and the least step keeps the search short.
-    step = max(kaiser.extra_delay_for(miss / 2.0, transition), F64(delay) / 200.0)
-    delay += step.to_int_clamped(1, longest - delay)
+  // The gain at 0 Hz is only the average of the phases, so a list can be flat there and still make
+  // a steady reading wobble. Leveling can cost taps and speed, so it's kept for those that do.
+  plain = search_plain(goal)
+  if plain.meets_bands(goal.request) and not plain.is_steady() {
+    search_both(goal, plain)
+  } else {
+    plain
   }
 }
+
+// Looks for a plain list that meets the bands, whatever it does to a steady reading.
+fn search_plain(goal: Goal) -> Attempt {
+  proved require is_positive(goal.request.ripple_db)
+  claim is_for(result, goal)
+  claim result.meets_bands(goal.request) or longest_misses(goal, is_leveled: false)
+
+  var draft = Draft.first(goal.request), closest: Attempt? = none
+  loop {
+    invariant draft.delay <= longest_delay(goal.request)
+    invariant if closest is some(best) { is_for(best, goal) }
+    decreases drafts_left(draft, goal.request)
+
+    plain = draft.plain(goal)
+    if plain.meets_bands(goal.request) { return plain }
+
+    next = draft.next(goal.request, plain.measured)
+    best = closer(goal.request, plain, closest)
+    draft = next else return best
+    closest = best
+  }
+}
+
+// Looks for a leveled list that meets the whole goal.
+fn search_leveled(goal: Goal) -> Attempt {
+  proved require is_positive(goal.request.ripple_db)
+  claim is_for(result, goal)
+  claim result.meets(goal.request) or longest_misses(goal, is_leveled: true)
+
+  var draft = Draft.first_leveled(goal), closest: Attempt? = none
+  loop {
+    invariant draft.delay <= longest_delay(goal.request)
+    invariant if closest is some(best) { is_for(best, goal) }
+    decreases drafts_left(draft, goal.request)
+
+    leveled = draft.leveled(goal)
+    if leveled.meets(goal.request) { return leveled }
+
+    next = draft.next(goal.request, leveled.measured)
+    best = closer(goal.request, leveled, closest)
+    draft = next else return best
+    closest = best
+  }
+}
+
+// Looks for a list of either kind to replace one that meets the bands, but makes a steady reading
+// wobble. A plain list that's steady enough may meet the bands where the leveled one doesn't.
+fn search_both(goal: Goal, take wobbling: Attempt) -> Attempt {
+  proved require is_positive(goal.request.ripple_db) and is_for(wobbling, goal)
+  claim is_for(result, goal)
+  claim result.meets(goal.request)
+    or longest_misses(goal, is_leveled: false) and longest_misses(goal, is_leveled: true)
+
+  var draft = Draft.first_leveled(goal), closest = wobbling
+  loop {
+    invariant draft.delay <= longest_delay(goal.request) and is_for(closest, goal)
+    decreases drafts_left(draft, goal.request)
+
+    plain = draft.plain(goal)
+    if plain.meets(goal.request) { return plain }
+    closest = closer(goal.request, plain, closest)
+
+    leveled = draft.leveled(goal)
+    if leveled.meets(goal.request) { return leveled }
+
+    next = draft.next(goal.request, leveled.measured)
+    closest = closer(goal.request, leveled, closest)
+    draft = next else return closest
+  }
+}
+
+// The size of a list to try, which has `2 * delay + 1` taps.
+data Draft { delay: Size, least_bits: FractionBits = kaiser.usual_bits }
+
+fn Draft.first(request: Request) -> Draft {
+  // A window leaves the same error in every band, so the stricter demand sets the length.
+  needed_db = max(request.attenuation_db, flatness_db(request.ripple_db))
+  estimate = kaiser.delay_for(needed_db - head_start_db, relative_transition(request))
+  Draft { delay: estimate.to_int_clamped(0, longest_delay(request)) }
+}
+
+// A steady reading can't come out until every phase has a tap.
+fn Draft.first_leveled(goal: Goal) -> Draft {
+  shortest = min(goal.steady().up / 2, longest_delay(goal.request))
+  Draft { delay: max(Draft.first(goal.request).delay, shortest) }
+}
+
+// What to try after a list that was measured like this, or none if it was the longest and finest.
+fn Draft.next(self, request: Request, measured: Response) -> Draft? {
+  longest = longest_delay(request)
+  if @delay == longest {
+    // Coarse taps are quicker to apply, but that's no reason to refuse a request.
+    if @least_bits == finest_bits { return none }
+    return Draft { ..self, least_bits: finest_bits }
+  }
+
+  // Going half of the estimated way seldom overshoots, and the least step keeps the search short.
+  half_way = kaiser.extra_delay_for(miss_db(request, measured) / 2.0, relative_transition(request))
+  step = max(half_way, F64(@delay) / 200.0)
+  Draft { ..self, delay: @delay + step.to_int_clamped(1, longest - @delay) }
+}
+
+fn Draft.plain(self, goal: Goal) -> Attempt {
+  proved require is_positive(goal.request.ripple_db) and @delay <= longest_delay(goal.request)
+  claim is_for(result, goal)
+  claim if is_last(self, goal.request) and not result.meets(goal.request) {
+    longest_misses(goal, is_leveled: false)
+  }
+
+  transition = relative_transition(goal.request)
+  goal.attempt(kaiser.propose(ideal_bands(goal), transition, @delay, @least_bits))
+}
+
+fn Draft.leveled(self, goal: Goal) -> Attempt {
+  proved require is_positive(goal.request.ripple_db) and @delay <= longest_delay(goal.request)
+  claim is_for(result, goal)
+  claim if is_last(self, goal.request) and not result.meets(goal.request) {
+    longest_misses(goal, is_leveled: true)
+  }
+
+  transition = relative_transition(goal.request)
+  goal.attempt(kaiser.propose(ideal_bands(goal), transition, @delay, @least_bits, goal.steady()))
+}
+
+// The transition in cycles per sample.
+fn relative_transition(request: Request) -> F64 { request.transition / request.sample_rate }
 
 // The search ends at the longest list that's allowed, or at one that's limited by its rounding.
 fn longest_delay(request: Request) -> Size {
@@ -121,8 +199,9 @@ fn longest_delay(request: Request) -> Size {
   claim 2 * (result + 1) + 1 > request.max_taps or not (F64(result) < enough)
 
   allowed = (request.max_taps - 1) / 2
-  transition = request.transition / request.sample_rate
-  kaiser.delay_for(precision_limit_db, transition).ceil().to_int_clamped(0, allowed)
+  kaiser.delay_for(precision_limit_db, relative_transition(request))
+    .ceil()
+    .to_int_clamped(0, allowed)
 }
 
 // The pass bands in cycles per sample, widened to the middle of their transitions.

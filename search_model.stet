@@ -20,6 +20,15 @@ spec fn is_for(attempt: Attempt, goal: Goal) -> Bool {
     and (if attempt.is_steady() { keeps_steady(attempt.taps, goal) })
 }
 
+spec fn is_last(draft: Draft, request: Request) -> Bool {
+  draft.delay == longest_delay(request) and draft.least_bits == finest_bits
+}
+
+// A bound on how many more drafts a search can try.
+spec fn drafts_left(draft: Draft, request: Request) -> Int {
+  longest_delay(request) - draft.delay + finest_bits - draft.least_bits
+}
+
 // True if the longest list that's proposed for a goal doesn't meet it, even with the finest taps.
 spec fn longest_misses(goal: Goal, is_leveled: Bool) -> Bool {
   request = goal.request
@@ -35,7 +44,7 @@ spec fn longest_misses(goal: Goal, is_leveled: Bool) -> Bool {
 // list was tried leveled too.
 internal spec fn came_last(shortfall: Shortfall, goal: Goal) -> Bool {
   longest_misses(goal, goal.request.exact_steady_readings)
-    and (if is_met(goal.request, shortfall.measured) { longest_misses(goal, true) })
+    and (if is_met(goal.request, shortfall.measured) { longest_misses(goal, is_leveled: true) })
 }
 
 // True if the figures are those of a list with the stated number of taps.
