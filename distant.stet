@@ -8,10 +8,10 @@
 part proofs/distant
 
 import ./model { Cursor, output, sample_at, sum_from }
+import ./output_range { is_in_range, output_is_in_range }
+import ./pairs { Pair, add_products, high, lanes, low, pair, pair_sum, wraps_to, wraps_to_int }
 import ./taps { FractionBits, Taps }
-import ./weights {
-  Pair, Shift, add_products, high, is_in_range, lanes, low, pair, pair_sum, wraps_to,
-}
+import ./weights { Shift }
 import ./window { Count }
 
 // No sample is beyond 2^15 in size, so weights whose sizes add up to this keep a sum below 2^31.
@@ -67,7 +67,7 @@ internal type Distant {
 internal spec fn Distant.is_at(self, signal: [i16], now: Int) -> Bool {
   opaque
   every ahead, total in @totals {
-    is_congruent(
+    wraps_to_int(
       sum_from(@taps.values, signal, now + ahead * @spacing, (ahead + 1) * @spacing),
       total,
     )
@@ -422,7 +422,7 @@ simd fn Distant.add_periods<periods>(
   for number, stretch in @stretches {
     // Each total has gained its products with the stretches so far, in all of these periods.
     invariant every ahead, total in @totals {
-      is_congruent(
+      wraps_to_int(
         before.totals[ahead]
           + plan.progress(next, ahead, periods, number * max_stretch)
           - plan.progress(next, ahead, periods, 0),
@@ -441,7 +441,7 @@ simd fn Distant.add_periods<periods>(
     stretch.weigh<periods>(from, @spacing, edit @sums, proof_only(batch))
     stretch.add_bands<periods>(@sums, edit @totals, proof_only(batch))
     prove every ahead, total in @totals {
-      is_congruent(
+      wraps_to_int(
         before.totals[ahead]
           + plan.progress(next, ahead, periods, (number + 1) * max_stretch)
           - plan.progress(next, ahead, periods, 0),
@@ -454,7 +454,7 @@ simd fn Distant.add_periods<periods>(
 
   spec summed = @totals
   prove every ahead, total in summed {
-    is_congruent(plan.settled(next, ahead, periods), total)
+    wraps_to_int(plan.settled(next, ahead, periods), total)
   } by {
     periods_are_added(before, next, ahead, periods, total)
   }
@@ -466,7 +466,7 @@ simd fn Distant.add_periods<periods>(
     }
 
     proof total_is_exact(@taps, next.signal, next.now + period * @spacing, total)
-    proof weights.output_is_in_range(@taps, next.signal, next.now + period * @spacing)
+    proof output_is_in_range(@taps, next.signal, next.now + period * @spacing)
     outputs[period] = i32.wrap((total +% (1 << (@fraction_bits - 1))) >> @fraction_bits)
   }
 
@@ -629,14 +629,14 @@ inline fn Stretch.add_bands<periods>(
   }
 
   claim every ahead, total in totals {
-    is_congruent((old totals)[ahead] + batch.gain(@bands, @source, ahead, periods), total)
+    wraps_to_int((old totals)[ahead] + batch.gain(@bands, @source, ahead, periods), total)
   }
 
   for number, band in @bands {
     chunks = sums[band.first_chunk..][..band.chunks]
     add_band<periods>(chunks, band.shift, edit totals[band.ahead..])
     prove every ahead, total in totals {
-      is_congruent(
+      wraps_to_int(
         (old totals)[ahead] + batch.gain(@bands[..number + 1], @source, ahead, periods),
         total,
       )
@@ -652,7 +652,7 @@ inline fn Stretch.add_bands<periods>(
 inline fn add_band<periods>(chunks: [Chunk], shift: Shift, edit totals: [Int]) {
   proved require 1 <= periods <= max_periods and (chunks.size + 1) * chunk_size <= totals.size
   claim every ahead, total in totals {
-    is_congruent((old totals)[ahead] + (moved_in(chunks, ahead, periods) << shift), total)
+    wraps_to_int((old totals)[ahead] + (moved_in(chunks, ahead, periods) << shift), total)
   }
 
   var before = [[0; chunk_size]; periods]
@@ -660,7 +660,7 @@ inline fn add_band<periods>(chunks: [Chunk], shift: Shift, edit totals: [Int]) {
     invariant are_sums_of(before, chunks, number - 1)
     invariant every ahead, total in totals {
       if ahead < number * chunk_size {
-        is_congruent((old totals)[ahead] + (moved_in(chunks, ahead, periods) << shift), total)
+        wraps_to_int((old totals)[ahead] + (moved_in(chunks, ahead, periods) << shift), total)
       } else {
         total == (old totals)[ahead]
       }
@@ -722,7 +722,7 @@ inline fn add_moved(
 inline fn add_shifted(edit totals: [Int], moved: [Int; chunk_size], shift: Shift) {
   require totals.size == chunk_size
   claim every lane in 0..chunk_size {
-    is_congruent((old totals)[lane] + (moved[lane] << shift), totals[lane])
+    wraps_to_int((old totals)[lane] + (moved[lane] << shift), totals[lane])
   }
 
   for lane in 0..chunk_size { totals[lane] = totals[lane] +% (moved[lane] <<% shift) }

@@ -4,9 +4,10 @@ part proofs/integer
 
 import ./distant { Distant }
 import ./model { Cursor, appends, gives, kept_count, sample_at }
+import ./output_range { is_in_range }
+import ./pairs
 import ./rows { Eights, Fours, Single }
 import ./taps { Taps }
-import ./weights { is_in_range }
 import ./window { Count, Windows }
 
 // From this many samples apart, a row of four outputs would have too many weights of 0.

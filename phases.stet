@@ -8,9 +8,11 @@
 part proofs/phases
 
 import ./model { sample_at }
+import ./output_range { are_phases_in_range, load_from }
+import ./pairs { Pair, add_products, high, lanes, low, pair, pair_sum, wraps_to, wraps_to_int }
 import ./rate_model { sum_from }
 import ./taps { FractionBits, Taps }
-import ./weights { Pair, Shift, add_products, high, lanes, low, pair, pair_sum, wraps_to }
+import ./weights { Shift }
 import ./window { Count }
 
 // Each lane takes two readings at a time.
@@ -40,39 +42,12 @@ internal type Phases {
   fraction_bits: FractionBits,
   pub readonly taps: ProofOnly<Taps>,
 }
-  claim @fraction_bits == @taps.fraction_bits and is_in_range(@taps, @up)
+  claim @fraction_bits == @taps.fraction_bits and are_phases_in_range(@taps, @up)
   claim @layers.size == min(@up, @taps.values.size) and @window_size * @up >= @taps.values.size
   claim every phase, layers in @layers { are_for(layers, @taps.values, @up, phase, @window_size) }
 
-// True if no input can take an output beyond an i32. A phase's scaled weights add up to about the
-// logarithm of their number.
-internal fn keeps_outputs_in_range(taps: Taps, up: Count) -> Bool {
-  claim result == is_in_range(taps, up)
-
-  for phase in 0..min(up, taps.values.size) {
-    var load = 0, tap = phase
-    while tap < taps.values.size {
-      invariant tap >= 0
-        and load + load_from(taps.values, up, tap) == load_from(taps.values, up, phase)
-
-      load += Int(taps.values[tap]).abs()
-      tap += up
-    }
-
-    if i128(load) * up > 65_535 << taps.fraction_bits { return false }
-  }
-
-  true
-}
-
-internal spec fn is_in_range(taps: Taps, up: Count) -> Bool {
-  every phase in 0..min(up, taps.values.size) {
-    load_from(taps.values, up, phase) * up <= 65_535 << taps.fraction_bits
-  }
-}
-
 internal fn Phases.new(taps: Taps, up: Count) -> Phases {
-  proved require is_in_range(taps, up)
+  proved require are_phases_in_range(taps, up)
   claim result.taps == taps and result.up == up
 
   window_size = taps.values.size.ceil_div(up).round_up(row_size)
@@ -187,7 +162,7 @@ internal inline fn Phases.output(self, phase: Size, window: [i16]) -> i32 {
   // The limit on the taps keeps the sum within an Int, so if the total wraps, it wraps back.
   var total = 0
   for done, layer in layers {
-    invariant (total_of(layers[..done], window) - total).floor_mod(1 << 64) == 0
+    invariant wraps_to_int(total_of(layers[..done], window), total)
 
     total = total +% (Int(layer.weigh(window)) <<% layer.shift)
   }

@@ -16,7 +16,7 @@ pub type RateChange {
   claim @measured.ripple_db <= @request.ripple_db
   claim @taps.values.size <= @request.max_taps
   // No input can take an output beyond an i32.
-  claim phases.is_in_range(@taps, @ratio.up)
+  claim output_range.are_phases_in_range(@taps, @ratio.up)
   // A steady reading stays within the ripple at every output's moment.
   claim steady.is_within(@taps, @ratio.up, @request.ripple_db)
   claim if @request.exact_steady_readings { Steady { gain: 1, up: @ratio.up }.is_met_by(@taps) }
@@ -59,7 +59,10 @@ pub fn design_rate_change(request: RateRequest) -> RateChange fails BadRequest |
     purpose: :rate_change(ratio.up),
   })
 
-  if not phases.keeps_outputs_in_range(found.taps, ratio.up) { panic("no low-pass is that loud") }
+  if not output_range.keeps_rate_change_in_range(found.taps, ratio.up) {
+    panic("no low-pass is that loud")
+  }
+
   RateChange { request, ratio, taps: found.taps, measured: found.measured }
 }
 

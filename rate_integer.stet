@@ -1,7 +1,8 @@
 // Changes the rate of a stream of 16-bit readings, exactly.
 
 import ./feed { Ends, Feed, Timing }
-import ./phases { Phases, is_in_range }
+import ./output_range { are_phases_in_range }
+import ./phases { Phases }
 import ./rate_model { Setup, appends, due_count, final_count }
 import ./rate_request { Ratio }
 import ./taps { Taps }
@@ -29,7 +30,7 @@ spec fn are_set_up(feed: Feed<i16>, phases: Phases, setup: Setup) -> Bool {
 }
 
 internal fn RateStream.new(taps: Taps, ratio: Ratio, ends: Ends) -> RateStream {
-  proved require is_in_range(taps, ratio.up)
+  proved require are_phases_in_range(taps, ratio.up)
   claim result.setup == Setup { taps, ratio, ends } and result.signal() == []
 
   phases = Phases.new(taps, ratio.up)

@@ -64,8 +64,8 @@ test "the loudest input for a long list of taps neither wraps nor clips" (seed: 
 
 test "the loudest taps that are allowed take an output to the edge of an i32" {
   (taps, ratio) = (Taps.mirrored([-43_690], 1), Ratio { up: 3, down: 1 })
-  expect phases.keeps_outputs_in_range(taps, 3)
-  expect not phases.keeps_outputs_in_range(Taps.mirrored([-43_691], 1), 3)
+  expect output_range.keeps_rate_change_in_range(taps, 3)
+  expect not output_range.keeps_rate_change_in_range(Taps.mirrored([-43_691], 1), 3)
   expect streamed(taps, ratio, :silent, [[-32_768]]) == [(1 << 31) - 32_768, 0, 0]
 }
 

@@ -8,10 +8,10 @@
 part proofs/rows
 
 import ./model { output }
+import ./output_range { is_in_range, output_is_in_range }
+import ./pairs { Pair, add_products, lanes, pair_sum, wraps_to }
 import ./taps { FractionBits, Taps }
-import ./weights {
-  Pair, Probe, Run, Shape, Shift, Step, Steps, add_products, lanes, pair_sum, wraps_to,
-}
+import ./weights { Probe, Run, Shape, Shift, Step, Steps }
 import ./window { Count }
 
 type Row = [i32; lanes]
@@ -42,21 +42,21 @@ internal type Single { steps: Steps, pub readonly taps: ProofOnly<Taps> }
 internal fn overrun(spacing: Count) -> Size { lanes * spacing + 4 * lanes }
 
 internal fn Eights.new(taps: Taps) -> Eights {
-  proved require weights.is_in_range(taps)
+  proved require is_in_range(taps)
   claim result.taps == taps
 
   Eights { steps: Steps.of(taps, eights), taps: proof_only(taps) }
 }
 
 internal fn Fours.new(taps: Taps, spacing: Count) -> Fours {
-  proved require weights.is_in_range(taps)
+  proved require is_in_range(taps)
   claim result.taps == taps and result.spacing == spacing
 
   Fours { steps: Steps.of(taps, fours(spacing)), spacing, taps: proof_only(taps) }
 }
 
 internal fn Single.new(taps: Taps) -> Single {
-  proved require weights.is_in_range(taps)
+  proved require is_in_range(taps)
   claim result.taps == taps
 
   Single { steps: Steps.of(taps, single), taps: proof_only(taps) }

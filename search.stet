@@ -8,12 +8,12 @@ part search_model
 
 import ./goal { Attempt, Goal, Steadiness, closer, flatness_db, miss_db }
 import ./kaiser
+import ./output_range { is_in_range, keeps_filter_in_range }
 import ./request { Band, Request, is_positive }
 import ./response { Response, measure }
 import ./shortfall { Shortfall }
 import ./steady { Steady, is_within }
 import ./taps { FractionBits, Taps, finest_bits }
-import ./weights { is_in_range, keeps_outputs_in_range }
 
 // A list that's long enough for this is limited by the rounding of its taps, which leaves an error
 // of -160 dB in a short list and more in a long one, so a longer one would be no better.
@@ -47,7 +47,7 @@ internal fn find(goal: Goal) -> Attempt fails Shortfall {
 
   found = best_attempt(goal)
   if not found.meets(goal.request) { fail found.shortfall(goal.request) }
-  if not keeps_outputs_in_range(found.taps) { panic("only billions of taps could be that loud") }
+  if not keeps_filter_in_range(found.taps) { panic("only billions of taps could be that loud") }
   found
 }
 

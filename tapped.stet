@@ -9,7 +9,7 @@ import ./feed
 import ./float
 import ./goal { Goal }
 import ./integer
-import ./phases
+import ./output_range
 import ./rate_float
 import ./rate_integer
 import ./rate_model
@@ -20,7 +20,6 @@ import ./search
 import ./shortfall as shortfalls
 import ./steady { Steady }
 import ./taps as tap_lists
-import ./weights
 import ./window
 
 pub type Setup = rate_model.Setup
@@ -54,7 +53,7 @@ pub type Filter {
   claim @measured.ripple_db <= @request.ripple_db
   claim @taps.values.size <= @request.max_taps
   // No input can take an output beyond an i32.
-  claim weights.is_in_range(@taps)
+  claim output_range.is_in_range(@taps)
   claim if @request.exact_steady_readings {
     Steady { gain: Int(@request.passes(0.0)), up: 1 }.is_met_by(@taps)
   }

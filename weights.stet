@@ -8,11 +8,10 @@
 part proofs/weights
 
 import ./model { sample_at, sum_from }
+import ./output_range { is_in_range }
+import ./pairs { Pair, high, lanes, low, pair, pair_sum }
 import ./taps { FractionBits, Taps }
 import ./window { Count }
-
-// The 32-bit sums in a row, which fills one AVX-512 vector or two AVX2 ones.
-internal const lanes = 16
 
 const taps_per_step = 4
 
@@ -41,18 +40,6 @@ spec fn Layer.is_light(self, bits: FractionBits) -> Bool {
 // A run's load is the sum of the sizes of one lane's weights. No sample is beyond 2^15 in size, so
 // this load keeps a sum within an i32, even with a fraction left over from the run before.
 internal fn max_load(bits: FractionBits) -> Int { ((1 << 31) - (1 << bits)) >> 15 }
-
-// True if no input can take an output beyond an i32. The weights of a design of n taps add up to
-// about sqrt(n) at most.
-internal fn keeps_outputs_in_range(taps: Taps) -> Bool {
-  claim result == is_in_range(taps)
-
-  taps.values.sum(value => Int(value).abs()) <= 65_535 << taps.fraction_bits
-}
-
-internal spec fn is_in_range(taps: Taps) -> Bool {
-  taps.values.sum(value => Int(value).abs()) <= 65_535 << taps.fraction_bits
-}
 
 // Splits taps into layers that add up to them, from the highest to the lowest. Only the stretch
 // with the large taps is split, so a higher layer is usually short.
@@ -133,27 +120,7 @@ fn layers_of(taps: Taps) -> List<Layer> {
   layers
 }
 
-// One lane's weights for two neighboring samples, with the first in the low half.
-internal type Pair = u32
-
-internal inline fn low(weights: Pair) -> i16 { i16.wrap(weights) }
-
-internal inline fn high(weights: Pair) -> i16 { i16.wrap(weights >> 16) }
-
 internal fn pair_load(weights: Pair) -> Int { Int(low(weights)).abs() + Int(high(weights)).abs() }
-
-internal fn pair(first: i16, second: i16) -> Pair {
-  claim low(result) == first and high(result) == second
-
-  u32(u16.wrap(first)) | u32(u16.wrap(second)) << 16
-}
-
-// One instruction does this in every lane. It never really wraps, given the limit on a run's load.
-internal inline fn add_products(sum: i32, weights: Pair, first: i16, second: i16) -> i32 {
-  claim wraps_to(sum + Int(low(weights)) * first + Int(high(weights)) * second, result)
-
-  sum +% (i32(first) * i32(low(weights)) +% i32(second) * i32(high(weights)))
-}
 
 // A row has `across` outputs that are `spacing` samples apart. Each half of a step has a pair of
 // samples for each of an output's lanes, and the second half is `gap` samples further on.
@@ -412,10 +379,6 @@ internal spec fn Step.lane_sum(self, shape: Shape, samples: [i16], start: Int, l
   pair_sum(@halves[0][lane], samples, at) + pair_sum(@halves[1][lane], samples, at + shape.gap)
 }
 
-internal spec fn pair_sum(weights: Pair, samples: [i16], at: Int) -> Int {
-  Int(low(weights)) * sample_at(samples, at) + Int(high(weights)) * sample_at(samples, at + 1)
-}
-
 // The output's place in the row. One that's out of range counts as the first.
 internal spec fn Probe.place(self, shape: Shape) -> Int {
   if 0 <= @output < shape.across { @output } else { 0 }
@@ -446,9 +409,4 @@ internal spec fn Step.total(self, shape: Shape, probe: Probe, count: Int) -> Int
   if count <= 0 { return 0 }
   lane = probe.place(shape) * shape.share() + count - 1
   @total(shape, probe, count - 1) + @lane_sum(shape, probe.samples, probe.start, lane)
-}
-
-// True if a number's low 32 bits are those of `value`.
-internal spec fn wraps_to(exact: Int, value: i32) -> Bool {
-  (exact - value).floor_mod(1 << 32) == 0
 }

@@ -332,9 +332,6 @@ proof fn sum_is_within_load(batch: Batch, lane: [i16], period: Int, count: Int) 
 
 // Adding to the totals
 
-// True if a number's low 64 bits are those of `total`.
-spec fn is_congruent(exact: Int, total: Int) -> Bool { (exact - total).floor_mod(1 << 64) == 0 }
-
 spec fn sum_in(chunks: [Chunk], period: Int, lane: Int) -> Int {
   claim i32.min_value() <= result <= i32.max_value()
 
@@ -539,21 +536,21 @@ proof fn periods_are_added(before: Distant, next: Cursor, ahead: Int, periods: I
   spec end = before.stretches.size * max_stretch
 
   require before.is_at(next.signal, next.now), 0 <= ahead < before.totals.size, periods >= 0
-  require is_congruent(
+  require wraps_to_int(
     before.totals[ahead]
       + plan.progress(next, ahead, periods, end)
       - plan.progress(next, ahead, periods, 0),
     total,
   )
 
-  claim is_congruent(plan.settled(next, ahead, periods), total)
+  claim wraps_to_int(plan.settled(next, ahead, periods), total)
 
   whole_window_settles(plan, next, ahead, periods, end)
 }
 
 proof fn total_is_exact(taps: Taps, signal: [i16], now: Int, total: Int) {
   require is_in_range(taps), Int.min_value() <= total <= Int.max_value()
-  require is_congruent(sum_from(taps.values, signal, now, 0), total)
+  require wraps_to_int(sum_from(taps.values, signal, now, 0), total)
   claim total == sum_from(taps.values, signal, now, 0) and total.abs() <= 1 << 61
 
   model.sum_is_bounded(taps.values, signal, now, 0)
@@ -562,7 +559,7 @@ proof fn total_is_exact(taps: Taps, signal: [i16], now: Int, total: Int) {
 proof fn totals_move_on(after: Distant, summed: [Int], next: Cursor, periods: Int) {
   require 1 <= periods <= max_periods, summed.size == after.totals.size
   require every ahead, total in summed {
-    is_congruent(after.plan().settled(next, ahead, periods), total)
+    wraps_to_int(after.plan().settled(next, ahead, periods), total)
   }
 
   require every ahead, total in after.totals {

@@ -9,7 +9,7 @@ spec fn follows(windows: Windows<i16>, signal: [i16]) -> Bool {
 }
 
 spec fn Method.is_ready(self, taps: Taps, windows: Windows<i16>, signal: [i16]) -> Bool {
-  has_whole_windows = windows.size == taps.values.size and windows.overrun >= weights.lanes * 5
+  has_whole_windows = windows.size == taps.values.size and windows.overrun >= pairs.lanes * 5
   match self {
     :adjacent(eights, single) =>
       has_whole_windows and eights.taps == taps and single.taps == taps and windows.step == 1
@@ -17,7 +17,7 @@ spec fn Method.is_ready(self, taps: Taps, windows: Windows<i16>, signal: [i16]) 
       and fours.taps == taps
       and single.taps == taps
       and windows.step == fours.spacing
-      and windows.overrun >= weights.lanes * (fours.spacing + 4)
+      and windows.overrun >= pairs.lanes * (fours.spacing + 4)
     :apart(single) => has_whole_windows and single.taps == taps
     :distant(distant) => distant.taps == taps
       and distant.spacing == windows.step

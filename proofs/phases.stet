@@ -31,14 +31,6 @@ spec fn are_for(layers: [Layer], taps: [i32], up: Count, phase: Int, size: Int) 
   }
 }
 
-// The sizes of tap number `tap` and every `up`th one after it.
-spec fn load_from(taps: [i32], up: Count, tap: Int) -> Int {
-  decreases taps.size - tap
-  claim result >= 0
-
-  if 0 <= tap < taps.size { load_from(taps, up, tap + up) + Int(taps[tap]).abs() } else { 0 }
-}
-
 proof fn sum_is_bounded(taps: [i32], up: Count, readings: [i16], tap: Int, k: Int) {
   decreases taps.size - tap
   claim sum_from(taps, up, readings, :silent, tap, k).abs() <= 32_768 * load_from(taps, up, tap)
@@ -47,7 +39,7 @@ proof fn sum_is_bounded(taps: [i32], up: Count, readings: [i16], tap: Int, k: In
 }
 
 proof fn output_is_in_range(taps: Taps, up: Count, readings: [i16], phase: Int, k: Int) {
-  require is_in_range(taps, up), 0 <= phase < min(up, taps.values.size)
+  require are_phases_in_range(taps, up), 0 <= phase < min(up, taps.values.size)
 
   spec sum = sum_from(taps.values, up, readings, :silent, phase, k)
   claim sum.abs() <= (sum * up).abs() <= (32_768 * 65_535) << taps.fraction_bits

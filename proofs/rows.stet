@@ -250,11 +250,7 @@ proof fn lanes_give_output(steps: Steps, taps: Taps, shape: Shape, probe: Probe)
   joined_is_total(steps, bits, shape, probe, shape.share())
   prove runs_part(steps.runs, bits, shape, probe, shape.share())
     == weights.total(steps.runs, bits, shape, probe)
-  weights.output_is_in_range(
-    taps,
-    probe.samples,
-    probe.start + probe.lag(shape) + taps.values.size - 1,
-  )
+  output_is_in_range(taps, probe.samples, probe.start + probe.lag(shape) + taps.values.size - 1)
 }
 
 // The wrapping sums of the lanes that belong to one output of a row.

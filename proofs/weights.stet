@@ -165,10 +165,3 @@ proof fn shifts_add(whole: Int, low_part: Int, high_part: Int, width: Int, shift
 internal proof fn pair_sum_is_bounded(weights: Pair, samples: [i16], at: Int) {
   claim pair_sum(weights, samples, at).abs() <= 32_768 * pair_load(weights)
 }
-
-internal proof fn output_is_in_range(taps: Taps, signal: [i16], now: Int) {
-  require is_in_range(taps)
-  claim model.output(taps, signal, now).abs() <= 32_768 * 65_535
-
-  model.sum_is_bounded(taps.values, signal, now, 0)
-}
