@@ -7,19 +7,18 @@
 
 part proofs/distant
 
+import ./digits {
+  Shift, digit_bits, higher_digits, is_light, load_of, lowest_digit, max_digits, max_load,
+}
 import ./model { Cursor, output, sample_at, sum_from }
 import ./output_range { is_in_range, output_is_in_range }
 import ./pairs { Pair, add_products, high, lanes, low, pair, pair_sum, wraps_to, wraps_to_int }
 import ./taps { FractionBits, Taps }
-import ./weights { Shift }
 import ./window { Count }
 
-// No sample is beyond 2^15 in size, so weights whose sizes add up to this keep a sum below 2^31.
-const max_load = 65_535
-
-// A longer period is cut into stretches of this many samples, so that 8-bit digits are never too
-// heavy.
-const max_stretch = 510
+// A longer period is cut into stretches of this many samples, so that their digits are never too
+// heavy. Samples are weighed in pairs, so it's even.
+const max_stretch = max_digits / 2 * 2
 
 // The totals are 64 bits wide, so a vector has room for this many.
 const chunk_size = 8
@@ -166,7 +165,7 @@ fn Stretch.new(first: Size, size: Count, take columns: List<i32>) -> Stretch {
     split_band(edit rest, edit digits, size, band, to, heavy_from, heavy_to)
     prove every place: Place {
       stacked(bands + [band], digits, size, place)
-          + (remainder(rest, size, heavy_from, heavy_to, place) << (shift + 8))
+          + (remainder(rest, size, heavy_from, heavy_to, place) << (shift + digit_bits))
         == tap_in(column_of(all, size, place.ahead), place.at)
     } by {
       stack_is_kept(bands, last_digits, digits, size, first_chunk, place)
@@ -175,7 +174,7 @@ fn Stretch.new(first: Size, size: Count, take columns: List<i32>) -> Stretch {
 
     bands.push(band)
     (from, to, first_chunk) = (heavy_from, heavy_to, first_chunk + band.chunks)
-    if from < to { shift += 8 }
+    if from < to { shift += digit_bits }
   }
 
   source: ProofOnly<Source> = proof_only(Source { size, columns: all, digits, chunks: first_chunk })
@@ -200,12 +199,6 @@ fn heavy_columns(columns: [i32], size: Count, from: Size, to: Size) -> (Size, Si
   while first < end and is_light(columns.chunk(end - 1, size)) { end -= 1 }
 
   (first, end)
-}
-
-fn is_light(column: [i32]) -> Bool {
-  claim if result { load_of(column) <= max_load }
-
-  column.sum(tap => Int(tap).abs()) <= max_load and column.all(tap => i16.of(tap) is not none)
 }
 
 // Appends a band's lanes to the digits, for the columns up to `to`. The heavy ones keep their
@@ -282,9 +275,8 @@ fn split_column(edit column: [i32], edit digits: [i16], is_heavy: Bool) {
   claim is_split(old column, digits, column, is_heavy) and is_within_load(digits)
 
   for i, edit tap in column {
-    higher = if is_heavy { (Int(tap) + 128) >> 8 } else { 0 }
-    digits[i] = i16(tap - (higher << 8))
-    tap = i32(higher)
+    digits[i] = if is_heavy { lowest_digit(tap) } else { i16(tap) }
+    tap = if is_heavy { i32(higher_digits(tap)) } else { 0 }
   }
 
   proof split_is_light(old column, digits, is_heavy)

@@ -7,25 +7,24 @@
 
 part proofs/phases
 
+import ./digits {
+  Shift, digit_bits, higher_digits, is_light, load_of, lowest_digit, max_digits, max_load,
+}
 import ./model { sample_at }
 import ./output_range { are_phases_in_range, load_from }
 import ./pairs { Pair, add_products, high, lanes, low, pair, pair_sum, wraps_to, wraps_to_int }
 import ./rate_model { sum_from }
 import ./taps { FractionBits, Taps }
-import ./weights { Shift }
 import ./window { Count }
 
 // Each lane takes two readings at a time.
 const row_size = 2 * lanes
 
-// No reading is beyond 2^15 in size, so digits whose sizes add up to this keep a sum below 2^31.
-const max_load = 65_535
-
-// This many 8-bit digits are never too heavy.
-const max_stretch = 15 * row_size
+// A stretch is whole rows, and so short that its digits are never too heavy.
+const max_stretch = max_digits / row_size * row_size
 
 // Digits for the readings from `first` in a window. They count `1 << shift` times.
-type Layer { first: Size, rows: List<[Pair; lanes]>, shift: Shift, digits: ProofOnly<List<Int>> }
+type Layer { first: Size, rows: List<[Pair; lanes]>, shift: Shift, digits: ProofOnly<List<i32>> }
   claim @digits.size == @rows.size * row_size and load_of(@digits) <= max_load
   claim every row in 0..@rows.size {
     every lane in 0..lanes {
@@ -61,7 +60,7 @@ fn layers_for(taps: Taps, up: Count, phase: Size, window_size: Size) -> List<Lay
   proved require window_size % row_size == 0 and window_size * up >= taps.values.size
   claim are_for(result, taps.values, up, phase, window_size)
 
-  values = taps.of_phase(phase, up, window_size).map(value => Int(value))
+  values = taps.of_phase(phase, up, window_size)
   var layers = List<Layer>(), first: Size = 0
   while first < window_size {
     invariant first <= window_size and first % row_size == 0 and fit(layers, window_size)
@@ -90,8 +89,8 @@ fn layers_for(taps: Taps, up: Count, phase: Size, window_size: Size) -> List<Lay
   layers
 }
 
-// Splits 8-bit digits off a stretch until what's left is light enough.
-fn layers_of(stretch: [Int], first: Size) -> List<Layer> {
+// Splits digits off a stretch until what's left is light enough.
+fn layers_of(stretch: [i32], first: Size) -> List<Layer> {
   proved require stretch.size % row_size == 0 and stretch.size <= max_stretch
   claim fit(result, first + stretch.size)
   claim every probe: Probe {
@@ -106,31 +105,25 @@ fn layers_of(stretch: [Int], first: Size) -> List<Layer> {
         == dot(stretch, probe.readings, first, stretch.size)
     }
 
-    higher = rest.map(value => (value + 128) >> 8)
-    digits = List.filled_by(rest.size, i => rest[i] - (higher[i] << 8))
+    higher = rest.map(value => i32(higher_digits(value)))
+    digits = rest.map(value => i32(lowest_digit(value)))
     layers.push(Layer.new(first, digits, shift))
     prove every probe: Probe {
       total_of(layers, probe.readings)
-          + (dot(higher, probe.readings, first, rest.size) << (shift + 8))
+          + (dot(higher, probe.readings, first, rest.size) << (shift + digit_bits))
         == dot(stretch, probe.readings, first, stretch.size)
     } by {
       digits_add(rest, digits, higher, probe.readings, first, rest.size)
     }
 
-    (rest, shift) = (higher, shift + 8)
+    (rest, shift) = (higher, shift + digit_bits)
   }
 
   layers.push(Layer.new(first, rest, shift))
   layers
 }
 
-fn is_light(values: [Int]) -> Bool {
-  claim if result { load_of(values) <= max_load }
-
-  values.sum(value => value.abs()) <= max_load and values.all(value => i16.of(value) is not none)
-}
-
-fn Layer.new(first: Size, digits: [Int], shift: Shift) -> Layer {
+fn Layer.new(first: Size, digits: [i32], shift: Shift) -> Layer {
   proved require digits.size % row_size == 0 and load_of(digits) <= max_load
   claim result.first == first and result.digits == digits and result.shift == shift
 
@@ -138,7 +131,7 @@ fn Layer.new(first: Size, digits: [Int], shift: Shift) -> Layer {
   Layer { first, rows, shift, digits: proof_only(digits) }
 }
 
-fn row_of(digits: [Int]) -> [Pair; lanes] {
+fn row_of(digits: [i32]) -> [Pair; lanes] {
   require digits.size == row_size
   claim every lane in 0..lanes {
     low(result[lane]) == digits[2 * lane] and high(result[lane]) == digits[2 * lane + 1]

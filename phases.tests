@@ -1,5 +1,5 @@
-fn shifts(values: [Int]) -> List<Int> {
-  padded = List.filled(row_size - values.size, 0) + values
+fn shifts(values: [i32]) -> List<Int> {
+  padded = List.filled(row_size - values.size, i32(0)) + values
   layers_of(padded, 0).map(layer => Int(layer.shift))
 }
 

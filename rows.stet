@@ -7,11 +7,12 @@
 
 part proofs/rows
 
+import ./digits { Shift }
 import ./model { output }
 import ./output_range { is_in_range, output_is_in_range }
 import ./pairs { Pair, add_products, lanes, pair_sum, wraps_to }
 import ./taps { FractionBits, Taps }
-import ./weights { Probe, Run, Shape, Shift, Step, Steps }
+import ./weights { Probe, Run, Shape, Step, Steps }
 import ./window { Count }
 
 type Row = [i32; lanes]

@@ -7,6 +7,7 @@
 
 part proofs/weights
 
+import ./digits { Shift, digit_bits, higher_digits }
 import ./model { sample_at, sum_from }
 import ./output_range { is_in_range }
 import ./pairs { Pair, high, lanes, low, pair, pair_sum }
@@ -14,8 +15,6 @@ import ./taps { FractionBits, Taps }
 import ./window { Count }
 
 const taps_per_step = 4
-
-pub type Shift = Int where 0 <= it <= 30
 
 // Digits of the taps from number `first` on. They count `1 << shift` times.
 data Layer { first: Size, digits: List<i16>, shift: Shift }
@@ -33,13 +32,13 @@ spec fn Layer.digit(self, tap: Int) -> Int {
 }
 
 // True if any step of this layer fits in a run.
-spec fn Layer.is_light(self, bits: FractionBits) -> Bool {
-  every digit in @digits { Int(digit).abs() <= max_load(bits) / taps_per_step }
+spec fn Layer.fits_in_run(self, bits: FractionBits) -> Bool {
+  every digit in @digits { Int(digit).abs() <= max_run_load(bits) / taps_per_step }
 }
 
 // A run's load is the sum of the sizes of one lane's weights. No sample is beyond 2^15 in size, so
 // this load keeps a sum within an i32, even with a fraction left over from the run before.
-internal fn max_load(bits: FractionBits) -> Int { ((1 << 31) - (1 << bits)) >> 15 }
+internal fn max_run_load(bits: FractionBits) -> Int { ((1 << 31) - (1 << bits)) >> 15 }
 
 // Splits taps into layers that add up to them, from the highest to the lowest. Only the stretch
 // with the large taps is split, so a higher layer is usually short.
@@ -48,13 +47,13 @@ fn layers_of(taps: Taps) -> List<Layer> {
   claim every layer in result {
     layer.first + layer.digits.size <= taps.values.size
       and layer.shift < taps.fraction_bits
-      and layer.is_light(taps.fraction_bits)
+      and layer.fits_in_run(taps.fraction_bits)
   }
 
   claim every i in 1..result.size { result[i].shift <= result[i - 1].shift }
   claim result.size >= 1 and result[result.size - 1].shift == 0
 
-  largest = max_load(taps.fraction_bits) / taps_per_step
+  largest = max_run_load(taps.fraction_bits) / taps_per_step
   var rest = taps.values.map(value => Int(value)), first: Size = 0, shift: Shift = 0
   var layers = List<Layer>()
   while rest.find_where(tap => tap.abs() > largest) is some(from) {
@@ -66,7 +65,7 @@ fn layers_of(taps: Taps) -> List<Layer> {
     invariant every layer in layers {
       layer.first + layer.digits.size <= taps.values.size
         and layer.shift <= shift
-        and layer.is_light(taps.fraction_bits)
+        and layer.fits_in_run(taps.fraction_bits)
     }
 
     invariant every i in 1..layers.size { layers[i - 1].shift <= layers[i].shift }
@@ -76,13 +75,9 @@ fn layers_of(taps: Taps) -> List<Layer> {
 
     // A layer keeps one fraction bit for rounding. Taps that are still too large then, which takes
     // a gain in the thousands, are shared among several layers.
-    width = min(8, taps.fraction_bits - 1 - shift)
+    width = min(digit_bits, taps.fraction_bits - 1 - shift)
     higher = rest[from..to].map(tap => {
-      if width == 0 {
-        tap - tap.clamp(-largest, largest)
-      } else {
-        (tap + (1 << width) / 2) >> width
-      }
+      if width == 0 { tap - tap.clamp(-largest, largest) } else { higher_digits(tap, width) }
     })
 
     spec whole = rest
@@ -145,7 +140,7 @@ internal type Run {
 }
   claim @steps.size == @end - @first
   // No lane's load is beyond the limit.
-  claim every lane in 0..lanes { load_of(@steps, lane) <= max_load(@fraction_bits) }
+  claim every lane in 0..lanes { lane_load(@steps, lane) <= max_run_load(@fraction_bits) }
 
 // A step weighs the samples from its offset in a row's first window.
 internal type Steps {
@@ -200,7 +195,7 @@ internal fn Steps.of(taps: Taps, shape: Shape) -> Steps {
 }
 
 fn Steps.add_layer(edit self, layer: Layer, bits: FractionBits, shape: Shape) {
-  proved require layer.shift < bits and layer.is_light(bits)
+  proved require layer.shift < bits and layer.fits_in_run(bits)
   proved require @runs.size == 0 or @runs[@runs.size - 1].fraction_bits <= bits - layer.shift
   claim @ends_with(bits - layer.shift)
   claim every offset in @offsets {
@@ -230,7 +225,7 @@ fn Steps.add_layer(edit self, layer: Layer, bits: FractionBits, shape: Shape) {
     invariant every i in 1..@runs.size { @runs[i - 1].fraction_bits <= @runs[i].fraction_bits }
     invariant @runs.size == 0 or @runs[@runs.size - 1].fraction_bits <= fraction_bits
     invariant every lane in 0..lanes {
-      loads[lane] == load_of(open, lane) and loads[lane] <= max_load(fraction_bits)
+      loads[lane] == lane_load(open, lane) and loads[lane] <= max_run_load(fraction_bits)
     }
 
     invariant every probe: Probe {
@@ -271,7 +266,7 @@ fn Steps.add_layer(edit self, layer: Layer, bits: FractionBits, shape: Shape) {
 
     proof one_step_fits(layer, bits, shape, step)
     for lane in 0..lanes { loads[lane] += added[lane] }
-    if loads.any(load => load > max_load(fraction_bits)) {
+    if loads.any(load => load > max_run_load(fraction_bits)) {
       run = Run { first, end: @offsets.size, fraction_bits, steps: proof_only(open) }
       proof run_adds(@runs, run, bits, shape, layer.shift)
       @runs.push(run)
@@ -366,7 +361,7 @@ internal spec fn holds(offsets: [Size], weights: [Halves], first: Int, steps: [S
     }
 }
 
-internal spec fn load_of(steps: [Step], lane: Int) -> Int {
+internal spec fn lane_load(steps: [Step], lane: Int) -> Int {
   require 0 <= lane < lanes
 
   steps.sum(step => pair_load(step.halves[0][lane]) + pair_load(step.halves[1][lane]))

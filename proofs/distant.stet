@@ -46,8 +46,6 @@ spec fn digit_in(lane: [i16], at: Int) -> Int {
   if 0 <= at < lane.size { lane[at] } else { 0 }
 }
 
-spec fn load_of(column: [i32]) -> Int { column.sum(tap => Int(tap).abs()) }
-
 spec fn is_within_load(lane: [i16]) -> Bool { lane.sum(digit => Int(digit).abs()) <= max_load }
 
 spec fn is_blank(lane: [i16]) -> Bool {
@@ -79,7 +77,7 @@ spec data Place { ahead: Int, at: Int }
 
 spec fn is_split(column: [i32], digits: [i16], higher: [i32], is_heavy: Bool) -> Bool {
   digits.size == column.size and higher.size == column.size and every i in 0..column.size {
-    column[i] == digits[i] + 256 * higher[i] and (is_heavy or higher[i] == 0)
+    column[i] == digits[i] + (Int(higher[i]) << digit_bits) and (is_heavy or higher[i] == 0)
   }
 }
 
@@ -158,7 +156,7 @@ proof fn band_is_stacked(
   spec digit = digit_in(band.lane(digits, size, place.ahead), place.at)
   spec whole = remainder(before, size, band.ahead, to, place)
   spec higher = remainder(after, size, heavy_from, heavy_to, place)
-  claim whole << band.shift == (digit << band.shift) + (higher << (band.shift + 8))
+  claim whole << band.shift == (digit << band.shift) + (higher << (band.shift + digit_bits))
 }
 
 // Panels

@@ -6,13 +6,11 @@ part of phases
 spec data Probe { readings: [i16] }
 
 // Adds up the first `count` values times the readings from `first`.
-spec fn dot(values: [Int], readings: [i16], first: Int, count: Int) -> Int {
+spec fn dot(values: [i32], readings: [i16], first: Int, count: Int) -> Int {
   if not (1 <= count <= values.size) { return 0 }
   dot(values, readings, first, count - 1)
-    + values[count - 1] * sample_at(readings, first + count - 1)
+    + Int(values[count - 1]) * sample_at(readings, first + count - 1)
 }
-
-spec fn load_of(values: [Int]) -> Int { values.sum(value => value.abs()) }
 
 spec fn Layer.sum(self, readings: [i16]) -> Int { dot(@digits, readings, @first, @digits.size) }
 
@@ -48,7 +46,7 @@ proof fn output_is_in_range(taps: Taps, up: Count, readings: [i16], phase: Int, 
   sum_is_bounded(taps.values, up, readings, phase, k)
 }
 
-proof fn dot_is_bounded(values: [Int], readings: [i16], first: Int, count: Int) {
+proof fn dot_is_bounded(values: [i32], readings: [i16], first: Int, count: Int) {
   require 0 <= count <= values.size
   claim dot(values, readings, first, count).abs() <= 32_768 * load_of(values[..count])
 
@@ -56,7 +54,7 @@ proof fn dot_is_bounded(values: [Int], readings: [i16], first: Int, count: Int) 
 }
 
 proof fn dot_is_plain_sum(
-  values: [Int],
+  values: [i32],
   taps: [i32],
   up: Count,
   phase: Int,
@@ -76,7 +74,7 @@ proof fn dot_is_plain_sum(
   }
 }
 
-proof fn stretch_adds(values: [Int], stretch: [Int], readings: [i16], first: Int, count: Int) {
+proof fn stretch_adds(values: [i32], stretch: [i32], readings: [i16], first: Int, count: Int) {
   require 0 <= first, 0 <= count <= stretch.size, first + stretch.size <= values.size
   require every i, value in stretch { value == values[first + i] }
   claim dot(values, readings, 0, first + count)
@@ -86,17 +84,17 @@ proof fn stretch_adds(values: [Int], stretch: [Int], readings: [i16], first: Int
 }
 
 proof fn digits_add(
-  whole: [Int],
-  low: [Int],
-  high: [Int],
+  whole: [i32],
+  low: [i32],
+  high: [i32],
   readings: [i16],
   first: Int,
   count: Int,
 ) {
   require 0 <= count <= whole.size, low.size == whole.size, high.size == whole.size
-  require every i, value in whole { value == low[i] + 256 * high[i] }
+  require every i, value in whole { value == low[i] + (Int(high[i]) << digit_bits) }
   claim dot(whole, readings, first, count)
-    == dot(low, readings, first, count) + 256 * dot(high, readings, first, count)
+    == dot(low, readings, first, count) + (dot(high, readings, first, count) << digit_bits)
 
   if count > 0 { digits_add(whole, low, high, readings, first, count - 1) }
 }

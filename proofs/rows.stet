@@ -100,7 +100,7 @@ proof fn carry_is_exact(
 
 proof fn sum_is_within_load(lane: Lane, steps: [Step]) {
   require 0 <= lane.lane < lanes
-  claim lane.sum(steps).abs() <= 32_768 * weights.load_of(steps, lane.lane)
+  claim lane.sum(steps).abs() <= 32_768 * weights.lane_load(steps, lane.lane)
 
   if steps.size == 0 { return }
   sum_is_within_load(lane, steps[..steps.size - 1])

@@ -108,10 +108,10 @@ proof fn weightless(step: Step, shape: Shape, probe: Probe) {
 }
 
 proof fn one_step_fits(layer: Layer, bits: FractionBits, shape: Shape, step: Step) {
-  require layer.shift < bits, layer.is_light(bits), layer.gives(shape, step)
+  require layer.shift < bits, layer.fits_in_run(bits), layer.gives(shape, step)
   claim every lane in 0..lanes {
     pair_load(step.halves[0][lane]) + pair_load(step.halves[1][lane])
-      <= max_load(FractionBits(bits - layer.shift))
+      <= max_run_load(FractionBits(bits - layer.shift))
   }
 }
 
