@@ -1,7 +1,7 @@
 import random
 import ./pairs { lanes }
 import ./plain
-import ./weights { Shape, Steps }
+import ./row_layout { Shape, Steps }
 
 fn streamed(taps: Taps, keep_every: Count, pieces: [List<i16>]) -> List<Int> {
   var stream = Stream.new(taps, keep_every), out = List<i32>(), pushed = 0

@@ -12,7 +12,7 @@ import ./model { output }
 import ./output_range { is_in_range, output_is_in_range }
 import ./pairs { Pair, add_products, lanes, pair_sum, wraps_to }
 import ./taps { FractionBits, Taps }
-import ./weights { Probe, Run, Shape, Step, Steps }
+import ./row_layout { Probe, Run, Shape, Step, Steps }
 import ./window { Count }
 
 type Row = [i32; lanes]
@@ -409,7 +409,7 @@ inline fn add_run<across, rows>(
   proved require steps.start_before(
     samples.size + 1 - (rows - 1) * stride - gap - 2 * (lanes / across)
   )
-  proved require weights.holds(steps.offsets, steps.weights, run.first, run.steps)
+  proved require row_layout.holds(steps.offsets, steps.weights, run.first, run.steps)
   claim every row in 0..rows {
     every lane in 0..lanes {
       wraps_to(

@@ -100,14 +100,14 @@ proof fn carry_is_exact(
 
 proof fn sum_is_within_load(lane: Lane, steps: [Step]) {
   require 0 <= lane.lane < lanes
-  claim lane.sum(steps).abs() <= 32_768 * weights.lane_load(steps, lane.lane)
+  claim lane.sum(steps).abs() <= 32_768 * row_layout.lane_load(steps, lane.lane)
 
   if steps.size == 0 { return }
   sum_is_within_load(lane, steps[..steps.size - 1])
   step = steps[steps.size - 1]
   at = lane.start + step.offset + lane.lane % lane.shape.share() * 2
-  weights.pair_sum_is_bounded(step.halves[0][lane.lane], lane.samples, at)
-  weights.pair_sum_is_bounded(step.halves[1][lane.lane], lane.samples, at + lane.shape.gap)
+  row_layout.pair_sum_is_bounded(step.halves[0][lane.lane], lane.samples, at)
+  row_layout.pair_sum_is_bounded(step.halves[1][lane.lane], lane.samples, at + lane.shape.gap)
 }
 
 // The limit on a run's load keeps a sum from wrapping.
@@ -249,7 +249,7 @@ proof fn lanes_give_output(steps: Steps, taps: Taps, shape: Shape, probe: Probe)
   bits = taps.fraction_bits
   joined_is_total(steps, bits, shape, probe, shape.share())
   prove runs_part(steps.runs, bits, shape, probe, shape.share())
-    == weights.total(steps.runs, bits, shape, probe)
+    == row_layout.total(steps.runs, bits, shape, probe)
   output_is_in_range(taps, probe.samples, probe.start + probe.lag(shape) + taps.values.size - 1)
 }
 

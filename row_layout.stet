@@ -1,11 +1,11 @@
-// Recasts taps so that 16-bit multiplies and 32-bit sums, the fastest that vectors have, give the
-// exact answer.
+// Lays taps out for rows.stet, so that 16-bit multiplies and 32-bit sums, the fastest that vectors
+// have, give the exact answer.
 //
 // Taps that are too large are split into layers of digits. The layers are worked through in steps,
 // each of which adds up to four products to the sum in every lane. The steps are cut into runs that
 // are light enough for those sums to fit, and after each run a sum carries its whole part out.
 
-part proofs/weights
+part proofs/row_layout
 
 import ./digits { Shift, digit_bits, higher_digits }
 import ./model { sample_at, sum_from }
@@ -36,8 +36,8 @@ spec fn Layer.fits_in_run(self, bits: FractionBits) -> Bool {
   every digit in @digits { Int(digit).abs() <= max_run_load(bits) / taps_per_step }
 }
 
-// A run's load is the sum of the sizes of one lane's weights. No sample is beyond 2^15 in size, so
-// this load keeps a sum within an i32, even with a fraction left over from the run before.
+// The most load that one lane may have in a run. It can be less than `digits.max_load`, since the
+// sum also has to hold a fraction that's left over from the run before.
 internal fn max_run_load(bits: FractionBits) -> Int { ((1 << 31) - (1 << bits)) >> 15 }
 
 // Splits taps into layers that add up to them, from the highest to the lowest. Only the stretch

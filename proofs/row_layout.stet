@@ -1,6 +1,6 @@
 // Why the steps give the plain sum.
 
-part of weights
+part of row_layout
 
 spec fn Layer.gives_lane(self, shape: Shape, step: Step, lane: Int) -> Bool {
   require 0 <= lane < lanes
