@@ -292,8 +292,10 @@ fn panels_of(digits: [i16], size: Count, chunks: Size) -> List<Panel> {
   while first_chunk < chunks {
     invariant are_in_a_row(panels) and end_of(panels) == first_chunk
 
-    left = (chunks - first_chunk).ceil_div(2)
-    rows = if left <= 2 or left == 4 { 2 } else { 3 }
+    // Three rows share each load of samples best. But four are better as two and two, since three
+    // would leave one, and its panel would have to weigh a blank row too.
+    rows_left = (chunks - first_chunk).ceil_div(2)
+    rows = if rows_left <= 2 or rows_left == 4 { 2 } else { 3 }
     panels.push(Panel.new(digits, size, first_chunk, rows))
     first_chunk += 2 * rows
   }
@@ -366,6 +368,8 @@ internal fn Distant.filter(
     // Each batch of periods leaves the totals ready for the next.
     invariant @is_at(next.signal, next.now + done * @spacing)
 
+    // Halving makes the last two batches about equal. A full one could leave a batch so small that
+    // it had too few sums to keep the multiplier busy.
     left = count - done
     periods = if left <= max_periods { left } else { min(left / 2, max_periods) }
     from = samples[done * @spacing..]

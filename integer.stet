@@ -5,7 +5,6 @@ part proofs/integer
 import ./distant { Distant }
 import ./model { Cursor, appends, gives, kept_count, sample_at }
 import ./output_range { is_in_range }
-import ./pairs
 import ./rows { Eights, Fours, Single }
 import ./taps { Taps }
 import ./window { Count, Windows }
@@ -41,24 +40,31 @@ internal fn Stream.new(taps: Taps, keep_every: Count) -> Stream {
   proved require is_in_range(taps)
   claim result.taps == taps and result.keep_every() == keep_every and result.signal == []
 
-  method: Method = if keep_every == 1 {
-    :adjacent(Eights.new(taps), Single.new(taps))
-  } else if keep_every < distant_spacing {
-    :close(Fours.new(taps, keep_every), Single.new(taps))
-  } else if taps.values.size >= least_overlap * keep_every {
-    :distant(Distant.new(taps, keep_every))
-  } else {
-    :apart(Single.new(taps))
-  }
-
-  (size, overrun) = match method {
-    :distant(distant) => (distant.window_size, 0)
-    :close(_, _) => (taps.values.size, rows.overrun(keep_every))
-    :adjacent(_, _) | :apart(_) => (taps.values.size, rows.overrun(1))
-  }
-
-  windows = Windows<i16>.new(size, keep_every, 0, overrun)
+  (method, windows) = method_for(taps, keep_every)
   Stream { windows, method, taps_delay: taps.delay, taps: proof_only(taps), signal: proof_only([]) }
+}
+
+// Picks a method, and makes the windows that it reads.
+fn method_for(taps: Taps, keep_every: Count) -> (Method, Windows<i16>) {
+  proved require is_in_range(taps)
+
+  size = taps.values.size
+  if keep_every < distant_spacing {
+    windows = Windows<i16>.new(size, keep_every, 0, rows.batch_overrun(keep_every))
+    if keep_every == 1 {
+      return (:adjacent(Eights.new(taps), Single.new(taps)), windows)
+    }
+
+    return (:close(Fours.new(taps, keep_every), Single.new(taps)), windows)
+  }
+
+  if size >= least_overlap * keep_every {
+    method = Distant.new(taps, keep_every)
+    windows = Windows<i16>.new(method.window_size, keep_every, 0)
+    return (:distant(method), windows)
+  }
+
+  (:apart(Single.new(taps)), Windows<i16>.new(size, keep_every, 0, rows.single_overrun))
 }
 
 // Filters the next piece of the signal, and appends the outputs that it completes to `out`.

@@ -128,6 +128,9 @@ internal fn Shape.share(self) -> Count { lanes / @across }
 // How far the last output's window is from the first's.
 internal fn Shape.spread(self) -> Int { (@across - 1) * @spacing }
 
+// How many samples a step may read after a row's last window, if it starts at that window's end.
+internal fn Shape.overrun(self) -> Size { @gap + 2 * @share() - 1 }
+
 // A step's two halves, each with a pair of weights for every lane.
 type Halves = [[Pair; lanes]; 2]
 

@@ -39,8 +39,13 @@ internal type Fours {
 internal type Single { steps: Steps, pub readonly taps: ProofOnly<Taps> }
   claim @steps.are_for(@taps, single)
 
-// How many samples may be read after the last window. They don't affect its output.
-internal fn overrun(spacing: Count) -> Size { lanes * spacing + 4 * lanes }
+// How many samples `Single` may read after its last window. They don't affect its output. No other
+// shape's steps read as far.
+internal const single_overrun = single.overrun()
+
+// The same for `Eights` and `Fours`. They work in batches of `lanes` outputs, and all but one of
+// the last batch's windows may be beyond the last that's wanted.
+internal fn batch_overrun(spacing: Count) -> Size { (lanes - 1) * spacing + single_overrun }
 
 internal fn Eights.new(taps: Taps) -> Eights {
   proved require is_in_range(taps)
@@ -97,7 +102,7 @@ internal spec fn window_output(taps: Taps, samples: [i16], spacing: Int, number:
 
 // Appends the outputs for `count` windows, which begin at samples 0, 1, 2 and so on.
 internal fn Eights.filter(self, samples: [i16], count: Size, edit out: List<i32>) {
-  proved require has_room(samples, @taps, 1, count, lanes * 5)
+  proved require has_room(samples, @taps, 1, count, batch_overrun(1))
   claim has_outputs(out, old out, @taps, samples, 1, count)
 
   end = out.size + count
@@ -124,7 +129,7 @@ internal fn Eights.filter(self, samples: [i16], count: Size, edit out: List<i32>
 }
 
 simd fn Eights.append<rows>(self, samples: [i16], edit out: List<i32>) {
-  proved require rows % 2 == 0 and has_room(samples, @taps, 1, 8 * rows, 11)
+  proved require rows % 2 == 0 and has_room(samples, @taps, 1, 8 * rows, eights.overrun())
   claim has_outputs(out, old out, @taps, samples, 1, 8 * rows)
 
   var wholes = [[i32(0); lanes]; rows], sums = [[i32(0); lanes]; rows]
@@ -161,7 +166,7 @@ inline fn mean(a: i32, b: i32) -> i32 {
 // Appends the outputs for `count` windows, which begin at samples 0, spacing, 2 * spacing and so
 // on.
 internal fn Fours.filter(self, samples: [i16], count: Size, edit out: List<i32>) {
-  proved require has_room(samples, @taps, @spacing, count, lanes * (@spacing + 4))
+  proved require has_room(samples, @taps, @spacing, count, batch_overrun(@spacing))
   claim has_outputs(out, old out, @taps, samples, @spacing, count)
 
   end = out.size + count
@@ -184,7 +189,8 @@ internal fn Fours.filter(self, samples: [i16], count: Size, edit out: List<i32>)
 }
 
 simd fn Fours.append<rows>(self, samples: [i16], edit out: List<i32>) {
-  proved require rows % 4 == 0 and has_room(samples, @taps, @spacing, 4 * rows, 15)
+  proved require rows % 4 == 0
+    and has_room(samples, @taps, @spacing, 4 * rows, fours(@spacing).overrun())
   claim has_outputs(out, old out, @taps, samples, @spacing, 4 * rows)
 
   var wholes = [[i32(0); lanes]; rows], sums = [[i32(0); lanes]; rows]
@@ -244,7 +250,7 @@ internal simd fn Single.filter(
   count: Size,
   edit out: List<i32>,
 ) {
-  proved require has_room(samples, @taps, spacing, count, lanes * 5)
+  proved require has_room(samples, @taps, spacing, count, single_overrun)
   claim has_outputs(out, old out, @taps, samples, spacing, count)
 
   for n in 0..count {

@@ -9,15 +9,18 @@ spec fn follows(windows: Windows<i16>, signal: [i16]) -> Bool {
 }
 
 spec fn Method.is_ready(self, taps: Taps, windows: Windows<i16>, signal: [i16]) -> Bool {
-  has_whole_windows = windows.size == taps.values.size and windows.overrun >= pairs.lanes * 5
+  has_whole_windows = windows.size == taps.values.size and windows.overrun >= rows.single_overrun
   match self {
-    :adjacent(eights, single) =>
-      has_whole_windows and eights.taps == taps and single.taps == taps and windows.step == 1
+    :adjacent(eights, single) => has_whole_windows
+      and eights.taps == taps
+      and single.taps == taps
+      and windows.step == 1
+      and windows.overrun >= rows.batch_overrun(1)
     :close(fours, single) => has_whole_windows
       and fours.taps == taps
       and single.taps == taps
       and windows.step == fours.spacing
-      and windows.overrun >= pairs.lanes * (fours.spacing + 4)
+      and windows.overrun >= rows.batch_overrun(fours.spacing)
     :apart(single) => has_whole_windows and single.taps == taps
     :distant(distant) => distant.taps == taps
       and distant.spacing == windows.step
