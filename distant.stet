@@ -28,16 +28,16 @@ const max_periods = 6
 // The sums in half of a row, for each period that's being weighed.
 type Chunk = [[i32; chunk_size]; max_periods]
 
-// A layer of digits, which count `1 << shift` times. Its lanes are in these chunks, and are for the
+// Digits that count `1 << shift` times. Its lanes are in these chunks, and are for the
 // outputs from `ahead` periods on.
-data Band { first_chunk: Size, chunks: Size, ahead: Size, shift: Shift }
+data Layer { first_chunk: Size, chunks: Size, ahead: Size, shift: Shift }
 
 // Two or three rows of lanes, from this chunk on. It has their weights for each pair of samples in
 // turn.
 data Panel { first_chunk: Size, rows: Count, weights: List<[Pair; lanes]> }
 
 // The samples from `first` in a period.
-data Stretch { first: Size, panels: List<Panel>, bands: List<Band>, source: ProofOnly<Source> }
+data Stretch { first: Size, panels: List<Panel>, layers: List<Layer>, source: ProofOnly<Source> }
 
 internal type Distant {
   // How many of a period's latest samples have weights. It's even.
@@ -109,7 +109,7 @@ fn stretch_of(taps: Taps, spacing: Count, window_size: Count, number: Size) -> S
   proved require window_size % 2 == 0 and number * max_stretch < window_size
   spec plan = Plan { taps: taps.values, spacing, window_size }
   claim result.is_laid_out(plan, number)
-  claim result.bands_fit(taps.values.size.ceil_div(spacing) + 2 * chunk_size)
+  claim result.layers_fit(taps.values.size.ceil_div(spacing) + 2 * chunk_size)
 
   first = number * max_stretch
   size = min(window_size - first, max_stretch)
@@ -141,44 +141,44 @@ fn fill_column(edit column: [i32], taps: Taps, spacing: Count, left: Size, ahead
 }
 
 // `columns` has `size` weights for each output that's under way. The outputs whose weights are too
-// heavy for one lane are split, and get another lane in a higher band.
+// heavy for one lane are split, and get another lane in a higher layer.
 fn Stretch.new(first: Size, size: Count, take columns: List<i32>) -> Stretch {
   proved require size % 2 == 0 and size <= max_stretch
   claim result.first == first and result.source.size == size and result.source.columns == columns
-  claim result.is_sound() and result.bands_fit(columns.size / size + 2 * chunk_size)
+  claim result.is_sound() and result.layers_fit(columns.size / size + 2 * chunk_size)
 
   spec all = columns
   var rest = columns
   var from: Size = 0, to: Size = rest.size / size, shift: Shift = 0
-  var digits = List<i16>(), bands = List<Band>(), first_chunk: Size = 0
+  var digits = List<i16>(), layers = List<Layer>(), first_chunk: Size = 0
   while from < to {
     invariant rest.size == all.size and to * size <= rest.size and to <= all.size / size
 
     invariant every place: Place {
-      stacked(bands, digits, size, place) + (remainder(rest, size, from, to, place) << shift)
+      stacked(layers, digits, size, place) + (remainder(rest, size, from, to, place) << shift)
         == tap_in(column_of(all, size, place.ahead), place.at)
     }
 
     (heavy_from, heavy_to) = heavy_columns(rest, size, from, to)
-    band = Band { first_chunk, chunks: (to - from).ceil_div(chunk_size), ahead: from, shift }
+    layer = Layer { first_chunk, chunks: (to - from).ceil_div(chunk_size), ahead: from, shift }
     spec (last_rest, last_digits) = (rest, digits)
-    split_band(edit rest, edit digits, size, band, to, heavy_from, heavy_to)
+    split_layer(edit rest, edit digits, size, layer, to, heavy_from, heavy_to)
     prove every place: Place {
-      stacked(bands + [band], digits, size, place)
+      stacked(layers + [layer], digits, size, place)
           + (remainder(rest, size, heavy_from, heavy_to, place) << (shift + digit_bits))
         == tap_in(column_of(all, size, place.ahead), place.at)
     } by {
-      stack_is_kept(bands, last_digits, digits, size, first_chunk, place)
-      band_is_stacked(band, digits, last_rest, rest, size, to, heavy_from, heavy_to, place)
+      stack_is_kept(layers, last_digits, digits, size, first_chunk, place)
+      layer_is_stacked(layer, digits, last_rest, rest, size, to, heavy_from, heavy_to, place)
     }
 
-    bands.push(band)
-    (from, to, first_chunk) = (heavy_from, heavy_to, first_chunk + band.chunks)
+    layers.push(layer)
+    (from, to, first_chunk) = (heavy_from, heavy_to, first_chunk + layer.chunks)
     if from < to { shift += digit_bits }
   }
 
   source: ProofOnly<Source> = proof_only(Source { size, columns: all, digits, chunks: first_chunk })
-  Stretch { first, panels: panels_of(digits, size, first_chunk), bands, source }
+  Stretch { first, panels: panels_of(digits, size, first_chunk), layers, source }
 }
 
 // Narrows a range of columns to the first and the last that are too heavy for one lane.
@@ -201,24 +201,24 @@ fn heavy_columns(columns: [i32], size: Count, from: Size, to: Size) -> (Size, Si
   (first, end)
 }
 
-// Appends a band's lanes to the digits, for the columns up to `to`. The heavy ones keep their
+// Appends a layer's lanes to the digits, for the columns up to `to`. The heavy ones keep their
 // higher digits.
-fn split_band(
+fn split_layer(
   edit columns: [i32],
   edit digits: List<i16>,
   size: Count,
-  band: Band,
+  layer: Layer,
   to: Size,
   heavy_from: Size,
   heavy_to: Size,
 ) {
-  spec first_lane = band.first_chunk * chunk_size
-  spec end_lane = (band.first_chunk + band.chunks) * chunk_size
+  spec first_lane = layer.first_chunk * chunk_size
+  spec end_lane = (layer.first_chunk + layer.chunks) * chunk_size
   proved require size <= max_stretch
     and to * size <= columns.size
     and digits.size == first_lane * size
-  proved require band.ahead <= to <= band.ahead + band.chunks * chunk_size
-  proved require every ahead in band.ahead..to {
+  proved require layer.ahead <= to <= layer.ahead + layer.chunks * chunk_size
+  proved require every ahead in layer.ahead..to {
     heavy_from <= ahead < heavy_to or load_of(column_of(columns, size, ahead)) <= max_load
   }
 
@@ -228,37 +228,37 @@ fn split_band(
   }
 
   claim every lane in first_lane..end_lane { is_within_load(column_of(digits, size, lane)) }
-  claim every lane in first_lane + to - band.ahead..end_lane {
+  claim every lane in first_lane + to - layer.ahead..end_lane {
     is_blank(column_of(digits, size, lane))
   }
 
-  claim every ahead in band.ahead..to {
+  claim every ahead in layer.ahead..to {
     is_split(
       column_of(old columns, size, ahead),
-      column_of(digits, size, first_lane + ahead - band.ahead),
+      column_of(digits, size, first_lane + ahead - layer.ahead),
       column_of(columns, size, ahead),
       heavy_from <= ahead < heavy_to,
     )
   }
 
-  digits.grow_by(band.chunks * chunk_size * size, 0)
+  digits.grow_by(layer.chunks * chunk_size * size, 0)
   proof lanes_are_added(old digits, digits, size, first_lane, end_lane)
-  for ahead in band.ahead..to {
+  for ahead in layer.ahead..to {
     invariant every lane in first_lane..end_lane { is_within_load(column_of(digits, size, lane)) }
     invariant every later in ahead..to {
       column_of(columns, size, later) == column_of(old columns, size, later)
     }
 
-    invariant every done in band.ahead..ahead {
+    invariant every done in layer.ahead..ahead {
       is_split(
         column_of(old columns, size, done),
-        column_of(digits, size, first_lane + done - band.ahead),
+        column_of(digits, size, first_lane + done - layer.ahead),
         column_of(columns, size, done),
         heavy_from <= done < heavy_to,
       )
     }
 
-    lane = band.first_chunk * chunk_size + ahead - band.ahead
+    lane = layer.first_chunk * chunk_size + ahead - layer.ahead
     proof column_is_chunk(columns, size, ahead)
 
     split_column(
@@ -435,7 +435,7 @@ simd fn Distant.add_periods<periods>(
     proof stretch_is_laid_out(@stretches, plan, number)
     from = samples[stretch.first..]
     stretch.weigh<periods>(from, @spacing, edit @sums, proof_only(batch))
-    stretch.add_bands<periods>(@sums, edit @totals, proof_only(batch))
+    stretch.add_layers<periods>(@sums, edit @totals, proof_only(batch))
     prove every ahead, total in @totals {
       wraps_to_int(
         before.totals[ahead]
@@ -612,40 +612,40 @@ inline fn store<rows, periods>(sums: [[i32; lanes]; periods * rows], edit out: [
   }
 }
 
-inline fn Stretch.add_bands<periods>(
+inline fn Stretch.add_layers<periods>(
   self,
   sums: [Chunk],
   edit totals: [Int],
   batch: ProofOnly<Batch>,
 ) {
   proved require 1 <= periods <= max_periods and @is_sound() and @source.chunks <= sums.size
-  proved require @bands_fit(totals.size)
+  proved require @layers_fit(totals.size)
   proved require every chunk in 0..@source.chunks {
     batch.gives(sums[chunk], @source, chunk, periods)
   }
 
   claim every ahead, total in totals {
-    wraps_to_int((old totals)[ahead] + batch.gain(@bands, @source, ahead, periods), total)
+    wraps_to_int((old totals)[ahead] + batch.gain(@layers, @source, ahead, periods), total)
   }
 
-  for number, band in @bands {
-    chunks = sums[band.first_chunk..][..band.chunks]
-    add_band<periods>(chunks, band.shift, edit totals[band.ahead..])
+  for number, layer in @layers {
+    chunks = sums[layer.first_chunk..][..layer.chunks]
+    add_layer<periods>(chunks, layer.shift, edit totals[layer.ahead..])
     prove every ahead, total in totals {
       wraps_to_int(
-        (old totals)[ahead] + batch.gain(@bands[..number + 1], @source, ahead, periods),
+        (old totals)[ahead] + batch.gain(@layers[..number + 1], @source, ahead, periods),
         total,
       )
     } by {
-      band_is_weighed(self, number, sums, batch, ahead, periods, periods)
-      if ahead < band.ahead { nothing_moves_in(chunks, ahead - band.ahead, periods) }
+      layer_is_weighed(self, number, sums, batch, ahead, periods, periods)
+      if ahead < layer.ahead { nothing_moves_in(chunks, ahead - layer.ahead, periods) }
     }
   }
 }
 
 // A lane of period p is for the output p further on, so each period's sums are moved up p lanes.
 // The limit on the taps keeps an output's sum within an Int, so if a total wraps, it wraps back.
-inline fn add_band<periods>(chunks: [Chunk], shift: Shift, edit totals: [Int]) {
+inline fn add_layer<periods>(chunks: [Chunk], shift: Shift, edit totals: [Int]) {
   proved require 1 <= periods <= max_periods and (chunks.size + 1) * chunk_size <= totals.size
   claim every ahead, total in totals {
     wraps_to_int((old totals)[ahead] + (moved_in(chunks, ahead, periods) << shift), total)

@@ -45,6 +45,6 @@ test "a lane that's full takes the loudest input, and one that would be heavier 
   extra = each(i32(0), 1)
   half = List.filled_by(221, i => if i <= 2 { -13_107 - extra * i32(Int(i == 0)) } else { 0 })
   taps = Taps.mirrored(half, 15)
-  expect Distant.new(taps, 49).stretches[0].bands.size == 1 + extra
+  expect Distant.new(taps, 49).stretches[0].layers.size == 1 + extra
   expect_plain_output(taps, 49, [List.filled(500, each(i16(-32_768), 32_767))])
 }

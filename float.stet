@@ -27,7 +27,7 @@ pub spec fn FloatStream.keep_every(self) -> Count { @step }
 spec fn Method.is_ready(self, weights: [F64], step: Int, signal: [F64]) -> Bool {
   match self {
     :adjacent(method) =>
-      step == 1 and identical(method.plain, weights) and method.is_at(signal, signal.size)
+      step == 1 and identical(method.weights, weights) and method.is_at(signal, signal.size)
     :spaced(method) => step == method.spacing()
       and identical(method.weights, weights)
       and method.is_at(signal, signal.size)

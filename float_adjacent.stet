@@ -27,7 +27,7 @@ type Near = [[F64; lanes]; 2 * lanes - 1]
 
 internal type FloatAdjacent {
   // The weights in groups of eight, oldest first. The first group begins with `unused` spare ones.
-  weights: List<[F64; lanes]>,
+  groups: List<[F64; lanes]>,
   unused: Size,
   // The planes, one after another, and the place in each where the current block's windows begin.
   planes: List<F64>,
@@ -38,10 +38,11 @@ internal type FloatAdjacent {
   // Its sums over the first `settled` groups of weights.
   sums: Block = [[0.0; lanes]; lanes],
   settled: Size = 0,
-  pub readonly plain: ProofOnly<List<F64>>,
+  // For claims: the weights as a plain list.
+  pub readonly weights: ProofOnly<List<F64>>,
 }
-  claim are_grouped(@weights, @unused, @plain)
-  claim @planes.size == lanes * (@weights.size + blocks_per_move * lanes)
+  claim are_grouped(@groups, @unused, @weights)
+  claim @planes.size == lanes * (@groups.size + blocks_per_move * lanes)
 
 // True if the next sample is number `now`, and all that's stored is right for the ones before it.
 internal spec fn FloatAdjacent.is_at(self, signal: [F64], now: Int) -> Bool {
@@ -50,21 +51,21 @@ internal spec fn FloatAdjacent.is_at(self, signal: [F64], now: Int) -> Bool {
 
 internal fn FloatAdjacent.new(weights: [F64]) -> FloatAdjacent {
   proved require weights.size >= 1
-  claim identical(result.plain, weights) and result.is_at([], 0)
+  claim identical(result.weights, weights) and result.is_at([], 0)
 
-  groups = weights.size.ceil_div(lanes)
-  unused = groups * lanes - weights.size
-  var grouped = List.filled(groups, [0.0; lanes])
+  count = weights.size.ceil_div(lanes)
+  unused = count * lanes - weights.size
+  var groups = List.filled(count, [0.0; lanes])
   for tap, weight in weights {
     invariant every done in 0..tap {
-      identical(grouped[(unused + done) / lanes][(unused + done) % lanes], weights[done])
+      identical(groups[(unused + done) / lanes][(unused + done) % lanes], weights[done])
     }
 
-    grouped[(unused + tap) / lanes][(unused + tap) % lanes] = weight
+    groups[(unused + tap) / lanes][(unused + tap) % lanes] = weight
   }
 
-  planes = List.filled(lanes * (groups + blocks_per_move * lanes), 0.0)
-  FloatAdjacent { weights: grouped, unused, planes, plain: proof_only(weights) }
+  planes = List.filled(lanes * (count + blocks_per_move * lanes), 0.0)
+  FloatAdjacent { groups, unused, planes, weights: proof_only(weights) }
 }
 
 // Takes the samples from `first` on, and appends an output for each.
@@ -75,13 +76,13 @@ internal fn FloatAdjacent.push(
   first: ProofOnly<Cursor>,
 ) {
   proved require @is_at(first.signal, first.now) and shows(piece, first.signal, first.now)
-  claim identical(@plain, old @plain) and @is_at(first.signal, first.now + piece.size)
-  claim appends(out, old out, @plain, first.signal, first.now, 1, piece.size)
+  claim identical(@weights, old @weights) and @is_at(first.signal, first.now + piece.size)
+  claim appends(out, old out, @weights, first.signal, first.now, 1, piece.size)
 
   var at: Size = 0
   while at < piece.size {
     invariant at <= piece.size
-      and identical(@plain, old @plain)
+      and identical(@weights, old @weights)
       and @is_at(first.signal, first.now + at)
 
     left = piece.size - at
@@ -90,7 +91,7 @@ internal fn FloatAdjacent.push(
       blocks = min(left / block_size, blocks_per_move - @column / lanes)
       @whole_blocks(piece[at..][..blocks * block_size], edit out, next)
       at += blocks * block_size
-    } else if piece.size <= 2 and @weights.size - @settled <= lanes {
+    } else if piece.size <= 2 and @groups.size - @settled <= lanes {
       out.push(@one_sample(piece[at], next))
       at += 1
     } else {
@@ -106,13 +107,13 @@ internal fn FloatAdjacent.push(
 // Moves the samples that are still needed to the start of their planes.
 inline fn FloatAdjacent.move_back(edit self, next: ProofOnly<Cursor>) {
   proved require @column == blocks_per_move * lanes and @has_come_to(next)
-  claim identical(@plain, old @plain) and @is_at(next.signal, next.now)
+  claim identical(@weights, old @weights) and @is_at(next.signal, next.now)
 
   room = @room()
   for plane in 0..lanes {
     invariant every i in plane * room..@planes.size { identical(@planes[i], (old @planes)[i]) }
     invariant every done in 0..plane {
-      every column in 0..@weights.size {
+      every column in 0..@groups.size {
         identical(
           cell(@planes, room, done, column),
           cell(old @planes, room, done, @column + column),
@@ -120,7 +121,7 @@ inline fn FloatAdjacent.move_back(edit self, next: ProofOnly<Cursor>) {
       }
     }
 
-    @planes.copy_items(plane * room + @column, plane * room, @weights.size)
+    @planes.copy_items(plane * room + @column, plane * room, @groups.size)
   }
 
   @column = 0
@@ -137,8 +138,8 @@ simd fn FloatAdjacent.whole_blocks(
   proved require @is_at(next.signal, next.now) and shows(samples, next.signal, next.now)
   proved require @filled == 0 and samples.size % block_size == 0
   proved require @column + samples.size / lanes <= blocks_per_move * lanes
-  claim identical(@plain, old @plain) and @has_come_to(next.after(samples.size))
-  claim appends(out, old out, @plain, next.signal, next.now, 1, samples.size)
+  claim identical(@weights, old @weights) and @has_come_to(next.after(samples.size))
+  claim appends(out, old out, @weights, next.signal, next.now, 1, samples.size)
 
   blocks = samples.size / block_size
   for block in 0..blocks {
@@ -154,7 +155,7 @@ simd fn FloatAdjacent.whole_blocks(
     var sums = [[0.0; lanes]; lanes]
     @add_groups(
       0,
-      @weights.size,
+      @groups.size,
       edit sums,
       proof_only(
         Progress {
@@ -177,8 +178,8 @@ simd fn FloatAdjacent.part_of_block(
 ) {
   proved require @is_at(next.signal, next.now) and shows(samples, next.signal, next.now)
   proved require 1 <= samples.size <= block_size - @filled
-  claim identical(@plain, old @plain) and @has_come_to(next.after(samples.size))
-  claim appends(out, old out, @plain, next.signal, next.now, 1, samples.size)
+  claim identical(@weights, old @weights) and @has_come_to(next.after(samples.size))
+  claim appends(out, old out, @weights, next.signal, next.now, 1, samples.size)
 
   filled = @filled + samples.size
   block: ProofOnly<Progress> = proof_only(
@@ -189,12 +190,12 @@ simd fn FloatAdjacent.part_of_block(
 
   var sums = [[0.0; lanes]; lanes]
   if @settled > 0 { sums = copy @sums }
-  settled = max(@weights.size - (block_size - filled).ceil_div(lanes), 0)
+  settled = max(@groups.size - (block_size - filled).ceil_div(lanes), 0)
   @add_groups(@settled, settled, edit sums, block)
   @sums = sums
 
   // The outputs from `filled` on come from stale samples, and mean nothing.
-  @add_groups(settled, @weights.size, edit sums, block)
+  @add_groups(settled, @groups.size, edit sums, block)
   out.extend(in_order(sums)[@filled..filled])
   @settled = settled
   @advance(samples.size)
@@ -205,22 +206,22 @@ simd fn FloatAdjacent.part_of_block(
 simd fn FloatAdjacent.one_sample(edit self, sample: F64, next: ProofOnly<Cursor>) -> F64 {
   proved require @is_at(next.signal, next.now)
     and identical(sample, sample_at(next.signal, next.now))
-  claim identical(@plain, old @plain) and @has_come_to(next.after(1))
-  claim identical(result, output(@plain, next.signal, next.now))
+  claim identical(@weights, old @weights) and @has_come_to(next.after(1))
+  claim identical(result, output(@weights, next.signal, next.now))
 
   (lane, row, room) = (@filled / lanes, @filled % lanes, @room())
   spec origin = @origin(next.now)
-  spec start = next.now + 1 - @plain.size
+  spec start = next.now + 1 - @weights.size
   @samples[@filled] = sample
-  @planes[row * room + @column + @weights.size + lane] = sample
-  proof one_is_dealt(old @planes, @planes, room, origin, next, row, @column + @weights.size + lane)
+  @planes[row * room + @column + @groups.size + lane] = sample
+  proof one_is_dealt(old @planes, @planes, room, origin, next, row, @column + @groups.size + lane)
 
   var sum = if @settled > 0 { @sums[row][lane] } else { 0.0 }
-  for group in @settled..@weights.size {
-    invariant identical(sum, sum_of(@plain, next.signal, start, group * lanes - @unused))
+  for group in @settled..@groups.size {
+    invariant identical(sum, sum_of(@weights, next.signal, start, group * lanes - @unused))
 
     for i in 0..lanes {
-      invariant identical(sum, sum_of(@plain, next.signal, start, group * lanes + i - @unused))
+      invariant identical(sum, sum_of(@weights, next.signal, start, group * lanes + i - @unused))
 
       if group == 0 and i < @unused { continue }
       at = (row + i + 1) % lanes * room + @column + group + lane + (row + i + 1) / lanes
@@ -228,7 +229,7 @@ simd fn FloatAdjacent.one_sample(edit self, sample: F64, next: ProofOnly<Cursor>
         cell(@planes, room, (row + i + 1) % lanes, @column + group + lane + (row + i + 1) / lanes),
         sample_at(next.signal, start + group * lanes + i - @unused),
       )
-      sum = @planes[at].mul_add(@weights[group][i], sum)
+      sum = @planes[at].mul_add(@groups[group][i], sum)
     }
   }
 
@@ -250,7 +251,7 @@ inline fn FloatAdjacent.deal(
   start: ProofOnly<Cursor>,
   count: ProofOnly<Int>,
 ) {
-  spec origin = start.now - (column + old @weights.size) * lanes
+  spec origin = start.now - (column + old @groups.size) * lanes
   require samples.size == block_size
   proved require 0 <= count <= block_size and column + lanes <= blocks_per_move * lanes
   proved require are_dealt(@planes, @room(), origin, start)
@@ -264,7 +265,7 @@ inline fn FloatAdjacent.deal(
     for lane in 0..lanes { rows[row][lane] = samples[lanes * row + lane] }
   }
 
-  (room, first) = (@room(), column + @weights.size)
+  (room, first) = (@room(), column + @groups.size)
   edit to = @planes[first..][..(lanes - 1) * room + lanes]
   spec before = to
   for plane in 0..lanes {
@@ -288,28 +289,28 @@ inline fn FloatAdjacent.add_groups(
   edit sums: Block,
   block: ProofOnly<Progress>,
 ) {
-  spec origin = block.start - (@column + @weights.size) * lanes
-  proved require first <= end <= @weights.size and @column + lanes <= blocks_per_move * lanes
+  spec origin = block.start - (@column + @groups.size) * lanes
+  proved require first <= end <= @groups.size and @column + lanes <= blocks_per_move * lanes
   proved require are_dealt(@planes, @room(), origin, Cursor {
     signal: block.signal,
     now: block.end,
   })
 
-  proved require block.has_sums(sums, @plain, first * lanes - @unused)
-  claim block.has_sums(sums, @plain, end * lanes - @unused)
+  proved require block.has_sums(sums, @weights, first * lanes - @unused)
+  claim block.has_sums(sums, @weights, end * lanes - @unused)
 
   if first >= end { return }
 
   room = @room()
   planes = @planes[@column..][..(lanes - 1) * room + end + lanes]
-  weights = @weights[..end]
+  groups = @groups[..end]
   var near = [[0.0; lanes]; 2 * lanes - 1]
   for i in 1..lanes {
     for lane in 0..lanes { near[lanes - 1 + i][lane] = planes[i * room + first + lane] }
   }
 
   prove every i in 1..lanes {
-    block.has_row(near[lanes - 1 + i], @plain, first * lanes + i - 1 - @unused)
+    block.has_row(near[lanes - 1 + i], @weights, first * lanes + i - 1 - @unused)
   } by {
     row_is_dealt(self, block, planes, first, i, near[lanes - 1 + i])
   }
@@ -318,30 +319,30 @@ inline fn FloatAdjacent.add_groups(
     add_group(
       planes[1..],
       room,
-      weights[0],
+      groups[0],
       @unused,
       edit near,
       edit sums,
-      proof_only(Group { block, plain: @plain, first_tap: -@unused }),
+      proof_only(Group { block, weights: @weights, first_tap: -@unused }),
     )
   }
 
   for group in max(first, 1)..end {
     // The sums have had the earlier groups, and `near` has the first seven rows for this one.
-    invariant block.has_sums(sums, @plain, group * lanes - @unused)
+    invariant block.has_sums(sums, @weights, group * lanes - @unused)
     invariant every i in 1..lanes {
-      block.has_row(near[lanes - 1 + i], @plain, group * lanes + i - 1 - @unused)
+      block.has_row(near[lanes - 1 + i], @weights, group * lanes + i - 1 - @unused)
     }
 
     proof group_is_dealt(self, block, planes, group + 1)
     add_group(
       planes[group + 1..],
       room,
-      weights[group],
+      groups[group],
       0,
       edit near,
       edit sums,
-      proof_only(Group { block, plain: @plain, first_tap: group * lanes - @unused }),
+      proof_only(Group { block, weights: @weights, first_tap: group * lanes - @unused }),
     )
   }
 }
@@ -349,37 +350,40 @@ inline fn FloatAdjacent.add_groups(
 inline fn add_group(
   planes: [F64],
   room: Size,
-  weights: [F64],
+  group_weights: [F64],
   unused: Size,
   edit near: Near,
   edit sums: Block,
   group: ProofOnly<Group>,
 ) {
   spec block = group.block
-  spec plain = group.plain
+  spec weights = group.weights
   spec tap = group.first_tap
-  proved require unused == max(-tap, 0) and weights.size == lanes
-  proved require every i in unused..lanes { identical(weights[i], sample_at(plain, tap + i)) }
-  proved require block.has_planes(planes, room, plain, tap + lanes - 1)
-  proved require block.has_sums(sums, plain, tap)
-  proved require every i in 1..lanes { block.has_row(near[lanes - 1 + i], plain, tap + i - 1) }
-  claim block.has_sums(sums, plain, tap + lanes)
+  proved require unused == max(-tap, 0) and group_weights.size == lanes
+  proved require every i in unused..lanes {
+    identical(group_weights[i], sample_at(weights, tap + i))
+  }
+
+  proved require block.has_planes(planes, room, weights, tap + lanes - 1)
+  proved require block.has_sums(sums, weights, tap)
+  proved require every i in 1..lanes { block.has_row(near[lanes - 1 + i], weights, tap + i - 1) }
+  claim block.has_sums(sums, weights, tap + lanes)
   claim every i in 1..lanes {
-    block.has_row(near[lanes - 1 + i], plain, tap + lanes + i - 1)
+    block.has_row(near[lanes - 1 + i], weights, tap + lanes + i - 1)
   }
 
   move_near(edit near)
   for i in 0..lanes {
-    invariant every row in 0..lanes - 1 + i { block.has_row(near[row], plain, tap + row) }
+    invariant every row in 0..lanes - 1 + i { block.has_row(near[row], weights, tap + row) }
 
     for lane in 0..lanes { near[lanes - 1 + i][lane] = planes[i * room + lane] }
-    prove block.has_row(near[lanes - 1 + i], plain, tap + lanes - 1 + i)
+    prove block.has_row(near[lanes - 1 + i], weights, tap + lanes - 1 + i)
 
     // A weight of 0 wouldn't do for an unused one, as it would let in a sample that isn't finite.
     if i < unused { continue }
     spec before = sums
-    add_tap(near, i, weights[i], edit sums)
-    proof tap_is_added(block, plain, tap, i, near, before, sums)
+    add_tap(near, i, group_weights[i], edit sums)
+    proof tap_is_added(block, weights, tap, i, near, before, sums)
   }
 }
 

@@ -100,13 +100,14 @@ pub proof fn gives_alike(
   }
 }
 
-// True of any finite weights, but the prover doesn't know which sign a zero gets.
-pub spec fn keep_silence(weights: [F64]) -> Bool {
+// True if adding silence times any of these weights to +0 leaves +0. That's so of any finite
+// weights, but the prover doesn't know which sign a zero gets.
+pub spec fn zero_products_stay_zero(weights: [F64]) -> Bool {
   every weight in weights { identical((0.0).mul_add(weight, 0.0), 0.0) }
 }
 
 pub proof fn silence_sums_to_nothing(weights: [F64], start: Int, count: Int) {
-  require keep_silence(weights), count <= weights.size
+  require zero_products_stay_zero(weights), count <= weights.size
   claim identical(sum_of(weights, [], start, count), 0.0)
 
   if count > 0 { silence_sums_to_nothing(weights, start, count - 1) }

@@ -8,7 +8,7 @@
 
 part proofs/float_spaced
 
-import ./float_model { Cursor, appends, keep_silence, output, sample_at, shows, sum_of }
+import ./float_model { Cursor, appends, output, sample_at, shows, sum_of, zero_products_stay_zero }
 import ./model { kept_count }
 import ./window { Count }
 
@@ -86,7 +86,7 @@ internal fn FloatSpaced.new(weights: [F64], spacing: Count) -> FloatSpaced {
 
 // True if the silence before a signal leaves every sum at 0, which is where they start.
 simd fn keeps_silence(weights: [F64]) -> Bool {
-  claim if result { keep_silence(weights) }
+  claim if result { zero_products_stay_zero(weights) }
 
   weights.all(weight => (0.0).mul_add(weight, 0.0).bits() == 0)
 }

@@ -22,8 +22,6 @@ import ./steady { Steady }
 import ./taps as tap_lists
 import ./window
 
-pub type Setup = rate_model.Setup
-
 pub type Request = requests.Request
 pub type Pass = requests.Pass
 pub type Band = requests.Band
@@ -42,6 +40,10 @@ pub type Ratio = rate_request.Ratio
 pub type Ends = feed.Ends
 pub type RateStream = rate_integer.RateStream
 pub type FloatRateStream = rate_float.FloatRateStream
+
+// Only claims need this. It's the taps, the ratio and the ends that a rate change's stream was
+// given.
+pub type Setup = rate_model.Setup
 
 // A list of taps that was measured, and met its request. Only `design` makes one.
 pub type Filter {

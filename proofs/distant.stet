@@ -64,7 +64,7 @@ proof fn lanes_are_added(before: [i16], after: [i16], size: Int, first: Int, end
   }
 }
 
-// Splitting columns into bands
+// Splitting columns into layers
 
 // A stretch's taps, as `size` for each output that's under way, and its digits, as `size` for each
 // lane of its chunks.
@@ -91,43 +91,43 @@ proof fn split_is_light(column: [i32], digits: [i16], is_heavy: Bool) {
   claim is_within_load(digits)
 }
 
-// The band's digits for the output that's this many periods ahead.
-spec fn Band.lane(self, digits: [i16], size: Int, ahead: Int) -> [i16] {
+// The layer's digits for the output that's this many periods ahead.
+spec fn Layer.lane(self, digits: [i16], size: Int, ahead: Int) -> [i16] {
   if not (@ahead <= ahead < @ahead + @chunks * chunk_size) { return [] }
   column_of(digits, size, @first_chunk * chunk_size + ahead - @ahead)
 }
 
-spec fn stacked(bands: [Band], digits: [i16], size: Int, place: Place) -> Int {
-  bands.sum(band => digit_in(band.lane(digits, size, place.ahead), place.at) << band.shift)
+spec fn stacked(layers: [Layer], digits: [i16], size: Int, place: Place) -> Int {
+  layers.sum(layer => digit_in(layer.lane(digits, size, place.ahead), place.at) << layer.shift)
 }
 
-// What's still to be put in a band.
+// What's still to be put in a layer.
 spec fn remainder(rest: [i32], size: Int, from: Int, to: Int, place: Place) -> Int {
   if from <= place.ahead < to { tap_in(column_of(rest, size, place.ahead), place.at) } else { 0 }
 }
 
 proof fn stack_is_kept(
-  bands: [Band],
+  layers: [Layer],
   before: [i16],
   after: [i16],
   size: Int,
   chunks: Int,
   place: Place,
 ) {
-  require every band in bands { band.first_chunk + band.chunks <= chunks }
+  require every layer in layers { layer.first_chunk + layer.chunks <= chunks }
   require every lane in 0..chunks * chunk_size {
     column_of(after, size, lane) == column_of(before, size, lane)
   }
 
-  claim stacked(bands, after, size, place) == stacked(bands, before, size, place)
+  claim stacked(layers, after, size, place) == stacked(layers, before, size, place)
 
-  if bands.size > 0 {
-    stack_is_kept(bands[..bands.size - 1], before, after, size, chunks, place)
+  if layers.size > 0 {
+    stack_is_kept(layers[..layers.size - 1], before, after, size, chunks, place)
   }
 }
 
-proof fn band_is_stacked(
-  band: Band,
+proof fn layer_is_stacked(
+  layer: Layer,
   digits: [i16],
   before: [i32],
   after: [i32],
@@ -137,26 +137,26 @@ proof fn band_is_stacked(
   heavy_to: Int,
   place: Place,
 ) {
-  spec first_lane = band.first_chunk * chunk_size
+  spec first_lane = layer.first_chunk * chunk_size
 
-  require band.ahead <= heavy_from <= heavy_to <= to <= band.ahead + band.chunks * chunk_size
-  require every lane in first_lane + to - band.ahead..first_lane + band.chunks * chunk_size {
+  require layer.ahead <= heavy_from <= heavy_to <= to <= layer.ahead + layer.chunks * chunk_size
+  require every lane in first_lane + to - layer.ahead..first_lane + layer.chunks * chunk_size {
     is_blank(column_of(digits, size, lane))
   }
 
-  require every ahead in band.ahead..to {
+  require every ahead in layer.ahead..to {
     is_split(
       column_of(before, size, ahead),
-      column_of(digits, size, first_lane + ahead - band.ahead),
+      column_of(digits, size, first_lane + ahead - layer.ahead),
       column_of(after, size, ahead),
       heavy_from <= ahead < heavy_to,
     )
   }
 
-  spec digit = digit_in(band.lane(digits, size, place.ahead), place.at)
-  spec whole = remainder(before, size, band.ahead, to, place)
+  spec digit = digit_in(layer.lane(digits, size, place.ahead), place.at)
+  spec whole = remainder(before, size, layer.ahead, to, place)
   spec higher = remainder(after, size, heavy_from, heavy_to, place)
-  claim whole << band.shift == (digit << band.shift) + (higher << (band.shift + digit_bits))
+  claim whole << layer.shift == (digit << layer.shift) + (higher << (layer.shift + digit_bits))
 }
 
 // Panels
@@ -197,7 +197,7 @@ spec fn are_in_a_row(panels: [Panel]) -> Bool {
   }
 }
 
-// True if the panels have the digits, and the bands of digits add up to the columns.
+// True if the panels have the digits, and the layers of digits add up to the columns.
 spec fn Stretch.is_sound(self) -> Bool {
   Source { size, columns, digits, chunks } = @source
   size >= 1
@@ -205,21 +205,21 @@ spec fn Stretch.is_sound(self) -> Bool {
     and (every panel in @panels { panel.has(digits, size) })
     and are_in_a_row(@panels)
     and end_of(@panels) >= chunks
-    and (every band in @bands { band.first_chunk + band.chunks <= chunks })
+    and (every layer in @layers { layer.first_chunk + layer.chunks <= chunks })
     and (every lane in 0..chunks * chunk_size { is_within_load(column_of(digits, size, lane)) })
     and every place: Place {
-      stacked(@bands, digits, size, place)
+      stacked(@layers, digits, size, place)
         == tap_in(column_of(columns, size, place.ahead), place.at)
     }
 }
 
-// True if there are enough chunks for a stretch's sums, and enough totals for its bands.
+// True if there are enough chunks for a stretch's sums, and enough totals for its layers.
 spec fn Stretch.fits(self, chunks: Int, totals: Int) -> Bool {
-  (every panel in @panels { panel.first_chunk + 2 * panel.rows <= chunks }) and @bands_fit(totals)
+  (every panel in @panels { panel.first_chunk + 2 * panel.rows <= chunks }) and @layers_fit(totals)
 }
 
-spec fn Stretch.bands_fit(self, totals: Int) -> Bool {
-  every band in @bands { band.ahead + (band.chunks + 1) * chunk_size <= totals }
+spec fn Stretch.layers_fit(self, totals: Int) -> Bool {
+  every layer in @layers { layer.ahead + (layer.chunks + 1) * chunk_size <= totals }
 }
 
 // Stretches
@@ -358,19 +358,19 @@ proof fn nothing_moves_in(chunks: [Chunk], lane: Int, periods: Int) {
   claim moved_in(chunks, lane, periods) == 0
 }
 
-// What a band's lanes bring to one output in the first few periods.
-spec fn Batch.band_gain(self, band: Band, source: Source, ahead: Int, periods: Int) -> Int {
+// What a layer's lanes bring to one output in the first few periods.
+spec fn Batch.layer_gain(self, layer: Layer, source: Source, ahead: Int, periods: Int) -> Int {
   if periods <= 0 { return 0 }
-  lane = band.lane(source.digits, source.size, ahead - (periods - 1))
-  @band_gain(band, source, ahead, periods - 1) + @sum(lane, periods - 1, source.size)
+  lane = layer.lane(source.digits, source.size, ahead - (periods - 1))
+  @layer_gain(layer, source, ahead, periods - 1) + @sum(lane, periods - 1, source.size)
 }
 
-spec fn Batch.gain(self, bands: [Band], source: Source, ahead: Int, periods: Int) -> Int {
-  bands.sum(band => @band_gain(band, source, ahead, periods) << band.shift)
+spec fn Batch.gain(self, layers: [Layer], source: Source, ahead: Int, periods: Int) -> Int {
+  layers.sum(layer => @layer_gain(layer, source, ahead, periods) << layer.shift)
 }
 
 // The limit on a lane's load keeps its sum from wrapping.
-proof fn band_is_weighed(
+proof fn layer_is_weighed(
   stretch: Stretch,
   number: Int,
   sums: [Chunk],
@@ -379,24 +379,27 @@ proof fn band_is_weighed(
   periods: Int,
   count: Int,
 ) {
-  require stretch.is_sound(), 0 <= number < stretch.bands.size, 0 <= count <= periods <= max_periods
+  require stretch.is_sound(),
+    0 <= number < stretch.layers.size,
+    0 <= count <= periods <= max_periods
 
-  spec band = stretch.bands[number]
+  spec layer = stretch.layers[number]
   spec source = stretch.source
 
   require source.chunks <= sums.size
   require every chunk in 0..source.chunks { batch.gives(sums[chunk], source, chunk, periods) }
 
-  spec chunks = sums[band.first_chunk..][..band.chunks]
-  claim moved_in(chunks, ahead - band.ahead, count) == batch.band_gain(band, source, ahead, count)
+  spec chunks = sums[layer.first_chunk..][..layer.chunks]
+  claim moved_in(chunks, ahead - layer.ahead, count)
+    == batch.layer_gain(layer, source, ahead, count)
 
   if count == 0 { return }
-  band_is_weighed(stretch, number, sums, batch, ahead, periods, count - 1)
-  (period, lane) = (count - 1, ahead - band.ahead - (count - 1))
-  digits = band.lane(source.digits, source.size, ahead - period)
+  layer_is_weighed(stretch, number, sums, batch, ahead, periods, count - 1)
+  (period, lane) = (count - 1, ahead - layer.ahead - (count - 1))
+  digits = layer.lane(source.digits, source.size, ahead - period)
   sum_is_within_load(batch, digits, period, source.size)
-  if 0 <= lane < band.chunks * chunk_size {
-    chunk = band.first_chunk + lane / chunk_size
+  if 0 <= lane < layer.chunks * chunk_size {
+    chunk = layer.first_chunk + lane / chunk_size
     prove batch.gives(sums[chunk], source, chunk, periods)
   }
 }
@@ -425,42 +428,44 @@ spec fn Plan.settled(self, next: Cursor, ahead: Int, periods: Int) -> Int {
   )
 }
 
-// The bands' first `count` products in one period, for the output that's this far ahead of it.
+// The layers' first `count` products in one period, for the output that's this far ahead of it.
 spec fn Batch.stack(
   self,
-  bands: [Band],
+  layers: [Layer],
   source: Source,
   ahead: Int,
   period: Int,
   count: Int,
 ) -> Int {
-  bands.sum(band => @sum(band.lane(source.digits, source.size, ahead), period, count) << band.shift)
+  layers.sum(
+    layer => @sum(layer.lane(source.digits, source.size, ahead), period, count) << layer.shift
+  )
 }
 
-proof fn stack_grows(batch: Batch, bands: [Band], source: Source, place: Place, period: Int) {
+proof fn stack_grows(batch: Batch, layers: [Layer], source: Source, place: Place, period: Int) {
   require place.at >= 0
-  claim batch.stack(bands, source, place.ahead, period, 0) == 0
-  claim batch.stack(bands, source, place.ahead, period, place.at + 1)
-    == batch.stack(bands, source, place.ahead, period, place.at)
-      + stacked(bands, source.digits, source.size, place) * sample_at(
+  claim batch.stack(layers, source, place.ahead, period, 0) == 0
+  claim batch.stack(layers, source, place.ahead, period, place.at + 1)
+    == batch.stack(layers, source, place.ahead, period, place.at)
+      + stacked(layers, source.digits, source.size, place) * sample_at(
         batch.signal,
         batch.start + period * batch.spacing + place.at,
       )
 
-  if bands.size > 0 {
-    stack_grows(batch, bands[..bands.size - 1], source, place, period)
+  if layers.size > 0 {
+    stack_grows(batch, layers[..layers.size - 1], source, place, period)
   }
 }
 
-proof fn gain_grows(batch: Batch, bands: [Band], source: Source, ahead: Int, period: Int) {
+proof fn gain_grows(batch: Batch, layers: [Layer], source: Source, ahead: Int, period: Int) {
   require period >= 0
-  claim batch.gain(bands, source, ahead, 0) == 0
-  claim batch.gain(bands, source, ahead, period + 1)
-    == batch.gain(bands, source, ahead, period)
-      + batch.stack(bands, source, ahead - period, period, source.size)
+  claim batch.gain(layers, source, ahead, 0) == 0
+  claim batch.gain(layers, source, ahead, period + 1)
+    == batch.gain(layers, source, ahead, period)
+      + batch.stack(layers, source, ahead - period, period, source.size)
 
-  if bands.size > 0 {
-    gain_grows(batch, bands[..bands.size - 1], source, ahead, period)
+  if layers.size > 0 {
+    gain_grows(batch, layers[..layers.size - 1], source, ahead, period)
   }
 }
 
@@ -480,15 +485,15 @@ proof fn stack_is_reach(
   require stretch.is_laid_out(plan, number), plan.spacing >= 1, 0 <= count <= stretch.source.size
 
   spec batch = plan.batch(next, stretch.first)
-  claim batch.stack(stretch.bands, stretch.source, ahead - period, period, count)
+  claim batch.stack(stretch.layers, stretch.source, ahead - period, period, count)
     == plan.reach(next, ahead, period, stretch.first + count)
       - plan.reach(next, ahead, period, stretch.first)
 
   place = Place { ahead: ahead - period, at: max(count - 1, 0) }
-  stack_grows(batch, stretch.bands, stretch.source, place, period)
+  stack_grows(batch, stretch.layers, stretch.source, place, period)
   if count == 0 { return }
   stack_is_reach(stretch, plan, number, next, ahead, period, count - 1)
-  prove stacked(stretch.bands, stretch.source.digits, stretch.source.size, place)
+  prove stacked(stretch.layers, stretch.source.digits, stretch.source.size, place)
     == tap_for(plan.taps, plan.spacing, ahead - period, plan.window_size - stretch.first - count)
 }
 
@@ -503,11 +508,11 @@ proof fn stretch_makes_progress(
   require stretch.is_laid_out(plan, number), plan.spacing >= 1, periods >= 0
 
   spec batch = plan.batch(next, stretch.first)
-  claim batch.gain(stretch.bands, stretch.source, ahead, periods)
+  claim batch.gain(stretch.layers, stretch.source, ahead, periods)
     == plan.progress(next, ahead, periods, (number + 1) * max_stretch)
       - plan.progress(next, ahead, periods, number * max_stretch)
 
-  gain_grows(batch, stretch.bands, stretch.source, ahead, max(periods - 1, 0))
+  gain_grows(batch, stretch.layers, stretch.source, ahead, max(periods - 1, 0))
   if periods == 0 { return }
   stretch_makes_progress(stretch, plan, number, next, ahead, periods - 1)
   stack_is_reach(stretch, plan, number, next, ahead, periods - 1, stretch.source.size)

@@ -31,7 +31,7 @@ spec fn are_dealt(planes: [F64], room: Int, origin: Int, end: Cursor) -> Bool {
 
 // The number of the sample at the start of the planes, if the next one is number `now`.
 spec fn FloatAdjacent.origin(self, now: Int) -> Int {
-  now - @filled - (@column + @weights.size) * lanes
+  now - @filled - (@column + @groups.size) * lanes
 }
 
 // A block whose first output is number `start`. The samples before `end` have come.
@@ -77,7 +77,7 @@ spec fn Progress.has_planes(
   }
 }
 
-spec data Group { block: Progress, plain: [F64], first_tap: Int }
+spec data Group { block: Progress, weights: [F64], first_tap: Int }
 
 // Like `is_at`, but the planes may be full.
 spec fn FloatAdjacent.has_come_to(self, next: Cursor) -> Bool {
@@ -91,8 +91,8 @@ spec fn FloatAdjacent.has_come_to(self, next: Cursor) -> Bool {
     })
     and (@settled == 0
       or @filled > 0
-        and @settled * lanes + block_size <= @weights.size * lanes + @filled
-        and block.has_sums(@sums, @plain, @settled * lanes - @unused))
+        and @settled * lanes + block_size <= @groups.size * lanes + @filled
+        and block.has_sums(@sums, @weights, @settled * lanes - @unused))
 }
 
 // What's stored depends only on the samples that have come.
@@ -104,9 +104,9 @@ internal proof fn FloatAdjacent.stays_at(self, signal: [F64], longer: [F64], now
     (Progress { signal: longer, start: now - @filled, end: now }, @settled * lanes - @unused)
   prove every row in 0..lanes {
     every lane in 0..lanes {
-      oldest = block.oldest(@plain, lanes * lane + row)
+      oldest = block.oldest(@weights, lanes * lane + row)
       oldest + taps > now
-        or identical(sum_of(@plain, signal, oldest, taps), sum_of(@plain, longer, oldest, taps))
+        or identical(sum_of(@weights, signal, oldest, taps), sum_of(@weights, longer, oldest, taps))
     }
   }
 }
@@ -200,7 +200,7 @@ proof fn block_is_dealt(
 
 // True if `planes` runs from the block's column far enough for the rows in `column`.
 spec fn FloatAdjacent.lends(self, block: Progress, planes: [F64], column: Int) -> Bool {
-  origin = block.start - (@column + @weights.size) * lanes
+  origin = block.start - (@column + @groups.size) * lanes
   0 <= column
     and @column + column + lanes <= @room()
     and (lanes - 1) * @room() + column + lanes <= planes.size
@@ -214,7 +214,7 @@ proof fn group_is_dealt(method: FloatAdjacent, block: Progress, planes: [F64], c
 
   require method.lends(block, planes, column)
 
-  claim block.has_planes(planes[column..], method.room(), method.plain, tap)
+  claim block.has_planes(planes[column..], method.room(), method.weights, tap)
 }
 
 proof fn row_is_dealt(
@@ -230,7 +230,7 @@ proof fn row_is_dealt(
     identical(row[lane], cell(planes[column..], method.room(), plane, lane))
   }
 
-  claim block.has_row(row, method.plain, column * lanes + plane - 1 - method.unused)
+  claim block.has_row(row, method.weights, column * lanes + plane - 1 - method.unused)
 
   group_is_dealt(method, block, planes, column)
 }

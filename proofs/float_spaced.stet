@@ -133,7 +133,7 @@ proof fn stages_are_laid_out(stages: [Stage], plan: Plan, rows: Int, under_way: 
 }
 
 proof fn starts_in_silence(method: FloatSpaced) {
-  require keep_silence(method.weights), method.phase == method.period.size - 1
+  require zero_products_stay_zero(method.weights), method.phase == method.period.size - 1
   require every stage in method.stages { stage.is_clear() }
   claim method.is_at([], 0)
 
