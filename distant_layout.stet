@@ -13,8 +13,8 @@ const max_stretch = max_digits / 2 * 2
 // The totals are 64 bits wide, so a vector has room for this many.
 const chunk_size = 8
 
-// Digits that count `1 << shift` times. Its lanes are in these chunks, and are for the
-// outputs from `ahead` periods on.
+// A layer's digits count `1 << shift` times. Its lanes are in these chunks, and are for the outputs
+// from `ahead` periods on.
 data Layer { first_chunk: Size, chunks: Size, ahead: Size, shift: Shift }
 
 // Two or three rows of lanes, from this chunk on. It has their weights for each pair of samples in
