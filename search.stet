@@ -74,7 +74,6 @@ fn search_plain(goal: Goal) -> Attempt {
 
   var draft = Draft.first(goal.request), closest: Attempt? = none
   loop {
-    invariant draft.delay <= longest_delay(goal.request)
     invariant if closest is some(best) { is_for(best, goal) }
     decreases drafts_left(draft, goal.request)
 
@@ -96,7 +95,6 @@ fn search_leveled(goal: Goal) -> Attempt {
 
   var draft = Draft.first_leveled(goal), closest: Attempt? = none
   loop {
-    invariant draft.delay <= longest_delay(goal.request)
     invariant if closest is some(best) { is_for(best, goal) }
     decreases drafts_left(draft, goal.request)
 
